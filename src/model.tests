@@ -22,3 +22,21 @@ pub fn alive(heap: Sketch, without: Int? = none) -> List<Int> {
   found = distances(heap, without)
   List.filled_by(heap.things.size, i => i + 1).filter(object => found[object] is not none)
 }
+
+// The objects that would become unreachable without this one, including itself.
+pub fn kept_by(heap: Sketch, object: Int) -> List<Int> {
+  left = alive(heap, without: object)
+  alive(heap).filter(other => not left.has(other))
+}
+
+// For each object, the nearest other one that it would be unreachable without, or 0 if there's no
+// such object. That's the one that keeps the fewest. It's none if the object isn't alive.
+pub fn nearest_dominators(heap: Sketch) -> List<Int?> {
+  live = alive(heap)
+  kept = List.filled_by(heap.things.size + 1, object => kept_by(heap, object))
+  List.filled_by(heap.things.size + 1, object => {
+    if not live.has(object) { return none }
+    keepers = live.filter(other => other != object and kept[other].has(object))
+    some(keepers.min_by(other => kept[other].size) else 0)
+  })
+}

@@ -1,0 +1,158 @@
+// The dominator tree of the strong references, by the algorithm of Lengauer and Tarjan.
+//
+// The shorter Semi-NCA algorithm is quadratic on an ordinary heap: a linked list whose items are
+// also in an array. This one takes O(m log n) on any heap, and nothing in it recurses.
+//
+// A *node* is a live object's position in a depth-first search. The root set is node 0.
+import ./snapshot { Snapshot, root_set }
+
+pub type Tree {
+  pub readonly objects: List<u32>,  // for each node, its object
+  // for each node but 0, its nearest dominator: an earlier node
+  pub readonly dominators: List<u32>,
+  nodes: List<u32>,  // for each object, its node, or 0 if it isn't alive
+}
+
+pub fn Tree.of(heap: Snapshot) -> Tree {
+  Search { objects, nodes, forest, late } = search(heap)
+  holders = LateHolders.group(late, objects.size)
+  Tree { objects, dominators: find_dominators(forest, holders), nodes }
+}
+
+// Returns none for the root set, and for an object that isn't alive.
+pub fn Tree.node(self, object: u32) -> u32? {
+  node = @nodes[object]
+  if node == 0 { none } else { node }
+}
+
+// A node's entry in the forest. Its *semidominator* is the earliest node with a path to it that
+// otherwise goes only through later nodes.
+type Entry {
+  semi: u32,        // the semidominator, or the best candidate so far
+  ancestor: u32,    // the parent in the search, until paths are compressed
+  least: u32,       // the node with the earliest semidominator, from here to just below `ancestor`
+  least_semi: u32,  // that semidominator, kept here to save a cache miss
+}
+
+// A reference to a node from a later one.
+type LateEdge { from: u32, to: u32 }
+
+type Search { objects: List<u32>, nodes: List<u32>, forest: List<Entry>, late: List<LateEdge> }
+
+// A node on the search's path, and its references that are left.
+type Frame { node: u32, next: u32, end: u32 }
+
+// Numbers the live objects. A reference from an earlier node is itself a candidate for the
+// semidominator, so only the late ones are kept, and in most heaps those are the minority.
+fn search(heap: Snapshot) -> Search {
+  starts = heap.columns.starts
+  targets = heap.columns.targets
+  var nodes = List.filled(heap.size(), u32(0))
+  var objects = List<u32>(), forest = List<Entry>(), late = List<LateEdge>(), path = List<Frame>()
+  objects.reserve_exact(heap.size())
+  forest.reserve_exact(heap.size())
+  objects.push(root_set)
+  forest.push(Entry { semi: 0, ancestor: 0, least: 0, least_semi: 0 })
+  path.push(Frame { node: 0, next: starts[0], end: starts[1] })
+
+  while path.pop() is some(resumed) {
+    var frame = resumed
+    while frame.next < frame.end {
+      target = targets[frame.next]
+      frame.next += 1
+      if target.is_weak() { continue }
+
+      object = target.object()
+      known = nodes[object]
+      if known == 0 {
+        node = u32(objects.size)
+        nodes[object] = node
+        objects.push(object)
+        forest.push(Entry { semi: frame.node, ancestor: frame.node, least: node, least_semi: 0 })
+        if frame.next < frame.end { path.push(frame) }
+        frame = Frame { node, next: starts[object], end: starts[object + 1] }
+      } else if known < frame.node {
+        late.push(LateEdge { from: frame.node, to: known })
+      } else {
+        forest[known].semi = min(forest[known].semi, frame.node)
+      }
+    }
+  }
+
+  Search { objects, nodes, forest, late }
+}
+
+// The later nodes that refer to node i are nodes[starts[i]..starts[i + 1]].
+type LateHolders { starts: List<u32>, nodes: List<u32> }
+
+fn LateHolders.group(take edges: List<LateEdge>, node_count: Size) -> LateHolders {
+  var starts = List.filled(node_count + 1, u32(0)), nodes = List.filled(edges.size, u32(0))
+  for edge in edges { starts[edge.to] += 1 }
+  for node in 1..starts.size { starts[node] += starts[node - 1] }
+  for edge in edges {
+    starts[edge.to] -= 1
+    nodes[starts[edge.to]] = edge.from
+  }
+
+  LateHolders { starts, nodes }
+}
+
+// Takes the nodes from last to first. Those after the current one count as linked to their parents.
+fn find_dominators(take forest: List<Entry>, take holders: LateHolders) -> List<u32> {
+  // `waiting` starts a list, for each node, of those whose semidominator it is. Until a node's turn
+  // in that list comes, its place in `dominators` has the next one, or 0 at the end.
+  var dominators = List.filled(forest.size, u32(0)), waiting = List.filled(forest.size, u32(0))
+
+  for node in reverse u32(1)..u32(forest.size) {
+    var waiter = waiting[node]
+    while waiter != 0 {
+      (least, least_semi) = least_above(edit forest, waiter, node)
+      waiter = replace(edit dominators[waiter], if least_semi < node { least } else { node })
+    }
+
+    var semi = forest[node].semi
+    for holder in holders.nodes[holders.starts[node]..holders.starts[node + 1]] {
+      semi = min(semi, least_above(edit forest, holder, node).1)
+    }
+
+    forest[node].semi = semi
+    forest[node].least_semi = semi
+
+    // Nothing can get around a parent or the root set, so most nodes don't have to wait.
+    if semi == forest[node].ancestor or semi == 0 {
+      dominators[node] = semi
+    } else {
+      dominators[node] = replace(edit waiting[semi], node)
+    }
+  }
+
+  // A node that didn't get its semidominator got an earlier node that has the same dominator.
+  for node in 1..forest.size {
+    if dominators[node] != forest[node].semi { dominators[node] = dominators[dominators[node]] }
+  }
+
+  dominators
+}
+
+// Among `start` and its ancestors that come after `current`, returns the node that has the earliest
+// semidominator, and that semidominator. It halves the path on the way, to shorten later calls.
+inline fn least_above(edit forest: [Entry], start: u32, current: u32) -> (u32, u32) {
+  var node = start, least = start, least_semi = u32.max_value()
+  while node > current {
+    var entry = forest[node]
+    if entry.ancestor > current {
+      above = forest[entry.ancestor]
+      entry.ancestor = above.ancestor
+      if above.least_semi < entry.least_semi {
+        (entry.least, entry.least_semi) = (above.least, above.least_semi)
+      }
+
+      forest[node] = entry
+    }
+
+    if entry.least_semi < least_semi { (least, least_semi) = (entry.least, entry.least_semi) }
+    node = entry.ancestor
+  }
+
+  (least, least_semi)
+}
