@@ -40,3 +40,12 @@ pub fn nearest_dominators(heap: Sketch) -> List<Int?> {
     some(keepers.min_by(other => kept[other].size) else 0)
   })
 }
+
+pub fn bytes_of(heap: Sketch, objects: [Int]) -> Int {
+  objects.sum(object => Int(heap.things[object - 1].size))
+}
+
+// The live objects, by the bytes that they keep and then by number.
+pub fn ranking(heap: Sketch) -> List<Int> {
+  alive(heap).sorted_by(object => (-bytes_of(heap, kept_by(heap, object)), object))
+}
