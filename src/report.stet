@@ -1,0 +1,94 @@
+// The report's text. Names come from the snapshot, so they may hold control characters, and each
+// is printed through a function that replaces those.
+import printf
+import unicode
+import ./chains { Chain, Routes, Step }
+import ./holders { Amount, Holder, Holders }
+import ./snapshot { Snapshot, root_set }
+
+pub type Report { heap: Snapshot, holders: Holders, routes: Routes }
+
+pub fn Report.of(take heap: Snapshot) -> Report {
+  holders = Holders.of(heap)
+  routes = Routes.find(heap)
+  Report { heap, holders, routes }
+}
+
+// Passes the text to `add` a piece at a time, since it may be longer than the snapshot.
+pub fn Report.write<E>(self, top: Int, whole_chains: Bool, add: fn([u8]) fails E) {
+  add(@summary())
+  biggest = @holders.biggest(top)
+  if biggest.is_empty() { return }
+
+  add("\nBiggest holders\n{@holder_table(biggest)}\nShortest chains from a root\n")
+  for i, holder in biggest {
+    if i > 0 { add("\n") }
+    add("{i + 1}. {printf.replace_control_chars(@describe(holder.object))}\n")
+    add(@chain_table(@routes.chain(@heap, holder.object, whole_chains)))
+  }
+}
+
+fn Report.summary(self) -> Text {
+  alive = @holders.total()
+  garbage = Amount {
+    objects: @heap.size() - 1 - alive.objects,
+    bytes: @heap.columns.sizes.sum(size => Int(size)) - alive.bytes,
+  }
+
+  "Alive:   {amount_text(alive)}\nGarbage: {amount_text(garbage)}\n"
+}
+
+fn amount_text(amount: Amount) -> Text {
+  "{amount.bytes.with_noun("byte")} in {amount.objects.with_noun("object")}"
+}
+
+fn Report.holder_table(self, biggest: [Holder]) -> Text {
+  var rows: List<List<Text>> = [["", "retained", "share", "objects", "own", "holder", "dominator"]]
+  for i, holder in biggest {
+    rows.push([
+      "{i + 1}.",
+      holder.retained.bytes.with_commas(),
+      percentage(holder.retained.bytes, @holders.total().bytes),
+      holder.retained.objects.with_commas(),
+      Int(@heap.columns.sizes[holder.object]).with_commas(),
+      @describe(holder.object),
+      if holder.dominator == root_set { "-" } else { @describe(holder.dominator) },
+    ])
+  }
+
+  unicode.format_table(rows, [:right; 5])
+}
+
+// Rounds down, so that 100.0% means all of it.
+fn percentage(part: Int, whole: Int) -> Text {
+  tenths = part.mul_div(1000, whole, :floor) else return "-"
+  "{tenths / 10}.{tenths % 10}%"
+}
+
+fn Report.chain_table(self, chain: Chain) -> Text {
+  var rows = chain.head.map(step => @step_row(step))
+  if chain.skipped > 0 {
+    rows.push(["", "...", "({chain.skipped.with_commas()} more steps)"])
+  }
+
+  for step in chain.tail { rows.push(@step_row(step)) }
+  unicode.format_table(rows, [])
+}
+
+// The empty cell indents the row.
+fn Report.step_row(self, step: Step) -> List<Text> {
+  label = @heap.columns.labels[step.reference]
+  place = if label.is_element() {
+    "[{label.number()}]"
+  } else if step.holder == root_set {
+    "{@heap.columns.names[label.number()]}"
+  } else {
+    ".{@heap.columns.names[label.number()]}"
+  }
+
+  ["", if step.holder == root_set { "root {place}" } else { place }, "-> {@describe(step.object)}"]
+}
+
+fn Report.describe(self, object: u32) -> Text {
+  "{@heap.columns.names[@heap.columns.types[object]]} #{object}"
+}
