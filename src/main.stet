@@ -4,21 +4,30 @@ import io
 import system
 import ./heap_file
 import ./report { Report }
+import ./shop
 import ./snapshot { Snapshot }
 
 // Shows which objects in a heap snapshot keep the most memory alive.
 type Command =
   | report(snapshot: cli.File, ReportOptions)  // list the biggest holders, and a chain to each
+  | simulate(SimulateOptions)  // run a web shop that leaks, and save a snapshot of its heap
 
 data ReportOptions {
   top: Top = 10,       // how many holders to list
   whole_chains: Bool,  // don't leave out the middle of a long chain
 }
 
+data SimulateOptions {
+  out: cli.File,                  // where to save the snapshot
+  visits: shop.Visits = 100_000,  // how many visitors to serve first
+  seed: Int = 1,                  // the same seed gives the same visitors
+}
+
 type Top = Int where it >= 1
 
 Command is cli.Cli
 ReportOptions is cli.Cli { top as "-n --top" }
+SimulateOptions is cli.Cli { out as "-o --out" }
 
 // Ends the run with this exit code and message.
 type Failure { exit_code: u8, message: Text }
@@ -44,9 +53,16 @@ fn print_report(file: cli.File, options: ReportOptions) {
   }
 }
 
+fn simulate_shop(options: SimulateOptions) {
+  io.save(options.out.path(), heap_file.encode(shop.run(options.visits, options.seed))) catch e {
+    fail Failure { exit_code: exit_unwritable, message: "{e}" }
+  }
+}
+
 fn run(command: Command) {
   match command {
     :report(file, options) => print_report(file, options)
+    :simulate(options) => simulate_shop(options)
   }
 }
 

@@ -101,6 +101,13 @@ test "a name can't send control characters to the terminal" with scenarios {
   })
 }
 
+test "a simulated shop's snapshot can be reported on" with scenarios {
+  with_tool(() => {
+    expect run_command("simulate --out shop --visits 0") == CommandResult {}
+    expect run_command("report shop -n 1").stdout.ends_with("  root server  -> Server #1\n")
+  })
+}
+
 test "each way to fail has its message and exit code" with scenarios {
   with_tool(() => {
     write_file("notes", "buy milk")
@@ -112,6 +119,9 @@ test "each way to fail has its message and exit code" with scenarios {
     expect run_command("report x")
       == CommandResult { exit_code: 2, stderr: "holders: \"x\": no such file or folder\n" }
     expect run_command("report half --top 0").exit_code == 2
+    expect run_command("simulate --out shop --visits 100000001").exit_code == 2
+    expect run_command("simulate --out no/shop --visits 0")
+      == CommandResult { exit_code: 3, stderr: "holders: \"no/shop\": no such file or folder\n" }
     expect run_command("--help").stdout.contains("usage")
   })
 }

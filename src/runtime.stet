@@ -32,6 +32,8 @@ pub fn Heap.allocate(edit self, type_name: Str, size: u32) -> Number {
   u32(@sizes.size - 1)
 }
 
+pub fn Heap.resize(edit self, object: Number, size: u32) { @sizes[object] = size }
+
 // A field of `snapshot.root_set` is a root.
 pub fn Heap.add_field(
   edit self,
