@@ -49,3 +49,7 @@ pub fn bytes_of(heap: Sketch, objects: [Int]) -> Int {
 pub fn ranking(heap: Sketch) -> List<Int> {
   alive(heap).sorted_by(object => (-bytes_of(heap, kept_by(heap, object)), object))
 }
+
+pub fn alive_of_kind(heap: Sketch, type_name: Str) -> List<Int> {
+  alive(heap).filter(object => heap.things[object - 1].kind.text == type_name)
+}
