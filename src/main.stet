@@ -2,6 +2,7 @@
 import cli
 import io
 import system
+import ./growth
 import ./heap_file
 import ./report { Report }
 import ./shop
@@ -13,7 +14,8 @@ type Command =
   | simulate(SimulateOptions)  // run a web shop that leaks, and save a snapshot of its heap
 
 data ReportOptions {
-  top: Top = 10,       // how many holders to list
+  since: cli.File?,    // an earlier snapshot, to show growth by type
+  top: Top = 10,       // how many holders and types to list
   whole_chains: Bool,  // don't leave out the middle of a long chain
 }
 
@@ -47,8 +49,16 @@ fn load(file: cli.File) -> Snapshot {
 }
 
 fn print_report(file: cli.File, options: ReportOptions) {
-  findings = Report.of(load(file))
-  io.with_stdout(add => findings.write(options.top, options.whole_chains, add)) catch e {
+  // The earlier snapshot is reduced to its census first, so only one heap is in memory at a time.
+  earlier = options.since.map(since => growth.census(load(since)))
+  heap = load(file)
+  changes = earlier.map(before => growth.compare(before, growth.census(heap)))
+  findings = Report.of(heap)
+
+  io.with_stdout(add => {
+    findings.write(options.top, options.whole_chains, add)
+    if changes is some(by_type) { add(report.growth_table(by_type, options.top)) }
+  }) catch e {
     fail Failure { exit_code: exit_unwritable, message: "the report is incomplete: {e.text()}" }
   }
 }

@@ -68,6 +68,40 @@ test "a report, worked by hand" with scenarios {
   })
 }
 
+fn growth_section(arguments: Str) -> Text {
+  run_command(arguments).stdout.cut_text("\n\nGrowth by type\n").1 else "there's no such section"
+}
+
+test "growth, worked by hand" with scenarios {
+  with_tool(() => {
+    var earlier = Heap.new()
+    earlier.add_field(root_set, "splash", earlier.allocate("Splash", 300))
+    earlier.add_field(root_set, "font", earlier.allocate("Font", 2000))
+    earlier.add_field(root_set, "tab", earlier.allocate("Tab", 100))
+    save("then", earlier.snapshot())
+    save("now", browser().snapshot())
+
+    expect growth_section("report now --since then") == """
+       bytes  objects  bytes now  objects now  type
+      +5,000       +1      5,000            1  Image
+        +100       +1        200            2  Tab
+         +32       +1         32            1  Array
+         +16       +1         16            1  Cache
+        -300       -1          0            0  Splash
+           0        0      2,000            1  (1 other type)
+      +4,848       +3      7,248            6  (all types)
+
+      """
+    expect growth_section("report now --since then --top 1") == """
+       bytes  objects  bytes now  objects now  type
+      +5,000       +1      5,000            1  Image
+        -152       +2      2,248            5  (5 other types)
+      +4,848       +3      7,248            6  (all types)
+
+      """
+  })
+}
+
 test "a long chain says how much is left out, unless it's wanted whole" with scenarios {
   with_tool(() => {
     sizes = List.filled(19, u32(8)) + [500]
@@ -96,7 +130,8 @@ test "a name can't send control characters to the terminal" with scenarios {
     var heap = Heap.new()
     heap.add_field(root_set, "a\nb", heap.allocate("\u{1b}[2J", 8))
     save("now", heap.snapshot())
-    text = run_command("report now").stdout
+    save("empty", Heap.new().snapshot())
+    text = run_command("report now --since empty").stdout
     expect text.contains("root a\u{fffd}b  -> \u{fffd}[2J #1") and not text.contains("\u{1b}")
   })
 }
@@ -115,6 +150,9 @@ test "each way to fail has its message and exit code" with scenarios {
     expect run_command("report notes")
       == CommandResult { exit_code: 1, stderr: "holders: \"notes\": it isn't a heap snapshot\n" }
     expect run_command("report half")
+      == CommandResult { exit_code: 1, stderr: "holders: \"half\": it ends too soon\n" }
+    save("now", browser().snapshot())
+    expect run_command("report now --since half")
       == CommandResult { exit_code: 1, stderr: "holders: \"half\": it ends too soon\n" }
     expect run_command("report x")
       == CommandResult { exit_code: 2, stderr: "holders: \"x\": no such file or folder\n" }

@@ -3,6 +3,7 @@
 import printf
 import unicode
 import ./chains { Chain, Routes, Step }
+import ./growth { Change }
 import ./holders { Amount, Holder, Holders }
 import ./snapshot { Snapshot, root_set }
 
@@ -91,4 +92,55 @@ fn Report.step_row(self, step: Step) -> List<Text> {
 
 fn Report.describe(self, object: u32) -> Text {
   "{@heap.columns.names[@heap.columns.types[object]]} #{object}"
+}
+
+// Lists up to `top` of the types that changed. One row has all the rest, so the columns add up.
+pub fn growth_table(changes: [Change], top: Int) -> Text {
+  (listed, others) = split_changes(changes, top)
+  var rows: List<List<Text>> = [["bytes", "objects", "bytes now", "objects now", "type"]]
+  for change in listed { rows.push(growth_row(change)) }
+  if not others.is_empty() {
+    rows.push(growth_row(combined("({others.size.with_noun("other type")})", others)))
+  }
+
+  rows.push(growth_row(combined("(all types)", changes)))
+  "\nGrowth by type\n{unicode.format_table(rows, [:right; 4])}"
+}
+
+fn split_changes(changes: [Change], top: Int) -> (List<Change>, List<Change>) {
+  var listed = List<Change>(), others = List<Change>()
+  for change in changes {
+    if listed.size < top and change.before != change.after {
+      listed.push(change)
+    } else {
+      others.push(change)
+    }
+  }
+
+  (listed, others)
+}
+
+fn combined(title: Str, changes: [Change]) -> Change {
+  var total = Change { type_name: title, before: Amount {}, after: Amount {} }
+  for change in changes {
+    total.before.add(change.before)
+    total.after.add(change.after)
+  }
+
+  total
+}
+
+fn growth_row(change: Change) -> List<Text> {
+  Change { type_name, before, after } = change
+  [
+    signed(after.bytes - before.bytes),
+    signed(after.objects - before.objects),
+    after.bytes.with_commas(),
+    after.objects.with_commas(),
+    type_name,
+  ]
+}
+
+fn signed(number: Int) -> Text {
+  if number > 0 { "+{number.with_commas()}" } else { number.with_commas() }
 }
