@@ -44,15 +44,23 @@ fn ranks_below(a: Holder, b: Holder) -> Bool {
     or (a.retained.bytes == b.retained.bytes and a.object > b.object)
 }
 
-// Returns the `count` biggest holders in order, or all of them if there are fewer.
-pub fn Holders.biggest(self, count: Int) -> List<Holder> {
+// Each link of a list retains all the links after it, so one long list can fill the whole ranking.
+// An inner link is an object whose dominator has the same type.
+pub fn Holder.is_inner_link(self, heap: Snapshot) -> Bool {
+  @dominator != root_set and heap.type_name(@dominator) == heap.type_name(@object)
+}
+
+// Returns the `count` biggest of the wanted holders in order, or all of them if there are fewer.
+pub fn Holders.biggest(self, count: Int, is_wanted: fn(Holder) -> Bool) -> List<Holder> {
   require count > 0
 
   // The heap's first is the lowest of the best so far, and nearly every node is smaller than that.
   var best = Heap<Holder>(), bytes_needed = 0
   for node in 1..@retained.size {
     if @retained[node].bytes < bytes_needed { continue }
-    best.push(@at(node), ranks_below)
+    holder = @at(node)
+    if not is_wanted(holder) { continue }
+    best.push(holder, ranks_below)
     if best.size > count and best.pop(ranks_below) is some(lowest) {
       bytes_needed = lowest.retained.bytes
     }

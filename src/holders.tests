@@ -43,12 +43,27 @@ test "the biggest holders are the first of the model's ranking" (seed: u32) {
   holders = Holders.of(heap.snapshot())
   ranking = model.ranking(heap)
   for count in 1..=heap.things.size + 1 {
-    expect holders.biggest(count).map(holder => Int(holder.object)) == ranking.first_items(count)
+    expect holders.biggest(count, _ => true).map(holder => Int(holder.object))
+      == ranking.first_items(count)
   }
+}
+
+test "folding leaves out just the objects whose dominator has their type" (seed: u32) {
+  heap = sketch.from_seed(seed)
+  taken = heap.snapshot()
+  nearest = model.nearest_dominators(heap)
+  expected = model.ranking(heap).filter(object => {
+    dominator = nearest[object] else panic("a ranked object is alive")
+    dominator == 0 or heap.things[dominator - 1].kind != heap.things[object - 1].kind
+  })
+
+  folded = Holders.of(taken).biggest(5, holder => not holder.is_inner_link(taken))
+  expect folded.map(holder => Int(holder.object)) == expected.first_items(5)
 }
 
 test "taking out the weak references changes nothing" (seed: u32) {
   heap = sketch.from_seed(seed)
   strong_only = Sketch { ..heap, links: heap.links.filter(link => link.strength is :strong) }
-  expect Holders.of(heap.snapshot()).biggest(99) == Holders.of(strong_only.snapshot()).biggest(99)
+  expect Holders.of(heap.snapshot()).biggest(99, _ => true)
+    == Holders.of(strong_only.snapshot()).biggest(99, _ => true)
 }

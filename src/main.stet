@@ -4,7 +4,7 @@ import io
 import system
 import ./growth
 import ./heap_file
-import ./report { Report }
+import ./report { Layout, Report }
 import ./shop
 import ./snapshot { Snapshot }
 
@@ -16,6 +16,7 @@ type Command =
 data ReportOptions {
   since: cli.File?,    // an earlier snapshot, to show growth by type
   top: Top = 10,       // how many holders and types to list
+  fold: Bool,          // list only the first link of a list or a tree
   whole_chains: Bool,  // don't leave out the middle of a long chain
 }
 
@@ -54,9 +55,10 @@ fn print_report(file: cli.File, options: ReportOptions) {
   heap = load(file)
   changes = earlier.map(before => growth.compare(before, growth.census(heap)))
   findings = Report.of(heap)
+  layout = Layout { top: options.top, fold: options.fold, whole_chains: options.whole_chains }
 
   io.with_stdout(add => {
-    findings.write(options.top, options.whole_chains, add)
+    findings.write(layout, add)
     if changes is some(by_type) { add(report.growth_table(by_type, options.top)) }
   }) catch e {
     fail Failure { exit_code: exit_unwritable, message: "the report is incomplete: {e.text()}" }

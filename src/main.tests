@@ -114,6 +114,20 @@ test "a long chain says how much is left out, unless it's wanted whole" with sce
   })
 }
 
+test "a folded list is one holder" with scenarios {
+  with_tool(() => {
+    save("lists", sketch.of([8; 4], [(0, 1), (1, 2), (2, 3), (0, 4)]).snapshot())
+    expect run_command("report lists --fold").stdout.contains("""
+      Biggest holders, without the inner links of lists and trees
+          retained  share  objects  own  holder   dominator
+      1.        24  75.0%        3    8  Node #1  -
+      2.         8  25.0%        1    8  Node #4  -
+
+      Shortest
+      """)
+  })
+}
+
 test "a heap with nothing alive, and one with no bytes" with scenarios {
   with_tool(() => {
     save("dead", sketch.of([8], [], weak: [(0, 1)]).snapshot())

@@ -7,6 +7,8 @@ import ./growth { Change }
 import ./holders { Amount, Holder, Holders }
 import ./snapshot { Snapshot, root_set }
 
+pub data Layout { top: Int, fold: Bool, whole_chains: Bool }
+
 pub type Report { heap: Snapshot, holders: Holders, routes: Routes }
 
 pub fn Report.of(take heap: Snapshot) -> Report {
@@ -16,16 +18,18 @@ pub fn Report.of(take heap: Snapshot) -> Report {
 }
 
 // Passes the text to `add` a piece at a time, since it may be longer than the snapshot.
-pub fn Report.write<E>(self, top: Int, whole_chains: Bool, add: fn([u8]) fails E) {
+pub fn Report.write<E>(self, layout: Layout, add: fn([u8]) fails E) {
   add(@summary())
-  biggest = @holders.biggest(top)
+  biggest =
+    @holders.biggest(layout.top, holder => not (layout.fold and holder.is_inner_link(@heap)))
   if biggest.is_empty() { return }
 
-  add("\nBiggest holders\n{@holder_table(biggest)}\nShortest chains from a root\n")
+  remark = if layout.fold { ", without the inner links of lists and trees" } else { "" }
+  add("\nBiggest holders{remark}\n{@holder_table(biggest)}\nShortest chains from a root\n")
   for i, holder in biggest {
     if i > 0 { add("\n") }
     add("{i + 1}. {printf.replace_control_chars(@describe(holder.object))}\n")
-    add(@chain_table(@routes.chain(@heap, holder.object, whole_chains)))
+    add(@chain_table(@routes.chain(@heap, holder.object, layout.whole_chains)))
   }
 }
 
@@ -90,9 +94,7 @@ fn Report.step_row(self, step: Step) -> List<Text> {
   ["", if step.holder == root_set { "root {place}" } else { place }, "-> {@describe(step.object)}"]
 }
 
-fn Report.describe(self, object: u32) -> Text {
-  "{@heap.columns.names[@heap.columns.types[object]]} #{object}"
-}
+fn Report.describe(self, object: u32) -> Text { "{@heap.type_name(object)} #{object}" }
 
 // Lists up to `top` of the types that changed. One row has all the rest, so the columns add up.
 pub fn growth_table(changes: [Change], top: Int) -> Text {

@@ -1,14 +1,12 @@
 import ./holders { Holders }
 
-fn type_name(heap: Snapshot, object: u32) -> Text { heap.columns.names[heap.columns.types[object]] }
-
 test "the listeners and the log hold the most, and the weak cache holds no image" {
   heap = run(20_000, 1)
   holders = Holders.of(heap)
-  expect holders.biggest(5).map(holder => type_name(heap, holder.object))
+  expect holders.biggest(5, _ => true).map(holder => heap.type_name(holder.object))
     == ["EventBus", "Listener[]", "AuditLog", "LogEntry", "LogEntry"]
 
-  images = List.filled_by(heap.size(), i => u32(i)).filter(i => type_name(heap, i) == "Image")
+  images = List.filled_by(heap.size(), i => u32(i)).filter(i => heap.type_name(i) == "Image")
   expect images.size > 500 and images.all(image => holders.get(image) is none)
 }
 

@@ -94,3 +94,9 @@ pub fn Snapshot.of(take columns: Columns) -> Snapshot fails Flaw {
 
 // The number of objects, including the root set.
 pub fn Snapshot.size(self) -> Size { @columns.sizes.size }
+
+pub fn Snapshot.type_name(self, object: u32) -> Str {
+  require object < @columns.types.size
+
+  @columns.names[@columns.types[object]]
+}
