@@ -18,6 +18,17 @@ expect_text() {
   grep -qF -- "$2" "$1" || { echo "expected '$2' in $1, but got: $(cat "$1")"; exit 1; }
 }
 
+# Ten million objects, and five million earlier.
+expect_exit 0 "$PROGRAM" simulate --out earlier --visits 500000
+expect_exit 0 "$PROGRAM" simulate --out later --visits 1000000
+expect_exit 0 "$PROGRAM" report later --since earlier --fold
+expect_text out '2.  237,543,408  69.8%  5,698,757  4,801,208  Listener[] #6'
+expect_text out '+169,310,536  +3,448,596  340,153,952    6,911,630  (all types)'
+
+head -c 1000000 later > cut
+expect_exit 1 "$PROGRAM" report cut
+expect_text err 'it ends too soon'
+
 echo 'buy milk' > notes
 expect_exit 1 "$PROGRAM" report notes
 expect_text err "it isn't a heap snapshot"

@@ -1,0 +1,52 @@
+#!/usr/bin/env python3
+# Checks whole printed reports against the spec's words: take each object out, and see what's lost.
+# These heaps are larger and deeper than those that the generated tests make.
+import random
+
+from heaps import FLAG, report, save
+
+COUNT = 600
+
+
+def distances(references, without=None):
+    found, queue = {0: 0}, [0]
+    for holder in queue:
+        for target in references[holder]:
+            if target < FLAG and target != without and target not in found:
+                found[target] = found[holder] + 1
+                queue.append(target)
+    return found
+
+
+for seed in range(30):
+    rng = random.Random(seed)
+    sizes = [0] + [rng.randrange(1000) for _ in range(COUNT)]
+    references = [[] for _ in sizes]
+    reach = rng.choice([2, 5, 30])
+    numbers = [0] + rng.sample(range(1, COUNT + 1), COUNT)
+    for at in range(1, COUNT + 1):
+        references[numbers[rng.randint(max(0, at - reach), at - 1)]].append(numbers[at])
+    for _ in range(rng.choice([50, 300, 1200])):
+        at, spread = rng.randint(0, COUNT), rng.choice([reach] * 20 + [COUNT])
+        to = rng.randint(max(1, at - spread), min(COUNT, at + spread))
+        references[numbers[at]].append(numbers[to] + rng.choice([0, 0, 0, FLAG]))
+    for held in references:
+        rng.shuffle(held)
+
+    alive = distances(references)
+    total = sum(sizes[kept] for kept in alive)
+    expected = [
+        (holder, total - sum(sizes[kept] for kept in distances(references, holder)))
+        for holder in alive
+        if holder != 0
+    ]
+
+    save("heap", sizes, references.__getitem__)
+    listed = report("heap", "--top", str(COUNT), "--whole-chains")
+    assert [row[:2] for row in listed] == sorted(expected, key=lambda row: (-row[1], row[0])), seed
+    for holder, _, chain in listed:
+        at = 0
+        for index, target in chain:
+            assert references[at][index] == target, (seed, holder)
+            at = target
+        assert at == holder and len(chain) == alive[holder], (seed, holder)
