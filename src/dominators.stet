@@ -4,7 +4,10 @@
 // also in an array. This one takes O(m log n) on any heap, and nothing in it recurses.
 //
 // A *node* is a live object's position in a depth-first search. The root set is node 0.
-import ./snapshot { Snapshot, root_set }
+import ./snapshot { Snapshot, Target, root_set }
+
+// On a large heap, most of the time goes in cache misses. Loads are started this many steps early.
+const lead = 8
 
 pub type Tree {
   pub readonly objects: List<u32>,  // for each node, its object
@@ -56,10 +59,20 @@ fn search(heap: Snapshot) -> Search {
   path.push(Frame { node: 0, next: starts[0], end: starts[1] })
 
   while path.pop() is some(resumed) {
+    // Start loading for the frames that will be resumed next.
+    if path.size >= 2 * lead {
+      targets.prefetch(path[path.size - 2 * lead].next)
+      prefetch_targets(heap, nodes, path[path.size - lead])
+    }
+
     var frame = resumed
     while frame.next < frame.end {
       target = targets[frame.next]
       frame.next += 1
+      if frame.end - frame.next >= lead {
+        prefetch_object(heap, nodes, targets[frame.next + lead - 1])
+      }
+
       if target.is_weak() { continue }
 
       object = target.object()
@@ -71,6 +84,7 @@ fn search(heap: Snapshot) -> Search {
         forest.push(Entry { semi: frame.node, ancestor: frame.node, least: node, least_semi: 0 })
         if frame.next < frame.end { path.push(frame) }
         frame = Frame { node, next: starts[object], end: starts[object + 1] }
+        prefetch_targets(heap, nodes, frame)
       } else if known < frame.node {
         late.push(LateEdge { from: frame.node, to: known })
       } else {
@@ -80,6 +94,17 @@ fn search(heap: Snapshot) -> Search {
   }
 
   Search { objects, nodes, forest, late }
+}
+
+inline fn prefetch_targets(heap: Snapshot, nodes: [u32], frame: Frame) {
+  for target in heap.columns.targets[frame.next..frame.end].first_items(lead) {
+    prefetch_object(heap, nodes, target)
+  }
+}
+
+inline fn prefetch_object(heap: Snapshot, nodes: [u32], target: Target) {
+  nodes.prefetch(target.object())
+  heap.columns.starts.prefetch(target.object())
 }
 
 // The later nodes that refer to node i are nodes[starts[i]..starts[i + 1]].
@@ -111,8 +136,9 @@ fn find_dominators(take forest: List<Entry>, take holders: LateHolders) -> List<
     }
 
     var semi = forest[node].semi
-    for holder in holders.nodes[holders.starts[node]..holders.starts[node + 1]] {
-      semi = min(semi, least_above(edit forest, holder, node).1)
+    for at in reverse Int(holders.starts[node])..holders.starts[node + 1] {
+      prefetch_paths(forest, holders.nodes[..at])
+      semi = min(semi, least_above(edit forest, holders.nodes[at], node).1)
     }
 
     forest[node].semi = semi
@@ -132,6 +158,17 @@ fn find_dominators(take forest: List<Entry>, take holders: LateHolders) -> List<
   }
 
   dominators
+}
+
+// The last of `upcoming` is next. As a node's turn gets nearer, one more of its ancestors is
+// loaded.
+inline fn prefetch_paths(forest: [Entry], upcoming: [u32]) {
+  if upcoming.size < 2 * lead { return }
+  for depth in 0..4 {
+    var node = upcoming[upcoming.size - 2 * lead + depth * lead / 2]
+    for _ in 0..depth { node = forest[node].ancestor }
+    forest.prefetch(node)
+  }
 }
 
 // Among `start` and its ancestors that come after `current`, returns the node that has the earliest

@@ -1,5 +1,6 @@
 // The report's text. Names come from the snapshot, so they may hold control characters, and each
 // is printed through a function that replaces those.
+import parallel
 import printf
 import unicode
 import ./chains { Chain, Routes, Step }
@@ -12,8 +13,7 @@ pub data Layout { top: Int, fold: Bool, whole_chains: Bool }
 pub type Report { heap: Snapshot, holders: Holders, routes: Routes }
 
 pub fn Report.of(take heap: Snapshot) -> Report {
-  holders = Holders.of(heap)
-  routes = Routes.find(heap)
+  (holders, routes) = parallel.both_complete(() => Holders.of(heap), () => Routes.find(heap))
   Report { heap, holders, routes }
 }
 
