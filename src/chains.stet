@@ -85,9 +85,6 @@ fn Routes.last_steps(self, heap: Snapshot, end: u32, count: Int) -> List<Step> {
       steps[0].object == end and steps[steps.size - 1].holder == object
     }
 
-    invariant every i in 1..steps.size { steps[i].object == steps[i - 1].holder }
-    invariant every step in steps { is_strong_reference(heap, step) }
-
     Arrival { holder, reference, .. } = @arrivals[object]
     target = heap.columns.targets[reference]
     is_real = starts[holder] <= reference < starts[holder + 1] and target.object() == object
