@@ -55,6 +55,13 @@ test "a file with any one bit flipped is refused" {
   }
 }
 
+test "a changed size is caught by the checksum alone" {
+  var file = sealed(body_by_hand())
+  file.store_le32(file.size - 36, 25)
+  expect decode(file) fails :bad_checksum
+  expect decode(sealed(copy file[..file.size - 4])).columns.sizes == [0, 25]
+}
+
 test "a good checksum doesn't excuse bad contents" {
   var dangling = body_by_hand(), garbled = body_by_hand()
   dangling.store_le32(dangling.size - 12, 2)

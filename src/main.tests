@@ -1,5 +1,7 @@
 // These tests run the real main on a simulated machine.
-import server/scenarios { CommandResult, run_command, start_command, write_file }
+import server/scenarios {
+  CommandResult, check_all_or_nothing, run_command, start_command, write_file,
+}
 import ./runtime { Heap }
 import ./sketch
 import ./snapshot { root_set }
@@ -154,6 +156,13 @@ test "a simulated shop's snapshot can be reported on" with scenarios {
   with_tool(() => {
     expect run_command("simulate --out shop --visits 0") == CommandResult {}
     expect run_command("report shop -n 1").stdout.ends_with("  root server  -> Server #1\n")
+  })
+}
+
+test "whatever fails, a saved snapshot is the old one or the new one" with scenarios {
+  with_tool(() => {
+    save("shop", browser().snapshot())
+    check_all_or_nothing("simulate --out shop --visits 0", reads: ["report shop -n 1"])
   })
 }
 
