@@ -15,3 +15,17 @@
 5. The growth of the types adds up to the growth of the live heap.
 6. A damaged snapshot is refused with a reason. It never crashes the command or gives a report.
 7. A heap of millions of objects takes seconds, whatever its shape.
+
+## Other rules
+- Holders with equal retained sizes are listed by object number, and types with equal growth by name.
+- Of several equally short chains, the one whose references come first in the snapshot is shown.
+- A root may be weak, and then it keeps nothing alive.
+- An object's number only means something within its snapshot. Types are matched by name.
+- The types that grew most in bytes come first, so those that shrank come last. Types that didn't
+  change, or don't fit in `--top`, share one row.
+- A share is rounded down. Sizes are never rounded.
+- A control character in a name is printed as U+FFFD.
+- The format holds fewer than 2^31 objects and 2^32 references, and an object is under 4 GiB.
+  `--visits` stops at 100 million so that the shop always fits.
+- `simulate` replaces its output file all at once. With the same `--seed`, fewer visits give an
+  earlier moment of the same run.
