@@ -19,9 +19,14 @@ def save(path, sizes, references):
         labels.extend(range(FLAG, FLAG + len(held)))
         starts.append(len(targets))
 
-    body = b"HEAPSNP1" + struct.pack("<4I", 1, len(sizes), len(targets), 4) + b"Node"
-    body += bytes(4 * len(sizes))
-    body += b"".join(column.tobytes() for column in [array("I", sizes), starts, targets, labels])
+    types = array("I", [0]) * len(sizes)
+    save_columns(path, ["Node"], types, array("I", sizes), starts, targets, labels)
+
+
+def save_columns(path, names, types, sizes, starts, targets, labels):
+    body = b"HEAPSNP1" + struct.pack("<3I", len(names), len(sizes), len(targets))
+    body += b"".join(struct.pack("<I", len(name)) + name.encode() for name in names)
+    body += b"".join(column.tobytes() for column in [types, sizes, starts, targets, labels])
     with open(path, "wb") as file:
         file.write(body + struct.pack("<I", zlib.crc32(body)))
 
