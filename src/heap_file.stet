@@ -15,7 +15,7 @@ import crc
 import cursor { Cursor }
 import ./snapshot { Columns, Flaw, Label, Snapshot, Target }
 
-const magic = "HEAPSNP1"
+pub const magic = "HEAPSNP1"
 
 pub type Damage = not_a_snapshot | truncated | trailing_bytes | bad_checksum | bad_name | flaw(Flaw)
 
@@ -68,18 +68,23 @@ fn read_columns(edit input: Cursor) -> Columns fails Damage {
   object_count = Int(read_number(edit input))
   reference_count = Int(read_number(edit input))
 
-  var names = List<Text>()
-  for _ in 0..name_count {
-    size = read_number(edit input)
-    names.push(read_bytes(edit input, size).utf8() else fail :bad_name)
-  }
-
+  names = read_names(edit input, name_count)
   types = read_bytes(edit input, 4 * object_count).load_le32s(name => name)
   sizes = read_bytes(edit input, 4 * object_count).load_le32s(size => size)
   starts = read_bytes(edit input, 4 * (object_count + 1)).load_le32s(start => start)
   targets = read_bytes(edit input, 4 * reference_count).load_le32s(bits => Target { bits })
   labels = read_bytes(edit input, 4 * reference_count).load_le32s(bits => Label { bits })
   Columns { names, types, sizes, starts, targets, labels }
+}
+
+pub fn read_names(edit input: Cursor, count: Int) -> List<Text> fails Damage {
+  var names = List<Text>()
+  for _ in 0..count {
+    size = read_number(edit input)
+    names.push(read_bytes(edit input, size).utf8() else fail :bad_name)
+  }
+
+  names
 }
 
 fn read_number(edit input: Cursor) -> u32 fails Damage {

@@ -8,7 +8,7 @@ must not panic
 pub const root_set: u32 = 0
 
 // A target and a label each have 31 bits for a number, and a flag above them.
-const flag: u32 = 1 << 31
+pub const flag: u32 = 1 << 31
 pub const max_objects = 1 << 31
 pub const max_references = (1 << 32) - 1
 

@@ -1,0 +1,145 @@
+// A snapshot that stays in its file, and is read a piece at a time by any core.
+//
+// Every piece is checked as it's read, by the rules of `snapshot.is_well_formed`. Its readers add
+// up the checksums, and nothing that they find may be shown until `confirm` has accepted those.
+import cursor
+import io
+import ./checksum { Checksum }
+import ./heap_file { magic }
+import ./snapshot { flag, max_objects }
+
+// The job can't be done in pieces, so it's left to the code that reads a snapshot whole. That code
+// also says what's wrong with a file that's damaged or unreadable.
+pub data Declined {}
+
+// These are in the file's order.
+pub type Column = types | sizes | starts | targets | labels
+
+pub type Stored {
+  file: io.File,
+  as_opened: io.Stat,
+  header: Checksum,  // of all that's before the columns
+  pub readonly names: List<Text>,
+  pub readonly object_count: Int,
+  pub readonly reference_count: Int,
+}
+
+// The magic and the three counts.
+const counts_end = 20
+
+pub fn Stored.open(path: Path) -> Stored fails Declined {
+  {
+    // A pipe can be read only once, so it mustn't even be opened here.
+    if io.stat(path)?.kind != :file { fail Declined {} }
+    file = io.open(path)
+    as_opened = file.stat()
+    counts = file.read_exact(0, counts_end) else fail Declined {}
+    object_count = Int(counts.load_le32(12))
+    reference_count = Int(counts.load_le32(16))
+    if not counts.starts_with(magic) or not 1 <= object_count <= max_objects { fail Declined {} }
+
+    // The names have to fill just what the columns and the checksum leave.
+    names_size = as_opened.size - counts_end - 4 * (3 * object_count + 2 * reference_count + 2)
+    if names_size < 0 { fail Declined {} }
+    name_bytes = file.read_exact(counts_end, names_size) else fail Declined {}
+    var input = cursor.new(name_bytes), header = Checksum {}
+    names = heap_file.read_names(edit input, counts.load_le32(8))
+    if not input.is_at_end() { fail Declined {} }
+
+    header.add(counts)
+    header.add(name_bytes)
+    Stored { file, as_opened, header, names, object_count, reference_count }
+  } catch _ {
+    fail Declined {}
+  }
+}
+
+pub fn Stored.size_of(self, column: Column) -> Int {
+  match column {
+    :types | :sizes => @object_count
+    :starts => @object_count + 1
+    :targets | :labels => @reference_count
+  }
+}
+
+// Some of a column's numbers. Its memory is reused by each read into it.
+pub type Piece { buffer: List<u8> = [], pub readonly size: Size = 0 }
+
+pub fn Piece.new() -> Piece { Piece {} }
+pub fn Piece.bytes(self) -> [u8] { @buffer[..4 * @size] }
+pub fn Piece.at(self, index: Int) -> u32 { number_at(@bytes(), index) }
+
+pub inline fn number_at(bytes: [u8], index: Int) -> u32 { bytes.load_le32(4 * index) }
+
+// Reads the numbers from..to of a column. Starts are only known to be in order within a piece, so
+// each piece of them has to begin with the last of the piece before.
+pub fn Stored.read(self, column: Column, from: Int, to: Int, edit piece: Piece) fails Declined {
+  require 0 <= from <= to
+
+  if to > @size_of(column) { fail Declined {} }
+  piece.size = to - from
+  piece.buffer.grow_to(4 * piece.size, 0)
+  before = Column.all[..Int(column)].sum(earlier => @size_of(earlier)) + from
+  got = @file.read_at(@header.size + 4 * before, edit piece.buffer[..4 * (to - from)]) catch _ {
+    fail Declined {}
+  }
+
+  if got < 4 * piece.size or not @is_valid(column, from, piece.bytes()) { fail Declined {} }
+}
+
+fn Stored.is_valid(self, column: Column, from: Int, bytes: [u8]) -> Bool {
+  if bytes.is_empty() { return true }
+  first = number_at(bytes, 0)
+  last = number_at(bytes, bytes.size / 4 - 1)
+  match column {
+    :types => extremes(bytes, name => name).1 < @names.size
+    :sizes => from > 0 or first == 0
+    :starts => {
+      is_last = from + bytes.size / 4 == @size_of(:starts)
+      (from > 0 or first == 0)
+        and (if is_last { last == @reference_count } else { last <= @reference_count })
+        and is_in_order(bytes)
+    }
+    :targets => {
+      (least, most) = extremes(bytes, target => target % flag)
+      1 <= least and most < @object_count
+    }
+    :labels => extremes(bytes, label => if label < flag { label + 1 } else { 0 }).1 <= @names.size
+  }
+}
+
+simd fn extremes(bytes: [u8], key: fn(u32) -> u32) -> (u32, u32) {
+  var least = u32.max_value(), most = u32(0)
+  for i in 0..bytes.size / 4 {
+    number = key(number_at(bytes, i))
+    least = min(least, number)
+    most = max(most, number)
+  }
+
+  (least, most)
+}
+
+simd fn is_in_order(bytes: [u8]) -> Bool {
+  var any_drop = u32(0)
+  for i in 1..bytes.size / 4 {
+    any_drop |= if number_at(bytes, i - 1) > number_at(bytes, i) { u32(1) } else { 0 }
+  }
+
+  any_drop == 0
+}
+
+// Takes each column's checksum, in order. It declines unless they make the file's own, and the file
+// is as it was when it was opened.
+pub fn Stored.confirm(self, columns: [Checksum]) fails Declined {
+  var whole = @header
+  for column in columns { whole.join(column) }
+  is_intact = {
+    whole.size == @as_opened.size - 4
+      and @file.read_exact(whole.size, 4)?.le32(0) == whole.value
+      and @file.stat() == @as_opened
+  } catch _ {
+    false
+  }
+
+  if not is_intact { fail Declined {} }
+}

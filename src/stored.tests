@@ -1,0 +1,62 @@
+import crc
+import system { FakeDisk }
+import ./sketch
+
+with Fs, Disk, FileInfo, FileControl = FakeDisk.new()
+
+// Returns the five columns, each read as one piece.
+fn read_all(file: [u8]) -> List<List<u32>> {
+  Fs.files["heap"] = copy file
+  heap = Stored.open("heap")
+  var piece = Piece.new(), checksums = List<Checksum>(), columns = List<List<u32>>()
+  for column in Column.all {
+    heap.read(column, 0, heap.size_of(column), edit piece)
+    var checksum = Checksum {}
+    checksum.add(piece.bytes())
+    checksums.push(checksum)
+    columns.push(List.filled_by(piece.size, i => piece.at(i)))
+  }
+
+  heap.confirm(checksums)
+  columns
+}
+
+fn small_file() -> List<u8> {
+  heap_file.encode(sketch.of([24, 8], [(0, 1), (1, 2), (2, 1)], weak: [(0, 2)]).snapshot())
+}
+
+test "the pieces are the snapshot's columns" (seed: u32) {
+  heap = sketch.from_seed(seed).snapshot()
+  columns = heap.columns
+  expect read_all(heap_file.encode(heap)) == [
+    columns.types,
+    columns.sizes,
+    columns.starts,
+    columns.targets.map(target => target.bits),
+    columns.labels.map(label => label.bits),
+  ]
+}
+
+test "a file that's cut short, has more after it or has a flipped bit is declined" {
+  var file = small_file()
+  for size in 0..file.size { expect read_all(file[..size]) fails Declined {} }
+  expect read_all(file + [0]) fails Declined {}
+  for at in 0..file.size {
+    file[at] ^= 1
+    expect read_all(file) fails Declined {}
+    file[at] ^= 1
+  }
+}
+
+test "with a good checksum, it accepts just what the decoder does" {
+  for at in 0..small_file().size - 4 {
+    for byte in [u8(0), 1, 2, 3, 4, 5, 0x80, 0xff] {
+      var file = small_file()
+      file[at] = byte
+      file.store_le32(file.size - 4, crc.crc32(0, file[..file.size - 4]))
+      is_decoded = (heap_file.decode(file).size() > 0) catch _ { false }
+      is_read = (read_all(file).size > 0) catch _ { false }
+      expect is_read == is_decoded
+    }
+  }
+}
