@@ -1,0 +1,107 @@
+// The first pass over a stored snapshot. It divides the objects into *blocks* of neighbors, and
+// finds the *gates*: the objects that a strong reference from another block points to.
+//
+// Every path into a block goes through a gate, so each block can then be worked on by itself.
+import cores
+import masks
+import ./checksum { Checksum }
+import ./grain { Grain }
+import ./snapshot { flag }
+import ./stored { Declined, Piece, Stored, number_at }
+
+// Each part of the search has its own marks, so more parts would cost more than they save.
+const max_parts = 8
+
+pub data Gates {
+  marks: List<u64>,   // a bit for each object. The root set counts as a gate
+  targets: Checksum,  // of the column that they were found in
+}
+
+pub fn Gates.find(heap: Stored, grain: Grain) -> Gates fails Declined {
+  bounds = block_starts(heap, grain)
+  count = heap.reference_count
+  part_count = min(cores.count(), max_parts).clamp(1, count / grain.references + 1)
+  var parts = cores.map(List.filled_by(part_count, k => k), k => {
+    find_in(heap, grain, bounds, count * k / part_count, count * (k + 1) / part_count)
+  })
+
+  var gates = parts.remove(0)
+  gates.marks.parallel_chunks(4096, (first, edit words) => {
+    for part in parts { add_marks(edit words, part.marks[first..first + words.size]) }
+  })
+
+  for part in parts { gates.targets.join(part.targets) }
+  gates.marks[0] |= 1
+  gates
+}
+
+simd fn add_marks(edit words: [u64], more: [u64]) {
+  require more.size == words.size
+
+  for i, word in more { words[i] |= word }
+}
+
+// Returns each block's first reference, and then the number of references.
+fn block_starts(heap: Stored, grain: Grain) -> List<u32> fails Declined {
+  firsts = List.filled_by(heap.object_count.ceil_div(grain.block), block => block * grain.block)
+  var bounds = cores
+    .map(firsts.chunks(256).list(), objects => {
+      var piece = Piece.new()
+      objects.map(object => {
+        heap.read(:starts, object, object + 1, edit piece)
+        piece.at(0)
+      })
+    })
+    .flatten()
+
+  bounds.push(u32(heap.reference_count))
+  if not bounds.is_sorted() { fail Declined {} }
+  bounds
+}
+
+// Finds the gates that the references from..to point to.
+fn find_in(heap: Stored, grain: Grain, bounds: [u32], from: Int, to: Int) -> Gates fails Declined {
+  var marks = List.filled(heap.object_count.ceil_div(64), u64(0)), targets = Checksum {}
+  var piece = Piece.new(), block = 0
+  for first in from..to by grain.references {
+    end = min(first + grain.references, to)
+    heap.read(:targets, first, end, edit piece)
+    targets.add(piece.bytes())
+
+    var at = first
+    while at < end {
+      while bounds[block + 1] <= at { block += 1 }
+      next = min(Int(bounds[block + 1]), end)
+      bytes = piece.bytes()[4 * (at - first)..4 * (next - first)]
+      mark_outside(edit marks, bytes, u32(block * grain.block), u32(grain.block))
+      at = next
+    }
+  }
+
+  Gates { marks, targets }
+}
+
+inline fn leaves_block(target: u32, first: u32, size: u32) -> Bool {
+  (target < flag) & (target -% first >= size)
+}
+
+// Marks each strong target that isn't one of the `size` objects from `first`.
+simd fn mark_outside(edit marks: [u64], targets: [u8], first: u32, size: u32) {
+  var at: Size = 0
+  while at + 256 <= targets.size {
+    group = targets[at..at + 256]
+    var leaving = masks.bitmask_x64(k => leaves_block(number_at(group, k), first, size))
+    while leaving != 0 {
+      target = number_at(group, masks.first_set_bit(leaving))
+      marks[target / 64] |= u64(1) << (target % 64)
+      leaving = masks.clear_first_set_bit(leaving)
+    }
+
+    at += 256
+  }
+
+  for i in at / 4..targets.size / 4 {
+    target = number_at(targets, i)
+    if leaves_block(target, first, size) { marks[target / 64] |= u64(1) << (target % 64) }
+  }
+}
