@@ -67,6 +67,11 @@ pub type Piece { buffer: List<u8> = [], pub readonly size: Size = 0 }
 
 pub fn Piece.new() -> Piece { Piece {} }
 pub fn Piece.bytes(self) -> [u8] { @buffer[..4 * @size] }
+
+// The same, and then `padding` numbers that mean nothing, so that a vector can start at any number.
+pub const padding = 8
+pub fn Piece.padded_bytes(self) -> [u8] { @buffer.first_items(4 * (@size + padding)) }
+
 pub fn Piece.at(self, index: Int) -> u32 { number_at(@bytes(), index) }
 
 pub inline fn number_at(bytes: [u8], index: Int) -> u32 { bytes.load_le32(4 * index) }
@@ -78,7 +83,7 @@ pub fn Stored.read(self, column: Column, from: Int, to: Int, edit piece: Piece) 
 
   if to > @size_of(column) { fail Declined {} }
   piece.size = to - from
-  piece.buffer.grow_to(4 * piece.size, 0)
+  piece.buffer.grow_to(4 * (piece.size + padding), 0)
   before = Column.all[..Int(column)].sum(earlier => @size_of(earlier)) + from
   got = @file.read_at(@header.size + 4 * before, edit piece.buffer[..4 * (to - from)]) catch _ {
     fail Declined {}
