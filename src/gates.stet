@@ -13,8 +13,9 @@ import ./stored { Declined, Piece, Stored, number_at }
 const max_parts = 8
 
 pub data Gates {
-  marks: List<u64>,   // a bit for each object. The root set counts as a gate
-  targets: Checksum,  // of the column that they were found in
+  block_starts: List<u32>,  // each block's first reference, and then the number of references
+  marks: List<u64>,         // a bit for each object. The root set counts as a gate
+  targets: Checksum,        // of the column that they were found in
 }
 
 pub fn Gates.find(heap: Stored, grain: Grain) -> Gates fails Declined {
@@ -25,14 +26,14 @@ pub fn Gates.find(heap: Stored, grain: Grain) -> Gates fails Declined {
     find_in(heap, grain, bounds, count * k / part_count, count * (k + 1) / part_count)
   })
 
-  var gates = parts.remove(0)
-  gates.marks.parallel_chunks(4096, (first, edit words) => {
-    for part in parts { add_marks(edit words, part.marks[first..first + words.size]) }
+  var (marks, targets) = parts.remove(0)
+  marks.parallel_chunks(4096, (first, edit words) => {
+    for part in parts { add_marks(edit words, part.0[first..first + words.size]) }
   })
 
-  for part in parts { gates.targets.join(part.targets) }
-  gates.marks[0] |= 1
-  gates
+  for part in parts { targets.join(part.1) }
+  marks[0] |= 1
+  Gates { block_starts: bounds, marks, targets }
 }
 
 simd fn add_marks(edit words: [u64], more: [u64]) {
@@ -41,7 +42,6 @@ simd fn add_marks(edit words: [u64], more: [u64]) {
   for i, word in more { words[i] |= word }
 }
 
-// Returns each block's first reference, and then the number of references.
 fn block_starts(heap: Stored, grain: Grain) -> List<u32> fails Declined {
   firsts = List.filled_by(heap.object_count.ceil_div(grain.block), block => block * grain.block)
   var bounds = cores
@@ -59,8 +59,9 @@ fn block_starts(heap: Stored, grain: Grain) -> List<u32> fails Declined {
   bounds
 }
 
-// Finds the gates that the references from..to point to.
-fn find_in(heap: Stored, grain: Grain, bounds: [u32], from: Int, to: Int) -> Gates fails Declined {
+// Marks the gates that the references from..to point to.
+fn find_in(heap: Stored, grain: Grain, bounds: [u32], from: Int, to: Int) -> (List<u64>, Checksum)
+    fails Declined {
   var marks = List.filled(heap.object_count.ceil_div(64), u64(0)), targets = Checksum {}
   var piece = Piece.new(), block = 0
   for first in from..to by grain.references {
@@ -78,7 +79,7 @@ fn find_in(heap: Stored, grain: Grain, bounds: [u32], from: Int, to: Int) -> Gat
     }
   }
 
-  Gates { marks, targets }
+  (marks, targets)
 }
 
 inline fn leaves_block(target: u32, first: u32, size: u32) -> Bool {

@@ -13,3 +13,6 @@ pub data Grain {
   // An object is *wide* if it has more references than this.
   wide: Int = 64,
 } where 64 <= block <= max_block and block % 64 == 0 and batch > 0 and references > 0 and wide > 0
+
+// The objects in a batch.
+pub fn Grain.batch_size(self) -> Int { @block * @batch }

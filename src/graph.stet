@@ -1,0 +1,197 @@
+// The second pass over a stored snapshot. It reduces the heap to the graph of its clusters, which
+// is several times smaller, and is all of the heap that's ever in memory.
+import cores
+import masks
+import ./checksum { Checksum }
+import ./clusters { Block, Cluster, Clusters, Merger }
+import ./gates { Gates }
+import ./grain { Grain }
+import ./snapshot { root_set }
+import ./stored { Declined, Piece, Stored, padding }
+
+// Which of 32 objects are heads, and the cluster that the first of those has, or would have.
+data Heads { marks: u32 = 0, first_cluster: u32 = 0 }
+
+// The clusters of a batch's objects. A *run* is some neighbors in a block that have the same one.
+pub data Runs {
+  firsts: List<u64> = [],  // a bit for the first object of each run
+  owners: List<u16> = [],  // each run's cluster, counted from 1 in its block, or 0 for none
+}
+
+// The checksums of the columns that were read.
+pub data Checksums {
+  sizes: Checksum = Checksum {},
+  starts: Checksum = Checksum {},
+  targets: Checksum = Checksum {},
+}
+
+// A batch's clusters are numbered in a row, but the batches come in whatever order they finished.
+pub type Graph {
+  pub readonly grain: Grain,
+  pub readonly clusters: List<Cluster>,  // and one more, to end the last one's references
+  pub readonly counts: List<u16>,
+  pub readonly targets: List<u32>,  // clusters, and then padding
+  pub readonly runs: List<Runs>,    // for each batch
+  pub readonly checksums: Checksums,
+  heads: List<Heads>,
+}
+
+data Batch { number: Int, merged: Clusters, heads: List<u64>, runs: Runs, checksums: Checksums }
+
+// Unless `has_amounts` is true, the sizes aren't read, and every cluster has 0 objects and bytes.
+pub fn Graph.of(heap: Stored, grain: Grain, has_amounts: Bool) -> Graph fails Declined {
+  Graph.behind(Gates.find(heap, grain), heap, grain, has_amounts)
+}
+
+fn Graph.behind(gates: Gates, heap: Stored, grain: Grain, has_amounts: Bool) -> Graph
+    fails Declined {
+  batch_count = heap.object_count.ceil_div(grain.batch_size())
+  var empty = Graph {
+    grain,
+    clusters: [],
+    counts: [],
+    targets: [],
+    runs: List.filled(batch_count, Runs {}),
+    checksums: Checksums {},
+    heads: List.filled(2 * gates.marks.size, Heads {}),
+  }
+
+  // Room that's never used takes no memory.
+  empty.clusters.reserve_exact(heap.object_count + 1)
+  empty.counts.reserve_exact(heap.object_count)
+  empty.targets.reserve_exact(heap.reference_count + padding)
+
+  var (graph, checksums) = cores.fold(
+    List.filled_by(batch_count, number => number),
+    :any_order,
+    (take empty, List.filled(batch_count, Checksums {})),
+    number => Batch.read(heap, grain, gates, number, has_amounts),
+    (edit so_far, take batch) => {
+      so_far.1[batch.number] = batch.checksums
+      so_far.0.add(batch)
+    },
+  )
+
+  for later in checksums {
+    graph.checksums.sizes.join(later.sizes)
+    graph.checksums.starts.join(later.starts)
+    graph.checksums.targets.join(later.targets)
+  }
+
+  // If the file has changed since the first pass, a target may not be a head.
+  if graph.checksums.targets != gates.targets { fail Declined {} }
+
+  heads = graph.heads[..]
+  graph.targets.parallel_chunks(
+    grain.references,
+    (_, edit part) => number_targets(heads, edit part),
+  )
+  graph.clusters.push(Cluster { start: u32(graph.targets.size), bytes: 0 })
+  graph.targets.grow_by(padding, 0)
+  graph
+}
+
+fn Batch.read(heap: Stored, grain: Grain, gates: Gates, number: Int, has_amounts: Bool) -> Batch
+    fails Declined {
+  first = number * grain.batch_size()
+  size = min(grain.batch_size(), heap.object_count - first)
+  var starts = Piece.new(), sizes = Piece.new(), targets = Piece.new(), checksums = Checksums {}
+  heap.read(:starts, first, first + size + 1, edit starts)
+  heap.read(:targets, starts.at(0), starts.at(size), edit targets)
+  if has_amounts { heap.read(:sizes, first, first + size, edit sizes) }
+
+  // The last start is also the next batch's first.
+  checksums.starts.add(starts.bytes()[if number == 0 { 0 } else { 4 }..])
+  checksums.targets.add(targets.bytes())
+  checksums.sizes.add(sizes.bytes())
+
+  var heads = copy gates.marks[first / 64..(first + size).ceil_div(64)]
+  var merger = Merger.new(), merged = Clusters {}, runs = Runs {}
+  for from in 0..size by grain.block {
+    to = min(from + grain.block, size)
+    bounds = gates.block_starts[(first + from) / grain.block..]
+    if starts.at(from) != bounds[0] or starts.at(to) != bounds[1] { fail Declined {} }
+    block = Block {
+      first: u32(first + from),
+      size: to - from,
+      starts: starts.bytes()[4 * from..4 * (to + 1)],
+      sizes: if has_amounts { sizes.bytes()[4 * from..4 * to] } else { sizes.bytes() },
+      targets: targets.padded_bytes()[4 * Int(starts.at(from) - starts.at(0))..],
+      wide: grain.wide,
+    }
+
+    merger.merge(block, edit heads[from / 64..to.ceil_div(64)], edit merged)
+    runs.add(merger.owners[..block.size.round_up(64)])
+  }
+
+  Batch { number, merged, heads, runs, checksums }
+}
+
+// Adds a block, whose size is a multiple of 64.
+simd fn Runs.add(edit self, owners: [u16]) {
+  var count = @owners.size
+  @owners.grow_by(owners.size, 0)
+  edit kept = @owners[..]
+  for at in 0..owners.size by 64 {
+    group = owners[at..at + 64]
+    var firsts = u64(0)
+    if at == 0 {
+      firsts = masks.bitmask_x64(k => k == 0 or group[k] != group[k - 1])
+    } else {
+      before = owners[at - 1..at + 63]
+      firsts = masks.bitmask_x64(k => group[k] != before[k])
+    }
+
+    @firsts.push(firsts)
+    while firsts != 0 {
+      kept[count] = group[masks.first_set_bit(firsts)]
+      count += 1
+      firsts = masks.clear_first_set_bit(firsts)
+    }
+  }
+
+  @owners.truncate(count)
+}
+
+fn Graph.add(edit self, take batch: Batch) {
+  var first_cluster = u32(@clusters.size)
+  edit heads = @heads[batch.number * @grain.batch_size() / 32..]
+  for i in 0..2 * batch.heads.size {
+    marks = u32.wrap(batch.heads[i / 2] >> (32 * (i % 2)))
+    heads[i] = Heads { marks, first_cluster }
+    first_cluster += u32(marks.count_ones())
+  }
+
+  offset = u32(@targets.size)
+  for edit cluster in batch.merged.clusters { cluster.start += offset }
+  @clusters.extend(batch.merged.clusters)
+  @counts.extend(batch.merged.counts)
+  @targets.extend(batch.merged.targets)
+  @runs[batch.number] = take batch.runs
+}
+
+// Replaces each head by its cluster.
+simd fn number_targets(heads: [Heads], edit targets: [u32]) {
+  for edit target in targets { target = first_cluster_from(heads, target) }
+}
+
+inline fn first_cluster_from(heads: [Heads], object: u32) -> u32 {
+  Heads { marks, first_cluster } = heads[object / 32]
+  first_cluster + u32((marks & ((u32(1) << (object % 32)) - 1)).count_ones())
+}
+
+// The number of clusters.
+pub fn Graph.size(self) -> Int { @clusters.size - 1 }
+
+pub fn Graph.root(self) -> u32 { @first_cluster_from(root_set) }
+
+// The cluster of the first head that's at or after `object` in its batch.
+pub fn Graph.first_cluster_from(self, object: u32) -> u32 { first_cluster_from(@heads, object) }
+
+pub fn Graph.is_head(self, object: u32) -> Bool {
+  (@heads[object / 32].marks >> (object % 32)) & 1 == 1
+}
+
+pub inline fn Graph.targets_of(self, cluster: u32) -> [u32] {
+  @targets[@clusters[cluster].start..@clusters[cluster + 1].start]
+}

@@ -1,0 +1,51 @@
+import system { FakeDisk }
+import ./samples
+
+with Fs, Disk, FileInfo, FileControl = FakeDisk.new()
+
+// Each object's cluster, by way of the runs.
+fn cluster_of_each(graph: Graph) -> List<u32?> {
+  var found = List<u32?>()
+  for runs in graph.runs {
+    var run = -1
+    for i in 0..64 * runs.firsts.size {
+      run += Int((runs.firsts[i / 64] >> (i % 64)) & 1)
+      first = graph.first_cluster_from(u32(found.size - found.size % graph.grain.block))
+      found.push(if runs.owners[run] == 0 { none } else { first + runs.owners[run] - 1 })
+    }
+  }
+
+  found
+}
+
+test "the graph has each cluster's amount, and its strong links to heads" (seed: u32) {
+  heap = samples.large_sketch(seed)
+  graph = Graph.of(samples.store(heap.snapshot()), samples.small_grain(seed), true)
+  cluster_of = cluster_of_each(graph)
+  expect cluster_of[0] == graph.root()
+
+  var bytes = List.filled(graph.size(), 0), targets = List.filled(graph.size(), List<u32>())
+  for i, thing in heap.things {
+    if cluster_of[i + 1] is some(cluster) { bytes[cluster] += thing.size }
+  }
+
+  for link in heap.links {
+    if link.strength is :weak { continue }
+    from = cluster_of[link.from] else continue
+    to = cluster_of[link.to] else panic("a cluster refers to garbage")
+    if graph.is_head(u32(link.to)) { targets[from].push(to) } else { expect from == to }
+  }
+
+  for cluster in u32(0)..u32(graph.size()) {
+    expect graph.clusters[cluster].bytes == bytes[cluster]
+    expect graph.counts[cluster] == cluster_of.count(other => other == cluster)
+    expect graph.targets_of(cluster).sorted() == targets[cluster].sorted()
+  }
+}
+
+test "references that change between the two passes are declined" {
+  heap = samples.store(samples.large_sketch(1).snapshot())
+  gates = Gates.find(heap, Grain {})
+  Fs.files["heap"][Fs.files["heap"].size - 8 - 4 * heap.reference_count + 3] ^= 0x80
+  expect Graph.behind(gates, heap, Grain {}, true) fails Declined {}
+}
