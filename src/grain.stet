@@ -10,9 +10,19 @@ pub data Grain {
   batch: Int = 16,
   // The references that a core takes at once, where they needn't be those of whole blocks.
   references: Int = 32_768,
+  // The clusters that a core takes at once in a search, and how many such shares make a round.
+  clusters: Int = 1024,
+  shares: Int = 64,
   // An object is *wide* if it has more references than this.
   wide: Int = 64,
-} where 64 <= block <= max_block and block % 64 == 0 and batch > 0 and references > 0 and wide > 0
+}
+  where 64 <= block <= max_block
+    and block % 64 == 0
+    and batch > 0
+    and references > 0
+    and wide > 0
+    and clusters > 0
+    and shares > 0
 
 // The objects in a batch.
 pub fn Grain.batch_size(self) -> Int { @block * @batch }

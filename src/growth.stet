@@ -14,14 +14,17 @@ pub fn census(heap: Snapshot) -> Census {
     amounts[columns.types[object]].add(Amount { objects: 1, bytes: columns.sizes[object] })
   })
 
-  var by_name = Census()
+  by_name(columns.names, amounts)
+}
+
+// `amounts` has the live objects of each type, by the number of its name.
+pub fn by_name(names: [Text], amounts: [Amount]) -> Census {
+  var types = Census()
   for i, amount in amounts {
-    if amount.objects > 0 {
-      by_name.get_or_insert(columns.names[i], Amount {}).add(amount)
-    }
+    if amount.objects > 0 { types.get_or_insert(names[i], Amount {}).add(amount) }
   }
 
-  by_name
+  types
 }
 
 pub data Change { type_name: Text, before: Amount, after: Amount }

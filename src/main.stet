@@ -2,11 +2,13 @@
 import cli
 import io
 import system
-import ./growth
+import ./growth { Census }
 import ./heap_file
+import ./quick
 import ./report { Layout, Report }
 import ./shop
 import ./snapshot { Snapshot }
+import ./stored { Stored }
 
 // Shows which objects in a heap snapshot keep the most memory alive.
 type Command =
@@ -49,9 +51,13 @@ fn load(file: cli.File) -> Snapshot {
   }
 }
 
+fn census(file: cli.File) -> Census {
+  quick.census(Stored.open(file.path())) catch _ { growth.census(load(file)) }
+}
+
 fn print_report(file: cli.File, options: ReportOptions) {
   // The earlier snapshot is reduced to its census first, so only one heap is in memory at a time.
-  earlier = options.since.map(since => growth.census(load(since)))
+  earlier = options.since.map(since => census(since))
   heap = load(file)
   changes = earlier.map(before => growth.compare(before, growth.census(heap)))
   findings = Report.of(heap)

@@ -18,6 +18,8 @@ pub fn small_grain(seed: u32) -> Grain {
     block: 64 * rng.between(1, 2),
     batch: rng.between(1, 3),
     references: rng.between(1, 200),
+    clusters: rng.between(1, 40),
+    shares: rng.between(1, 4),
     wide: rng.between(1, 12),
   }
 }
