@@ -28,15 +28,24 @@ pub data Checksums {
 // A batch's clusters are numbered in a row, but the batches come in whatever order they finished.
 pub type Graph {
   pub readonly grain: Grain,
+  pub readonly has_amounts: Bool,
   pub readonly clusters: List<Cluster>,  // and one more, to end the last one's references
   pub readonly counts: List<u16>,
   pub readonly targets: List<u32>,  // clusters, and then padding
   pub readonly runs: List<Runs>,    // for each batch
   pub readonly checksums: Checksums,
+  pub readonly bytes: Int = 0,  // of all the clusters
   heads: List<Heads>,
 }
 
-data Batch { number: Int, merged: Clusters, heads: List<u64>, runs: Runs, checksums: Checksums }
+data Batch {
+  number: Int,
+  bytes: Int,
+  merged: Clusters,
+  heads: List<u64>,
+  runs: Runs,
+  checksums: Checksums,
+}
 
 // Unless `has_amounts` is true, the sizes aren't read, and every cluster has 0 objects and bytes.
 pub fn Graph.of(heap: Stored, grain: Grain, has_amounts: Bool) -> Graph fails Declined {
@@ -48,6 +57,7 @@ fn Graph.behind(gates: Gates, heap: Stored, grain: Grain, has_amounts: Bool) -> 
   batch_count = heap.object_count.ceil_div(grain.batch_size())
   var empty = Graph {
     grain,
+    has_amounts,
     clusters: [],
     counts: [],
     targets: [],
@@ -124,7 +134,14 @@ fn Batch.read(heap: Stored, grain: Grain, gates: Gates, number: Int, has_amounts
     runs.add(merger.owners[..block.size.round_up(64)])
   }
 
-  Batch { number, merged, heads, runs, checksums }
+  Batch {
+    number,
+    bytes: merged.clusters.sum(cluster => Int(cluster.bytes)),
+    merged,
+    heads,
+    runs,
+    checksums,
+  }
 }
 
 // Adds a block, whose size is a multiple of 64.
@@ -167,6 +184,7 @@ fn Graph.add(edit self, take batch: Batch) {
   @clusters.extend(batch.merged.clusters)
   @counts.extend(batch.merged.counts)
   @targets.extend(batch.merged.targets)
+  @bytes += batch.bytes
   @runs[batch.number] = take batch.runs
 }
 
@@ -190,6 +208,20 @@ pub fn Graph.first_cluster_from(self, object: u32) -> u32 { first_cluster_from(@
 
 pub fn Graph.is_head(self, object: u32) -> Bool {
   (@heads[object / 32].marks >> (object % 32)) & 1 == 1
+}
+
+pub fn Graph.head_of(self, cluster: u32) -> u32 {
+  for batch, heads in @heads.chunks(@grain.batch_size() / 32) {
+    at = heads.partition_point(some_heads => some_heads.first_cluster <= cluster) - 1
+    Heads { marks, first_cluster } = heads.get(at) else continue
+    if cluster - first_cluster >= marks.count_ones() { continue }
+
+    var rest = u64(marks)
+    for _ in first_cluster..cluster { rest = masks.clear_first_set_bit(rest) }
+    return u32(batch * @grain.batch_size() + 32 * at + masks.first_set_bit(rest))
+  }
+
+  panic("there's no such cluster")
 }
 
 pub inline fn Graph.targets_of(self, cluster: u32) -> [u32] {

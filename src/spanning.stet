@@ -1,4 +1,5 @@
 // Finds the live clusters, and a tree of references that spans them, by a breadth-first search.
+import parallel
 import ./frontier { Edge, Edges }
 import ./graph { Graph }
 
@@ -7,14 +8,23 @@ pub type Spanning {
   // The live clusters, from the root set's on. A *place* is an index into this list.
   pub readonly order: List<u32>,
   pub readonly parents: List<u32>,  // for each place but 0, an earlier one. They never decrease
+  // For each place, the bytes of its subtree, in `unit`s. Each cluster is rounded up past its
+  // bytes, so it's heavier than its children. This is empty if the graph has no amounts.
+  pub readonly weights: List<u32>,
+  pub readonly unit: Int,
   count: Size,
 }
 
 pub fn Spanning.of(graph: Graph) -> Spanning {
+  // This leaves room in a u32 for the rounding.
+  shift = u64(graph.bytes / ((1 << 32) - 1 - graph.size())).bit_width()
+  var weights = List.filled(if graph.has_amounts { graph.size() } else { 0 }, u32(0))
   var tree = Spanning {
     alive: List.filled(graph.size().ceil_div(64), 0),
     order: List.filled(graph.size() + 1, 0),
     parents: List.filled(graph.size() + 1, 0),
+    weights: [],
+    unit: 1 << shift,
     count: 0,
   }
 
@@ -23,6 +33,7 @@ pub fn Spanning.of(graph: Graph) -> Spanning {
   var shares = List.filled(graph.grain.shares, Edges.new()), done = 0
   while done < tree.count {
     if tree.count - done < share {
+      if graph.has_amounts { weights[done] = own_weight(graph, tree.order[done], shift) }
       tree.visit_targets(graph.targets_of(tree.order[done]), u32(done))
       done += 1
       continue
@@ -31,8 +42,14 @@ pub fn Spanning.of(graph: Graph) -> Spanning {
     waiting = tree.order[done..tree.count].first_items(share * shares.size)
     used = waiting.size.ceil_div(share)
     alive = tree.alive[..]
-    shares[..used].parallel_each((k, edit edges) => {
-      list_unseen(graph, alive, waiting.chunk_up_to(k, share), done + k * share, edit edges)
+    edit waiting_weights = weights[min(done, weights.size)..].first_items(waiting.size)
+    parallel.each_index(used, k => {
+      clusters = waiting.chunk_up_to(k, share)
+      list_unseen(graph, alive, clusters, done + k * share, edit shares[k])
+      if not graph.has_amounts { return }
+      for i, edit weight in waiting_weights.chunk_up_to(k, share) {
+        weight = own_weight(graph, clusters[i], shift)
+      }
     })
 
     done += waiting.size
@@ -41,7 +58,14 @@ pub fn Spanning.of(graph: Graph) -> Spanning {
 
   tree.order.truncate(tree.count)
   tree.parents.truncate(tree.count)
+  weights.truncate(tree.count)
+  for place in reverse 1..weights.size { weights[tree.parents[place]] += weights[place] }
+  tree.weights = weights
   tree
+}
+
+inline fn own_weight(graph: Graph, cluster: u32, shift: Int) -> u32 {
+  u32((Int(graph.clusters[cluster].bytes) >> shift) + 1)
 }
 
 simd fn list_unseen(

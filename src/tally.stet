@@ -41,7 +41,7 @@ pub fn Tally.of(heap: Stored, graph: Graph, alive: [u64]) -> Tally fails Decline
   }
 
   earlier = graph.checksums
-  if earlier.sizes.size > 0 and earlier.sizes != whole.sizes { fail Declined {} }
+  if graph.has_amounts and earlier.sizes != whole.sizes { fail Declined {} }
   heap.confirm([whole.types, whole.sizes, earlier.starts, earlier.targets, whole.labels])
   take whole.tally
 }
