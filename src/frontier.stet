@@ -12,7 +12,8 @@ pub const lead = 16
 pub data Edge { target: u32, tag: u32 }
 
 // Its memory is reused by each listing.
-pub type Edges { buffer: List<Edge> = [], count: Size = 0 }
+// the count before `retain`
+pub type Edges { buffer: List<Edge> = [], count: Size = 0, pub readonly listed: Int = 0 }
 
 pub fn Edges.new() -> Edges { Edges {} }
 pub fn Edges.all(self) -> [Edge] { @buffer[..@count] }
@@ -45,6 +46,13 @@ pub inline fn Edges.add(edit self, graph: Graph, clusters: [u32], tag_of: fn(Int
   @count = count
 }
 
+pub fn Edges.add_targets(edit self, targets: [u32], tag: u32) {
+  @buffer.grow_to(@count + targets.size, Edge { target: 0, tag: 0 })
+  edit added = @buffer[@count..@count + targets.size]
+  for i, target in targets { added[i] = Edge { target, tag } }
+  @count += targets.size
+}
+
 inline fn copy_edges(targets: [u32], from: Int, tag: u32, edit edges: [Edge], to: Int) {
   source = targets[from..from + padding]
   edit copies = edges[to..to + padding]
@@ -62,5 +70,6 @@ pub inline fn Edges.retain(edit self, prepare: fn(u32), is_wanted: fn(Edge) -> B
     kept += Int(is_wanted(edge))
   }
 
+  @listed = @count
   @count = kept
 }

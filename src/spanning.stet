@@ -64,6 +64,15 @@ pub fn Spanning.of(graph: Graph) -> Spanning {
   tree
 }
 
+// The first place of its children, and the one after the last.
+pub fn Spanning.children(self, place: u32) -> (Int, Int) {
+  parents = @parents[1..]
+  (
+    1 + parents.partition_point(parent => parent < place),
+    1 + parents.partition_point(parent => parent <= place),
+  )
+}
+
 inline fn own_weight(graph: Graph, cluster: u32, shift: Int) -> u32 {
   u32((Int(graph.clusters[cluster].bytes) >> shift) + 1)
 }
