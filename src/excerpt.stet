@@ -1,0 +1,122 @@
+// A small snapshot that has only the shortest chains to some objects of a stored one.
+//
+// Every chain to an object passes through its dominator. So the first of its shortest chains is
+// the dominator's, and then the first of the shortest from there. That's usually a single step.
+import ./pages { Pages }
+import ./runtime
+import ./snapshot { Label, Snapshot, Target, root_set }
+import ./spanning { has }
+import ./stored { Declined }
+
+// Loads are started this many steps early.
+const lead = 8
+
+pub data Excerpt {
+  heap: Snapshot,
+  numbers: List<u32>,  // for each of its objects, the number that it has in the stored snapshot
+}
+
+// How a search got to an object. `from` is its holder's place in the queue.
+data Visit { object: u32, from: u32, reference: u32 }
+
+data Step { holder: u32, reference: u32 }
+
+type Search {
+  is_seen: List<u64>,
+  is_wanted: List<u64>,
+  queue: List<Visit> = [],
+  work_left: Int,
+  steps: Map<u32, Step> = Map(),  // the last step of the chain to each object that's on one
+}
+
+// `dominated` has the objects to find, by their nearest dominators. Each of those is the root set,
+// or is to be found too.
+pub fn Excerpt.of(edit pages: Pages, dominated: Map<u32, List<u32>>) -> Excerpt fails Declined {
+  words = pages.heap.object_count.ceil_div(64)
+
+  // Searches from many dominators could each cover the same shared objects.
+  work_left = 2 * pages.heap.reference_count + 1_000_000
+  var search = Search {
+    is_seen: List.filled(words, 0),
+    is_wanted: List.filled(words, 0),
+    work_left,
+  }
+
+  for dominator, objects in dominated { search.find(edit pages, dominator, objects) }
+  copy_steps(edit pages, search.steps)
+}
+
+inline fn flip(edit marks: [u64], object: u32) { marks[object / 64] ^= u64(1) << (object % 64) }
+
+// Searches breadth first, until it has come to all of the objects.
+fn Search.find(edit self, edit pages: Pages, start: u32, objects: [u32]) fails Declined {
+  for object in objects { flip(edit @is_wanted, object) }
+  flip(edit @is_seen, start)
+  @queue = [Visit { object: start, from: 0, reference: 0 }]
+
+  var head = 0, missing = objects.size
+  while missing > 0 {
+    // The queue can only run out if the file has changed.
+    if head == @queue.size or @work_left < 0 { fail Declined {} }
+    if head + 2 * lead < @queue.size {
+      pages.prefetch(:starts, @queue[head + 2 * lead].object)
+      pages.prefetch(:targets, pages.get(:starts, @queue[head + lead].object))
+    }
+
+    (first, end) = pages.references(@queue[head].object)
+    for reference in first..end {
+      @work_left -= 1
+      target = Target { bits: pages.get(:targets, reference) }
+      object = target.object()
+      if target.is_weak() or has(@is_seen, object) { continue }
+
+      flip(edit @is_seen, object)
+      @queue.push(Visit { object, from: u32(head), reference: u32(reference) })
+      if has(@is_wanted, object) {
+        @keep_chain_to_last()
+        missing -= 1
+        if missing == 0 { break }
+      }
+    }
+
+    head += 1
+  }
+
+  for object in objects { flip(edit @is_wanted, object) }
+  for visit in @queue { flip(edit @is_seen, visit.object) }
+}
+
+fn Search.keep_chain_to_last(edit self) {
+  var at = @queue.size - 1
+  while at > 0 and not @steps.has(@queue[at].object) {
+    Visit { object, from, reference } = @queue[at]
+    @steps[object] = Step { holder: @queue[from].object, reference }
+    at = from
+  }
+}
+
+// The search isn't proved, so each step that it recorded is checked against the stored snapshot.
+fn copy_steps(edit pages: Pages, steps: Map<u32, Step>) -> Excerpt fails Declined {
+  var heap = runtime.Heap.new(), copies = Map.of_pairs([(root_set, root_set)])
+  for object, _ in steps {
+    name = pages.get(:types, object)
+    size = pages.get(:sizes, object)
+    copies[object] = heap.allocate(pages.heap.names[name], size)
+  }
+
+  for object, Step { holder, reference } in steps {
+    (first, end) = pages.references(holder)
+    is_real = first <= reference < end
+      and pages.get(:targets, reference) == Target.new(object, :strong).bits
+    if not is_real { panic("a chain has a step that isn't a strong reference") }
+
+    label = Label { bits: pages.get(:labels, reference) }
+    if label.is_element() {
+      heap.add_element(copies[holder], label.number(), copies[object])
+    } else {
+      heap.add_field(copies[holder], pages.heap.names[label.number()], copies[object])
+    }
+  }
+
+  Excerpt { heap: heap.snapshot(), numbers: copies.keys() }
+}

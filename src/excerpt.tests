@@ -1,0 +1,40 @@
+import system { FakeDisk }
+import ./chains { Routes }
+import ./holders { Holders }
+import ./samples
+
+with Fs, Disk, FileInfo, FileControl = FakeDisk.new()
+
+// Each step's object, and its label. A sketch gives every reference a label of its own.
+fn chain_to(heap: Snapshot, object: u32, number_of: fn(u32) -> u32) -> List<(u32, Text)> {
+  Routes.find(heap).chain(heap, object, true).head.map(step => {
+    label = heap.columns.labels[step.reference]
+    place = if label.is_element() { "{label.number()}" } else { heap.columns.names[label.number()] }
+    (
+      number_of(step.object),
+      "{place} {heap.type_name(step.object)} {heap.columns.sizes[step.object]}",
+    )
+  })
+}
+
+test "an excerpt has the same chains as the whole snapshot" (seed: u32, choices: [u16; 4]) {
+  heap = samples.large_sketch(seed).snapshot()
+  plain = Holders.of(heap)
+  var dominated = Map<u32, List<u32>>()
+  for choice in choices {
+    var object = u32(Int(choice) % heap.size())
+    while plain.get(object) is some(holder) {
+      dominated.get_or_insert(holder.dominator, []).push_unique(object)
+      object = holder.dominator
+    }
+  }
+
+  stored = samples.store(heap)
+  var pages = Pages.of(stored)
+  excerpt = Excerpt.of(edit pages, dominated)
+  for object in dominated.values().flatten() {
+    copied = u32(excerpt.numbers.find(object) else panic("an object is missing"))
+    expect chain_to(excerpt.heap, copied, at => excerpt.numbers[at])
+      == chain_to(heap, object, at => at)
+  }
+}
