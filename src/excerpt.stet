@@ -99,9 +99,8 @@ fn Search.keep_chain_to_last(edit self) {
 fn copy_steps(edit pages: Pages, steps: Map<u32, Step>) -> Excerpt fails Declined {
   var heap = runtime.Heap.new(), copies = Map.of_pairs([(root_set, root_set)])
   for object, _ in steps {
-    name = pages.get(:types, object)
-    size = pages.get(:sizes, object)
-    copies[object] = heap.allocate(pages.heap.names[name], size)
+    name = pages.type_name(object)
+    copies[object] = heap.allocate(name, pages.get(:sizes, object))
   }
 
   for object, Step { holder, reference } in steps {

@@ -13,6 +13,8 @@ pub data Grain {
   // The clusters that a core takes at once in a search, and how many such shares make a round.
   clusters: Int = 1024,
   shares: Int = 64,
+  // The clusters that are opened at first, beyond a few for each holder that's asked for.
+  spare_clusters: Size = 24,
   // An object is *wide* if it has more references than this.
   wide: Int = 64,
 }

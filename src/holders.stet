@@ -39,7 +39,7 @@ fn Holders.at(self, node: Int) -> Holder {
 }
 
 // More bytes come first, and then the lower object number.
-fn ranks_below(a: Holder, b: Holder) -> Bool {
+pub fn ranks_below(a: Holder, b: Holder) -> Bool {
   a.retained.bytes < b.retained.bytes
     or (a.retained.bytes == b.retained.bytes and a.object > b.object)
 }

@@ -55,16 +55,24 @@ fn census(file: cli.File) -> Census {
   quick.census(Stored.open(file.path())) catch _ { growth.census(load(file)) }
 }
 
+// Also returns the census, unless that isn't wanted and would take extra work.
+fn examine(file: cli.File, layout: Layout, wants_census: Bool) -> (Report, Census) {
+  quick.examine(Stored.open(file.path()), layout) catch _ {
+    heap = load(file)
+    types = if wants_census { growth.census(heap) } else { Census() }
+    (Report.of(heap, layout), types)
+  }
+}
+
 fn print_report(file: cli.File, options: ReportOptions) {
   // The earlier snapshot is reduced to its census first, so only one heap is in memory at a time.
   earlier = options.since.map(since => census(since))
-  heap = load(file)
-  changes = earlier.map(before => growth.compare(before, growth.census(heap)))
-  findings = Report.of(heap)
   layout = Layout { top: options.top, fold: options.fold, whole_chains: options.whole_chains }
+  (findings, later) = examine(file, layout, wants_census: earlier is not none)
+  changes = earlier.map(before => growth.compare(before, later))
 
   io.with_stdout(add => {
-    findings.write(layout, add)
+    findings.write(add)
     if changes is some(by_type) { add(report.growth_table(by_type, options.top)) }
   }) catch e {
     fail Failure { exit_code: exit_unwritable, message: "the report is incomplete: {e.text()}" }

@@ -3,6 +3,7 @@ import system { FakeDisk }
 import ./heap_file
 import ./samples
 import ./shop
+import ./snapshot { Snapshot }
 
 with Fs, Disk, FileInfo, FileControl = FakeDisk.new()
 
@@ -14,6 +15,31 @@ test "the census is the plain way's" (seed: u32) {
 test "the shop's census is the plain way's" {
   heap = shop.run(7000, 1)
   expect census(samples.store(heap)) == growth.census(heap)
+}
+
+fn text_of(findings: Report) -> Text {
+  var text = List<u8>()
+  findings.write(piece => text.extend(piece))
+  text.utf8_lossy()
+}
+
+// A heap that fits in a skeleton is never declined.
+fn expect_plain_answers(heap: Snapshot, layout: Layout, grain: Grain) {
+  (findings, types) = examine(samples.store(heap), layout, grain)
+  expect text_of(findings) == text_of(Report.of(heap, layout))
+  expect types == growth.census(heap)
+}
+
+test "the report is the plain way's" (seed: u32, top: u8, fold: Bool, whole_chains: Bool) {
+  heap = samples.large_sketch(seed).snapshot()
+  for count in [1, 2, 3, 10, Int(top) + 1] {
+    expect_plain_answers(heap, Layout { top: count, fold, whole_chains }, samples.small_grain(seed))
+  }
+}
+
+test "the shop's report is the plain way's" {
+  layout = Layout { top: 10, fold: each(false, true), whole_chains: false }
+  expect_plain_answers(shop.run(3000, 1), layout, Grain {})
 }
 
 fn census_of_file(file: [u8], seed: u32) -> Census? {

@@ -4,56 +4,84 @@ import parallel
 import printf
 import unicode
 import ./chains { Chain, Routes, Step }
+import ./excerpt { Excerpt }
 import ./growth { Change }
 import ./holders { Amount, Holder, Holders }
 import ./snapshot { Snapshot, root_set }
 
 pub data Layout { top: Int, fold: Bool, whole_chains: Bool }
 
-pub type Report { heap: Snapshot, holders: Holders, routes: Routes }
+pub type Report {
+  layout: Layout,
+  everything: Amount,  // alive or not
+  alive: Amount,
+  biggest: List<Holder>,
+  heap: Snapshot,              // it has at least the chains to the biggest holders
+  numbers: List<u32>? = none,  // if the heap is an excerpt, each object's number in the whole
+  routes: Routes,
+}
 
-pub fn Report.of(take heap: Snapshot) -> Report {
+// The plain way to a report, which finds every object's dominator.
+pub fn Report.of(take heap: Snapshot, layout: Layout) -> Report {
   (holders, routes) = parallel.both_complete(() => Holders.of(heap), () => Routes.find(heap))
-  Report { heap, holders, routes }
+  biggest = holders.biggest(layout.top, holder => not (layout.fold and holder.is_inner_link(heap)))
+  everything = Amount { objects: heap.size() - 1, bytes: heap.columns.sizes.sum(size => Int(size)) }
+  Report { layout, everything, alive: holders.total(), biggest, heap, routes }
+}
+
+// The holders have the numbers of the whole snapshot.
+pub fn Report.of_excerpt(
+  take excerpt: Excerpt,
+  layout: Layout,
+  everything: Amount,
+  alive: Amount,
+  holders: [Holder],
+) -> Report {
+  Excerpt { heap, numbers } = take excerpt
+  var copies = Map<u32, u32>()
+  for copied, object in numbers { copies[object] = u32(copied) }
+  biggest = holders.map(holder => {
+    Holder { ..holder, object: copies[holder.object], dominator: copies[holder.dominator] }
+  })
+
+  routes = Routes.find(heap)
+  Report { layout, everything, alive, biggest, heap, numbers, routes }
 }
 
 // Passes the text to `add` a piece at a time, since it may be longer than the snapshot.
-pub fn Report.write<E>(self, layout: Layout, add: fn([u8]) fails E) {
+pub fn Report.write<E>(self, add: fn([u8]) fails E) {
   add(@summary())
-  biggest =
-    @holders.biggest(layout.top, holder => not (layout.fold and holder.is_inner_link(@heap)))
-  if biggest.is_empty() { return }
+  if @biggest.is_empty() { return }
 
-  remark = if layout.fold { ", without the inner links of lists and trees" } else { "" }
-  add("\nBiggest holders{remark}\n{@holder_table(biggest)}\nShortest chains from a root\n")
-  for i, holder in biggest {
+  remark = if @layout.fold { ", without the inner links of lists and trees" } else { "" }
+  add("\nBiggest holders{remark}\n{@holder_table()}\nShortest chains from a root\n")
+  for i, holder in @biggest {
     if i > 0 { add("\n") }
     add("{i + 1}. {printf.replace_control_chars(@describe(holder.object))}\n")
-    add(@chain_table(@routes.chain(@heap, holder.object, layout.whole_chains)))
+    add(@chain_table(@routes.chain(@heap, holder.object, @layout.whole_chains)))
   }
 }
 
 fn Report.summary(self) -> Text {
-  alive = @holders.total()
   garbage = Amount {
-    objects: @heap.size() - 1 - alive.objects,
-    bytes: @heap.columns.sizes.sum(size => Int(size)) - alive.bytes,
+    objects: @everything.objects - @alive.objects,
+    bytes: @everything.bytes - @alive.bytes,
   }
 
-  "Alive:   {amount_text(alive)}\nGarbage: {amount_text(garbage)}\n"
+  "Alive:   {amount_text(@alive)}\nGarbage: {amount_text(garbage)}\n"
 }
 
 fn amount_text(amount: Amount) -> Text {
   "{amount.bytes.with_noun("byte")} in {amount.objects.with_noun("object")}"
 }
 
-fn Report.holder_table(self, biggest: [Holder]) -> Text {
+fn Report.holder_table(self) -> Text {
   var rows: List<List<Text>> = [["", "retained", "share", "objects", "own", "holder", "dominator"]]
-  for i, holder in biggest {
+  for i, holder in @biggest {
     rows.push([
       "{i + 1}.",
       holder.retained.bytes.with_commas(),
-      percentage(holder.retained.bytes, @holders.total().bytes),
+      percentage(holder.retained.bytes, @alive.bytes),
       holder.retained.objects.with_commas(),
       Int(@heap.columns.sizes[holder.object]).with_commas(),
       @describe(holder.object),
@@ -94,7 +122,10 @@ fn Report.step_row(self, step: Step) -> List<Text> {
   ["", if step.holder == root_set { "root {place}" } else { place }, "-> {@describe(step.object)}"]
 }
 
-fn Report.describe(self, object: u32) -> Text { "{@heap.type_name(object)} #{object}" }
+fn Report.describe(self, object: u32) -> Text {
+  number = if @numbers is some(numbers) { numbers[object] } else { object }
+  "{@heap.type_name(object)} #{number}"
+}
 
 // Lists up to `top` of the types that changed. One row has all the rest, so the columns add up.
 pub fn growth_table(changes: [Change], top: Int) -> Text {

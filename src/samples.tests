@@ -20,6 +20,7 @@ pub fn small_grain(seed: u32) -> Grain {
     references: rng.between(1, 200),
     clusters: rng.between(1, 40),
     shares: rng.between(1, 4),
+    spare_clusters: rng.below(3),
     wide: rng.between(1, 12),
   }
 }
