@@ -2,10 +2,10 @@
 //
 // Every chain to an object passes through its dominator. So the first of its shortest chains is
 // the dominator's, and then the first of the shortest from there. That's usually a single step.
+import ./frontier { has }
 import ./pages { Pages }
 import ./runtime
 import ./snapshot { Label, Snapshot, Target, root_set }
-import ./spanning { has }
 import ./stored { Declined }
 
 // Loads are started this many steps early.

@@ -1,75 +1,93 @@
-// Lists the references of many clusters at once, so that their cache misses overlap.
+// Lists the references of a set of clusters, for the searches of the graph.
 //
-// The searches of the graph all work in the same way. Each core lists the references of its share
-// of the queue, and keeps those that may change something. One core then makes the changes.
+// A search keeps its frontier as a bit for each cluster, and the cores share it out in *stripes*.
+// Taking the clusters in order reads the graph in order, which is several times faster.
+import masks
 import ./graph { Graph }
 import ./stored { padding }
 
 // Loads are started this many steps early.
 pub const lead = 16
 
-// A reference's target, and what the search knows of its holder.
-pub data Edge { target: u32, tag: u32 }
+// The most edges that are passed on at once.
+const group_size = 1024
 
-// Its memory is reused by each listing.
-// the count before `retain`
-pub type Edges { buffer: List<Edge> = [], count: Size = 0, pub readonly listed: Int = 0 }
+// A reference's target in the low half, and what the search knows of its holder in the high half.
+pub type Edge = u64
 
-pub fn Edges.new() -> Edges { Edges {} }
-pub fn Edges.all(self) -> [Edge] { @buffer[..@count] }
-pub fn Edges.clear(edit self) { @count = 0 }
+pub inline fn edge(target: u32, tag: u32) -> Edge { (u64(tag) << 32) | target }
+pub inline fn target_of(edge: Edge) -> u32 { u32.wrap(edge) }
+pub inline fn tag_of(edge: Edge) -> u32 { u32(edge >> 32) }
 
-// Adds the references of `clusters`. Those of clusters[i] have the tag `tag_of(i)`.
-pub inline fn Edges.add(edit self, graph: Graph, clusters: [u32], tag_of: fn(Int) -> u32) {
-  records = graph.clusters[..]
-  targets = graph.targets[..]
-  var count = @count
+pub inline fn has(marks: [u64], index: u32) -> Bool { (marks[index / 64] >> (index % 64)) & 1 == 1 }
+pub inline fn add(edit marks: [u64], index: u32) { marks[index / 64] |= u64(1) << (index % 64) }
+
+pub simd fn count(marks: [u64]) -> Int { marks.sum(word => word.count_ones()) }
+
+// Replaces `found` by the indexes of the set bits. The first word's lowest bit has index `first`.
+pub simd fn list_bits(words: [u64], first: Int, edit found: List<u32>) {
+  found.clear()
+  found.grow_to(count(words), 0)
+  edit indexes = found[..]
+  var at: Size = 0
+  for i, word in words {
+    var rest = word
+    while rest != 0 {
+      indexes[at] = u32(first + 64 * i + masks.first_set_bit(rest))
+      at += 1
+      rest = masks.clear_first_set_bit(rest)
+    }
+  }
+}
+
+// Passes the references of `clusters` to `handle`, a group at a time.
+pub inline fn each_group(
+  graph: Graph,
+  clusters: [u32],
+  tag_for: fn(u32) -> u32,
+  handle: fn(edit [Edge]),
+) {
+  (records, targets) = (graph.clusters[..], graph.targets[..])
+  var group = [Edge(0); group_size + padding], size: Size = 0
   for i, cluster in clusters {
-    if i + 2 * lead < clusters.size { records.prefetch(clusters[i + 2 * lead]) }
-    if i + lead < clusters.size { targets.prefetch(records[clusters[i + lead]].start) }
+    if i + 2 * lead < clusters.size {
+      records.prefetch(Int(clusters[i + 2 * lead]) + 1)
+      upcoming = Int(records[clusters[i + lead]].start)
+      targets.prefetch(upcoming)
+      targets.prefetch(upcoming + padding - 1)
+    }
 
     // Copying a fixed number saves a branch that can't be predicted.
-    (start, end) = (Int(records[cluster].start), Int(records[cluster + 1].start))
-    tag = tag_of(i)
-    if count + end - start + padding > @buffer.size {
-      @buffer.grow_to(2 * count + end - start + padding, Edge { target: 0, tag: 0 })
-    }
+    var start = Int(records[cluster].start)
+    end = Int(records[Int(cluster) + 1].start)
+    tag = edge(0, tag_for(cluster))
+    loop {
+      if size > group_size {
+        handle(edit group[..size])
+        size = 0
+      }
 
-    copy_edges(targets, start, tag, edit @buffer, count)
-    for at in padding..end - start by padding {
-      copy_edges(targets, start + at, tag, edit @buffer, count + at)
+      source = targets[start..start + padding]
+      var row = [Edge(0); padding]
+      for k in 0..padding { row[k] = tag | source[k] }
+      group[size..size + padding].copy_from(row)
+      size += min(end - start, padding)
+      start += padding
+      if start >= end { break }
     }
-
-    count += end - start
   }
 
-  @count = count
+  handle(edit group[..size])
 }
 
-pub fn Edges.add_targets(edit self, targets: [u32], tag: u32) {
-  @buffer.grow_to(@count + targets.size, Edge { target: 0, tag: 0 })
-  edit added = @buffer[@count..@count + targets.size]
-  for i, target in targets { added[i] = Edge { target, tag } }
-  @count += targets.size
-}
-
-inline fn copy_edges(targets: [u32], from: Int, tag: u32, edit edges: [Edge], to: Int) {
-  source = targets[from..from + padding]
-  edit copies = edges[to..to + padding]
-  for k in 0..padding { copies[k] = Edge { target: source[k], tag } }
-}
-
-// Keeps the edges that are wanted. Each target is first passed to `prepare`, some steps early.
-pub inline fn Edges.retain(edit self, prepare: fn(u32), is_wanted: fn(Edge) -> Bool) {
-  edit edges = @buffer[..@count]
+// Moves the edges that are wanted to the front, with no branch, and returns how many there are.
+pub inline fn retain(edit edges: [Edge], is_wanted: fn(Edge) -> Bool) -> Size {
   var kept: Size = 0
   for i in 0..edges.size {
-    if i + 2 * lead < edges.size { prepare(edges[i + 2 * lead].target) }
-    edge = edges[i]
-    edges[kept] = edge
-    kept += Int(is_wanted(edge))
+    next = edges[i]
+    edges[kept] = next
+    kept += Int(is_wanted(next))
   }
 
-  @listed = @count
-  @count = kept
+  kept
 }

@@ -10,9 +10,11 @@ pub data Grain {
   batch: Int = 16,
   // The references that a core takes at once, where they needn't be those of whole blocks.
   references: Int = 32_768,
-  // The clusters that a core takes at once in a search, and how many such shares make a round.
-  clusters: Int = 1024,
-  shares: Int = 64,
+  // A stripe has 2 to the power of this many clusters. Its marks should fit in the second-level
+  // cache.
+  stripe_bits: Int = 16,
+  // A search goes on all cores once about one cluster in this many is waiting.
+  crowd: Int = 512,
   // The clusters that are opened at first, beyond a few for each holder that's asked for.
   spare_clusters: Size = 24,
   // An object is *wide* if it has more references than this.
@@ -23,8 +25,11 @@ pub data Grain {
     and batch > 0
     and references > 0
     and wide > 0
-    and clusters > 0
-    and shares > 0
+    and 6 <= stripe_bits <= 16
+    and crowd > 0
 
 // The objects in a batch.
 pub fn Grain.batch_size(self) -> Int { @block * @batch }
+
+// The clusters in a stripe.
+pub fn Grain.stripe(self) -> Int { 1 << @stripe_bits }

@@ -1,188 +1,81 @@
 // Finds exactly what each node of a skeleton retains, without a dominator for every other object.
 //
-// A cluster's *keeper* is the nearest node that dominates it. It starts as the nearest node above
-// it in the spanning tree. While some reference comes from outside the subtree of its target's
-// keeper, that keeper is moved up the dominator tree to take it in.
+// A cluster's *keeper* is the nearest node that dominates it. Keepers spread from the nodes along
+// the references, and where two come to the same cluster, it gets the node at which they meet in
+// the dominator tree. A cluster whose keeper has changed passes the new one on.
 //
-// The tree itself starts from the links between nodes. A reference from outside the subtree of a
-// node's dominator shows a path that those missed, so it adds a link, and the tree is built again.
-// That only ever moves nodes up, so the keepers found so far are still good to start from.
-import masks
+// The tree itself starts from the links between nodes. If what arrives at a node is from outside
+// its dominator's subtree, there's a path that those missed. So a link is added, and the tree is
+// built again. That only moves nodes up, so the keepers found so far are still good to start from.
 import parallel
-import ./frontier { Edge, Edges, lead }
+import ./frontier { Edge, has, lead, tag_of, target_of }
 import ./graph { Graph }
 import ./holders { Amount }
 import ./lineage { Lineage, Span }
 import ./skeleton { Link, Skeleton }
-import ./spanning { Spanning, has }
 import ./stored { Declined }
 
-// A tangled heap could take very many passes, so after this many passes' work, it's declined.
-// A small heap's pass counts as this many steps, since it can afford more of them.
+// A tangled heap could take very many passes, so after this many passes' work, it's declined. A
+// small heap's pass counts as `least_pass` steps, since it can afford more of them.
 const max_passes = 12
 const least_pass = 100_000
 
-// 0 for a dead cluster. Otherwise it names a node, which is the cluster's keeper if the mark is
-// even, and the cluster's own head if it's odd.
+const sender_count = 8
+
+// 1 more than a cluster's keeper, or 0 if nothing has come to it. An opened cluster's mark is for
+// what arrives at its head, and isn't passed on.
 type Mark = u16
 
-inline fn kept_by(node: u32) -> Mark { u16(2 * node + 2) }
-inline fn headed_by(node: u32) -> Mark { u16(2 * node + 3) }
-inline fn node_of(mark: Mark) -> u32 { u32(mark / 2 - 1) }
+// A mark on its way to a cluster, which is given by its position in its stripe.
+data Letter { position: u16, mark: Mark }
+
+// One core's letters for each stripe, and the edges that it sent last. Many references lead to the
+// same few objects, and a letter that has been sent before can't change anything.
+type Sender { letters: List<List<Letter>>, recent: List<Edge>, work: Int = 0 }
+
+const recent_size = 4096
 
 pub type Keepers {
-  marks: List<Mark>,  // for each cluster
+  marks: List<Mark>,
   pub readonly lineage: Lineage,
-  // For each node, where its dominator has to move to take in the references that were seen.
-  needed: List<u32> = [],
-  // For each mark, the nodes whose references wouldn't change anything.
-  allowed: List<Span> = [],
-  queue: List<u32> = [],       // the clusters whose keepers have moved
-  is_waiting: List<u64> = [],  // a bit for each cluster that's queued, or yet to be swept
+  waiting: List<u64>,  // a bit for each cluster whose mark has to be passed on
   work_left: Int,
 }
 
-pub fn Keepers.of(graph: Graph, tree: Spanning, skeleton: Skeleton) -> Keepers fails Declined {
+pub fn Keepers.of(graph: Graph, skeleton: Skeleton) -> Keepers fails Declined {
   var links = copy skeleton.links
   var keepers = Keepers {
-    marks: first_marks(graph, tree, skeleton),
+    marks: List.filled(graph.size(), 0),
     lineage: Lineage.of(skeleton.objects.size, links) else fail Declined {},
+    waiting: List.filled(skeleton.is_opened.size, 0),
     work_left: max_passes * max(graph.size() + graph.targets.size, least_pass),
   }
 
-  var shares = List.filled(graph.grain.shares, Edges.new())
   loop {
-    keepers.sweep(graph, tree.alive, skeleton, edit shares)
-    while not keepers.queue.is_empty() and keepers.needed == keepers.lineage.dominators {
-      keepers.follow_queue(graph, edit shares)
+    keepers.spread(graph, skeleton)
+    known = links.size
+    for node, opened in skeleton.opened {
+      arrived = replace(edit keepers.marks[opened.cluster], 0)
+      dominator = keepers.lineage.dominators[node]
+      if arrived == 0 { continue }
+      from = keepers.lineage.meet(dominator, keepers.lineage.rank(arrived - 1))
+      if from != dominator { links.push(Link { from, to: u32(node) }) }
     }
 
-    if keepers.needed == keepers.lineage.dominators { return keepers }
-    for node, from in keepers.needed {
-      if from != keepers.lineage.dominators[node] { links.push(Link { from, to: u32(node) }) }
-    }
-
+    if links.size == known { return keepers }
     keepers.lineage = Lineage.of(skeleton.objects.size, links) else panic("links were only added")
+    keepers.spend(graph.size())
+    keepers.wake_all()
   }
 }
 
-fn first_marks(graph: Graph, tree: Spanning, skeleton: Skeleton) -> List<Mark> {
-  var by_place = List.filled(tree.order.size, Mark(0)), exit_to = Map<u32, u32>()
-  for exit in skeleton.exits { exit_to[exit.to] = exit.from }
-  for node, opened in skeleton.opened {
-    by_place[opened.place] = kept_by(u32(node))
-    if opened.is_wide { continue }
-
-    // Any node that refers to a child will do, since all such references are looked at later.
-    (first_child, end) = tree.children(opened.place)
-    for child in first_child..end {
-      if exit_to.get(tree.order[child]) is some(from) { by_place[child] = kept_by(from) }
+fn Keepers.wake_all(edit self) {
+  marks = @marks[..]
+  @waiting.parallel_chunks(1024, (first, edit words) => {
+    for i, edit word in words {
+      for k, mark in marks.chunk_up_to(first + i, 64) { word |= u64(Int(mark != 0)) << k }
     }
-  }
-
-  inherit(edit by_place, tree.parents)
-  var marks = List.filled(graph.size(), Mark(0))
-  marks.parallel_chunks(graph.size().ceil_div(4), (first, edit part) => {
-    scatter(tree.order, by_place, u32(first), edit part)
   })
-
-  for node, opened in skeleton.opened { marks[opened.cluster] = headed_by(u32(node)) }
-  marks
-}
-
-fn inherit(edit by_place: [Mark], parents: [u32]) {
-  for place in 1..by_place.size {
-    if by_place[place] == 0 { by_place[place] = by_place[parents[place]] }
-  }
-}
-
-// `part` has the marks of the clusters from `first` on.
-simd fn scatter(clusters: [u32], by_place: [Mark], first: u32, edit part: [Mark]) {
-  size = u32(part.size)
-  for at in 0..clusters.size / 64 * 64 by 64 {
-    group = clusters[at..at + 64]
-    var inside = masks.bitmask_x64(k => group[k] -% first < size)
-    while inside != 0 {
-      k = masks.first_set_bit(inside)
-      part[group[k] - first] = by_place[at + k]
-      inside = masks.clear_first_set_bit(inside)
-    }
-  }
-
-  for place in clusters.size / 64 * 64..clusters.size {
-    if clusters[place] -% first < size { part[clusters[place] - first] = by_place[place] }
-  }
-}
-
-// Looks at every reference from a node or a live cluster.
-fn Keepers.sweep(edit self, graph: Graph, alive: [u64], skeleton: Skeleton, edit shares: [Edges])
-    fails Declined {
-  @spend(graph.size() + graph.targets.size)
-  @needed = @lineage.dominators
-  @allowed = [Span {}, Span {}]
-  for node, span in @lineage.spans { @allowed.extend([span, @lineage.spans[@needed[node]]]) }
-  @queue.clear()
-  @is_waiting = List.filled_by(alive.size, i => alive[i] & ~skeleton.is_opened[i])
-
-  @move_up(skeleton.exits.map(exit => Edge { target: exit.to, tag: @lineage.rank(exit.from) }))
-  var fans = List<([u32], u32)>()
-  for node, opened in skeleton.opened {
-    if not opened.is_wide { continue }
-    for targets in graph.targets_of(opened.cluster).chunks(4 * graph.grain.clusters) {
-      fans.push((targets, @lineage.rank(u32(node))))
-    }
-  }
-
-  for round in fans.chunks(shares.size) {
-    shares[..round.size].parallel_each((k, edit edges) => {
-      edges.clear()
-      edges.add_targets(round[k].0, round[k].1)
-      @keep_changes(edit edges)
-    })
-
-    for edges in shares[..round.size] { @move_up(edges.all()) }
-  }
-
-  share = graph.grain.clusters.ceil_div(64)
-  for first in 0..alive.size by share * shares.size {
-    words = @is_waiting[first..].first_items(share * shares.size)
-    (count, used) = (words.size, words.size.ceil_div(share))
-    shares[..used].parallel_each((k, edit edges) => {
-      @list_changes(graph, set_bits(words.chunk_up_to(k, share), first + k * share), edit edges)
-    })
-
-    @is_waiting[first..first + count].fill(0)
-    for edges in shares[..used] { @move_up(edges.all()) }
-  }
-}
-
-simd fn set_bits(words: [u64], first_word: Int) -> List<u32> {
-  var found = List<u32>()
-  found.reserve(64 * words.size)
-  for i, word in words {
-    var rest = word
-    while rest != 0 {
-      found.push(u32(64 * (first_word + i) + masks.first_set_bit(rest)))
-      rest = masks.clear_first_set_bit(rest)
-    }
-  }
-
-  found
-}
-
-// Looks again at the references of the clusters that are queued now.
-fn Keepers.follow_queue(edit self, graph: Graph, edit shares: [Edges]) fails Declined {
-  share = graph.grain.clusters
-  for round in @queue.take().chunks(share * shares.size) {
-    used = round.size.ceil_div(share)
-    shares[..used].parallel_each((k, edit edges) => {
-      @list_changes(graph, round.chunk_up_to(k, share), edit edges)
-    })
-
-    for cluster in round { @is_waiting[cluster / 64] &= ~(u64(1) << (cluster % 64)) }
-    @spend(round.size + shares[..used].sum(edges => edges.listed))
-    for edges in shares[..used] { @move_up(edges.all()) }
-  }
 }
 
 fn Keepers.spend(edit self, work: Int) fails Declined {
@@ -190,54 +83,157 @@ fn Keepers.spend(edit self, work: Int) fails Declined {
   if @work_left < 0 { fail Declined {} }
 }
 
-// An edge's tag is the rank of its holder's keeper.
-simd fn Keepers.list_changes(self, graph: Graph, clusters: [u32], edit edges: Edges) {
-  (marks, allowed) = (@marks[..], @allowed[..])
-  edges.clear()
-  edges.add(graph, clusters, i => {
-    if i + lead < clusters.size { marks.prefetch(clusters[i + lead]) }
-    allowed[marks[clusters[i]]].first
+// Passes marks on from the nodes and the waiting clusters, until none changes.
+fn Keepers.spread(edit self, graph: Graph, skeleton: Skeleton) fails Declined {
+  stripe_count = graph.size().ceil_div(graph.grain.stripe())
+  sender = Sender { letters: List.filled(stripe_count, []), recent: List.filled(recent_size, 0) }
+  var senders = List.filled(sender_count, sender)
+
+  bits = graph.grain.stripe_bits
+  for exit in skeleton.exits {
+    senders[0].post([frontier.edge(exit.to, exit.from + 1)], bits)
+  }
+
+  senders.parallel_each((k, edit sender_k) => {
+    for node, opened in skeleton.opened {
+      if not opened.is_wide { continue }
+      targets = graph.targets_of(opened.cluster)
+      sender_k.post_all(
+        targets[targets.size * k / sender_count..targets.size * (k + 1) / sender_count],
+        u32(node + 1),
+        bits,
+      )
+    }
   })
 
-  @keep_changes(edit edges)
+  // A round on all cores goes through every cluster's bit, so it needs this much work to pay.
+  enough = graph.size() / (8 * graph.grain.crowd) + 1
+  loop {
+    @deliver(graph, skeleton.is_opened, edit senders)
+    if frontier.count(@waiting) < enough
+        and not @follow_queue(graph, skeleton.is_opened, 2 * enough) {
+      return
+    }
+
+    @send(graph, edit senders)
+  }
 }
 
-inline fn Keepers.keep_changes(self, edit edges: Edges) {
-  (marks, allowed) = (@marks[..], @allowed[..])
-  edges.retain(
-    target => marks.prefetch(target),
-    edge => not allowed[marks[edge.target]].has(edge.tag),
+fn Keepers.send(edit self, graph: Graph, edit senders: [Sender]) {
+  stripe = graph.grain.stripe()
+  (marks, waiting) = (@marks[..], @waiting[..])
+  senders.parallel_each((k, edit sender) => {
+    var clusters = List<u32>()
+    for number in k..sender.letters.size by sender_count {
+      frontier.list_bits(waiting.chunk_up_to(number, stripe / 64), number * stripe, edit clusters)
+      sender.send(graph, marks, clusters)
+    }
+  })
+
+  @waiting.fill(0)
+}
+
+simd fn Sender.send(edit self, graph: Graph, marks: [Mark], clusters: [u32]) {
+  @work += clusters.size
+  frontier.each_group(
+    graph,
+    clusters,
+    cluster => marks[cluster],
+    (edit group) => {
+      @work += group.size
+      edit recent = @recent[..recent_size]
+      new_count = frontier.retain(edit group, edge => {
+        replace(edit recent[(target_of(edge) ^ tag_of(edge)) % recent_size], edge) != edge
+      })
+
+      @post(group[..new_count], graph.grain.stripe_bits)
+    },
   )
 }
 
-fn Keepers.move_up(edit self, edges: [Edge]) {
-  edit marks = @marks[..]
-  for i, edge in edges {
-    if i + lead < edges.size { marks.prefetch(edges[i + lead].target) }
-    Edge { target, tag } = edge
-    mark = marks[target]
-    if @allowed[mark].has(tag) { continue }
+fn Sender.post_all(edit self, targets: [u32], mark: u32, stripe_bits: Int) {
+  @work += targets.size
+  for target in targets { @post([frontier.edge(target, mark)], stripe_bits) }
+}
 
-    node = node_of(mark)
-    if mark == headed_by(node) {
-      @needed[node] = @lineage.meet(@needed[node], tag)
-      @allowed[mark] = @lineage.spans[@needed[node]]
-      continue
+inline fn Sender.post(edit self, edges: [Edge], stripe_bits: Int) {
+  require 0 <= stripe_bits <= 16
+
+  edit letters = @letters[..]
+  for edge in edges {
+    position = u16(target_of(edge) & ((u32(1) << stripe_bits) - 1))
+    letters[target_of(edge) >> stripe_bits].push(Letter { position, mark: u16(tag_of(edge)) })
+  }
+}
+
+fn Keepers.deliver(edit self, graph: Graph, is_opened: [u64], edit senders: [Sender])
+    fails Declined {
+  stripe = graph.grain.stripe()
+  lineage = @lineage
+  edit marks = @marks[..]
+  edit waiting = @waiting[..]
+  parallel.each_index(graph.size().ceil_div(stripe), number => {
+    edit marks_here = marks.chunk_up_to(number, stripe)
+    edit waiting_here = waiting.chunk_up_to(number, stripe / 64)
+    for sender in senders {
+      receive(lineage, sender.letters[number], edit marks_here, edit waiting_here)
     }
 
-    marks[target] = kept_by(@lineage.meet(node, tag))
-    if not has(@is_waiting, target) {
-      @is_waiting[target / 64] |= u64(1) << (target % 64)
-      @queue.push(target)
+    for i, word in is_opened.chunk_up_to(number, stripe / 64) { waiting_here[i] &= ~word }
+  })
+
+  for edit sender in senders {
+    for edit letters in sender.letters { letters.clear() }
+    @spend(replace(edit sender.work, 0))
+  }
+}
+
+simd fn receive(lineage: Lineage, letters: [Letter], edit marks: [Mark], edit waiting: [u64]) {
+  for i, letter in letters {
+    if i + lead < letters.size { marks.prefetch(letters[i + lead].position) }
+    has_changed = take_in(lineage, edit marks[letter.position], letter.mark)
+    waiting[letter.position / 64] |= u64(Int(has_changed)) << (letter.position % 64)
+  }
+}
+
+// Returns whether the mark changed.
+inline fn take_in(lineage: Lineage, edit mark: Mark, arriving: Mark) -> Bool {
+  before = mark
+  first = if before == 0 { arriving } else { before }
+  mark = u16(lineage.meet(first - 1, lineage.rank(arriving - 1)) + 1)
+  mark != before
+}
+
+// Returns true if it stopped because `limit` clusters or references were waiting.
+fn Keepers.follow_queue(edit self, graph: Graph, is_opened: [u64], limit: Int) -> Bool
+    fails Declined {
+  var first_clusters = List<u32>(), queue = Deque<u32>()
+  frontier.list_bits(@waiting, 0, edit first_clusters)
+  for cluster in first_clusters { queue.push_back(cluster) }
+  while queue.pop_front() is some(cluster) {
+    targets = graph.targets_of(cluster)
+    if queue.size + targets.size >= limit { return true }
+    @spend(1 + targets.size)
+    @waiting[cluster / 64] &= ~(u64(1) << (cluster % 64))
+    mark = @marks[cluster]
+    for target in targets {
+      has_changed = take_in(@lineage, edit @marks[target], mark)
+      if has_changed and not has(@waiting, target) and not has(is_opened, target) {
+        frontier.add(edit @waiting, target)
+        graph.clusters.prefetch(target)
+        queue.push_back(target)
+      }
     }
   }
+
+  false
 }
 
 // What each node retains. `sizes` has their own bytes.
 pub fn Keepers.retained(self, graph: Graph, sizes: [u32]) -> List<Amount> {
   part_size = max(graph.size().ceil_div(16), graph.grain.references)
   parts = parallel.filled_by(graph.size().ceil_div(part_size), k => {
-    var by_mark = List.filled(@allowed.size, Amount {})
+    var by_mark = List.filled(sizes.size + 1, Amount {})
     for cluster in k * part_size..min((k + 1) * part_size, graph.size()) {
       amount = Amount { objects: graph.counts[cluster], bytes: graph.clusters[cluster].bytes }
       by_mark[@marks[cluster]].add(amount)
@@ -249,7 +245,7 @@ pub fn Keepers.retained(self, graph: Graph, sizes: [u32]) -> List<Amount> {
   var retained =
     List.filled_by(sizes.size, node => Amount { objects: Int(node > 0), bytes: sizes[node] })
   for node in reverse @lineage.order {
-    for by_mark in parts { retained[node].add(by_mark[kept_by(node)]) }
+    for by_mark in parts { retained[node].add(by_mark[node + 1]) }
     if node > 0 { retained[@lineage.dominators[node]].add(retained[node]) }
   }
 

@@ -2,6 +2,7 @@ import system { FakeDisk }
 import ./holders { Holder, Holders }
 import ./pages { Pages }
 import ./samples
+import ./spanning { Spanning }
 
 with Fs, Disk, FileInfo, FileControl = FakeDisk.new()
 
@@ -14,7 +15,7 @@ test "each node has the plain way's dominator and retained size" (seed: u32, ope
   var pages = Pages.of(stored)
   for count in [1, 2, 3, 5, 9, Int(opened) + 1] {
     bones = Skeleton.of(edit pages, graph, skeleton.heaviest(tree, count))
-    keepers = Keepers.of(graph, tree, bones)
+    keepers = Keepers.of(graph, bones)
     retained = keepers.retained(graph, bones.objects.map(object => heap.columns.sizes[object]))
     expect retained[0] == plain.total()
     for node in 1..bones.objects.size {

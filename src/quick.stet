@@ -17,7 +17,7 @@ import ./tally { Tally }
 
 pub fn census(heap: Stored, grain: Grain = Grain {}) -> Census fails Declined {
   graph = Graph.of(heap, grain, has_amounts: false)
-  growth.by_name(heap.names, Tally.of(heap, graph, Spanning.of(graph).alive).by_type)
+  growth.by_name(heap.names, Tally.of(heap, graph, spanning.live_clusters(graph)).by_type)
 }
 
 pub fn examine(heap: Stored, layout: Layout, grain: Grain = Grain {}) -> (Report, Census)
@@ -48,14 +48,14 @@ fn rank(edit pages: Pages, graph: Graph, tree: Spanning, layout: Layout) -> Rank
   likely = skeleton.heaviest(tree, guess + 1)
   too_light = (likely.get(layout.top)?.weight else 0) / 16
   first_count = min(count_above(graph, likely, too_light), guess)
-  first = rank_within(edit pages, graph, tree, likely[..first_count], layout)
+  first = rank_within(edit pages, graph, likely[..first_count], layout)
   if first.is_final(likely.get(first_count), layout) { return first }
 
   // The second opens all that could beat the first's last holder, if there's room.
   heavy = skeleton.heaviest(tree, max_nodes + 1)
   count = count_above(graph, heavy, first.bytes_to_beat(layout))
   if count <= first_count { fail Declined {} }
-  second = rank_within(edit pages, graph, tree, heavy[..count], layout)
+  second = rank_within(edit pages, graph, heavy[..count], layout)
   if not second.is_final(heavy.get(count), layout) { fail Declined {} }
   second
 }
@@ -74,15 +74,10 @@ fn Ranking.is_final(self, next: read Heavy?, layout: Layout) -> Bool {
   (next?.weight else 0) <= @bytes_to_beat(layout)
 }
 
-fn rank_within(
-  edit pages: Pages,
-  graph: Graph,
-  tree: Spanning,
-  opened: [Heavy],
-  layout: Layout,
-) -> Ranking fails Declined {
+fn rank_within(edit pages: Pages, graph: Graph, opened: [Heavy], layout: Layout) -> Ranking
+    fails Declined {
   bones = Skeleton.of(edit pages, graph, opened)
-  keepers = Keepers.of(graph, tree, bones)
+  keepers = Keepers.of(graph, bones)
   retained = keepers.retained(graph, bones.objects.map(object => pages.get(:sizes, object)))
 
   var biggest = List<Holder>(), dominators = Map<u32, u32>()

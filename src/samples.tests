@@ -18,8 +18,8 @@ pub fn small_grain(seed: u32) -> Grain {
     block: 64 * rng.between(1, 2),
     batch: rng.between(1, 3),
     references: rng.between(1, 200),
-    clusters: rng.between(1, 40),
-    shares: rng.between(1, 4),
+    stripe_bits: rng.between(6, 7),
+    crowd: 1 << rng.below(8),
     spare_clusters: rng.below(3),
     wide: rng.between(1, 12),
   }

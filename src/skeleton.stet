@@ -3,26 +3,27 @@
 // Whatever an object retains is below it in any spanning tree. So a cluster's *weight*, which is
 // the bytes of its subtree, is a limit on what each of its objects retains. The heaviest clusters
 // are *opened*, and their objects are the skeleton's *nodes*. The root set is node 0.
+import ./frontier { has }
 import ./graph { Graph }
 import ./pages { Pages }
 import ./snapshot { Target }
-import ./spanning { Spanning, has }
+import ./spanning { Spanning }
 import ./stored { Declined }
 
 // So that a node and a flag fit in 16 bits.
 pub const max_nodes = (1 << 15) - 1
 
 // None of the cluster's objects retains as many bytes as its weight.
-pub data Heavy { cluster: u32, place: u32, weight: Int }
+pub data Heavy { cluster: u32, weight: Int }
 
 // Returns up to `count` live clusters, heaviest first. So each comes after its parent.
 pub fn heaviest(tree: Spanning, count: Int) -> List<Heavy> {
   require count > 0
 
   var best = List<Heavy>(), needed = u32(0)
-  for place, weight in tree.weights {
-    if weight <= needed { continue }
-    best.push(Heavy { cluster: tree.order[place], place: u32(place), weight })
+  for cluster, weight in tree.weights {
+    if weight <= needed or not has(tree.alive, u32(cluster)) { continue }
+    best.push(Heavy { cluster: u32(cluster), weight })
     if best.size == 2 * count {
       best.sort_by_int(heavy => -heavy.weight)
       best.truncate(count)
@@ -46,7 +47,7 @@ pub fn room_for(graph: Graph, clusters: [Heavy]) -> Int {
 }
 
 // An opened cluster. A wide one has only its head, and its references stay in the graph.
-pub data Opened { cluster: u32, place: u32, is_wide: Bool }
+pub data Opened { cluster: u32, is_wide: Bool }
 
 // A strong reference from a node, to a node or to a cluster that isn't opened.
 pub data Link { from: u32, to: u32 }
@@ -74,8 +75,8 @@ pub fn Skeleton.of(edit pages: Pages, graph: Graph, clusters: [Heavy]) -> Skelet
   while from < objects.size {
     (start, end) = pages.references(objects[from])
     is_wide = end - start > graph.grain.wide
-    if clusters.get(from) is some(Heavy { cluster, place, .. }) {
-      opened.push(Opened { cluster, place, is_wide })
+    if clusters.get(from) is some(Heavy { cluster, .. }) {
+      opened.push(Opened { cluster, is_wide })
       if is_wide {
         var linked = Set<u32>()
         for target in graph.targets_of(cluster) {

@@ -1,117 +1,204 @@
-// Finds the live clusters, and a tree of references that spans them, by a breadth-first search.
+// Finds the live clusters by a breadth-first search, and weighs the tree that it makes.
+//
+// While the frontier is small, one core takes it from a queue. Otherwise each core takes some of
+// its stripes, and marks what it finds in a copy of its own, so that none has to wait for another.
 import parallel
-import ./frontier { Edge, Edges }
+import ./frontier { Edge, has, lead, tag_of, target_of }
 import ./graph { Graph }
 
-pub type Spanning {
-  pub readonly alive: List<u64>,  // a bit for each cluster
-  // The live clusters, from the root set's on. A *place* is an index into this list.
-  pub readonly order: List<u32>,
-  pub readonly parents: List<u32>,  // for each place but 0, an earlier one. They never decrease
-  // For each place, the bytes of its subtree, in `unit`s. Each cluster is rounded up past its
-  // bytes, so it's heavier than its children. This is empty if the graph has no amounts.
-  pub readonly weights: List<u32>,
-  pub readonly unit: Int,
-  count: Size,
+// Each searcher has a bit for every cluster, so more of them would cost more than they save.
+const searcher_count = 4
+
+// Some edges of the tree. Each one's tag is its holder.
+type Stage =
+  | queued(List<Edge>)         // each comes after its holder's
+  | striped(List<List<Edge>>)  // by their holders' stripes. No target is also a holder
+
+type Search {
+  alive: List<u64>,
+  waiting: List<u64>,    // the live clusters whose references haven't been followed
+  stages: List<Stage>?,  // none if the tree isn't wanted
+}
+
+// Returns a bit for each cluster.
+pub fn live_clusters(graph: Graph) -> List<u64> { search(graph, none).alive }
+
+pub data Spanning {
+  alive: List<u64>,
+  // For each live cluster, the bytes of its subtree, in `unit`s. Each one's own bytes are rounded
+  // up past their value, so it's heavier than its children. A dead one's weight means nothing.
+  weights: List<u32>,
+  unit: Int,
 }
 
 pub fn Spanning.of(graph: Graph) -> Spanning {
+  Search { alive, stages, .. } = search(graph, some([]))
+
   // This leaves room in a u32 for the rounding.
   shift = u64(graph.bytes / ((1 << 32) - 1 - graph.size())).bit_width()
-  var weights = List.filled(if graph.has_amounts { graph.size() } else { 0 }, u32(0))
-  var tree = Spanning {
-    alive: List.filled(graph.size().ceil_div(64), 0),
-    order: List.filled(graph.size() + 1, 0),
-    parents: List.filled(graph.size() + 1, 0),
-    weights: [],
-    unit: 1 << shift,
-    count: 0,
+  var weights = List.filled(graph.size(), u32(0)), left = stages else List<Stage>()
+  weights.parallel_chunks(graph.grain.stripe(), (first, edit part) => {
+    for i, cluster in graph.clusters[first..first + part.size] {
+      part[i] = u32((Int(cluster.bytes) >> shift) + 1)
+    }
+  })
+
+  while left.pop() is some(stage) {
+    match take stage {
+      :queued(edges) => for edge in reverse edges {
+        weights[tag_of(edge)] += weights[target_of(edge)]
+      }
+      :striped(stripes) => add_children(edit weights, stripes, graph.grain.stripe())
+    }
   }
 
-  tree.visit([Edge { target: graph.root(), tag: 0 }])
-  share = graph.grain.clusters
-  var shares = List.filled(graph.grain.shares, Edges.new()), done = 0
-  while done < tree.count {
-    if tree.count - done < share {
-      if graph.has_amounts { weights[done] = own_weight(graph, tree.order[done], shift) }
-      tree.visit_targets(graph.targets_of(tree.order[done]), u32(done))
-      done += 1
-      continue
+  Spanning { alive, weights, unit: 1 << shift }
+}
+
+fn add_children(edit weights: [u32], take stripes: List<List<Edge>>, stripe: Int) {
+  // First each edge's target is replaced by its weight, so that a core only needs its own stripe.
+  stripes.parallel_each((_, edit edges) => {
+    edges.parallel_chunks(stripe, (_, edit part) => {
+      for i in 0..part.size {
+        if i + 2 * lead < part.size { weights.prefetch(target_of(part[i + 2 * lead])) }
+        part[i] = frontier.edge(weights[target_of(part[i])], tag_of(part[i]))
+      }
+    })
+  })
+
+  weights.parallel_chunks(stripe, (first, edit part) => {
+    for edge in stripes[first / stripe] { part[tag_of(edge) - first] += target_of(edge) }
+  })
+}
+
+fn search(graph: Graph, take stages: List<Stage>?) -> Search {
+  var alive = List.filled(graph.size().ceil_div(64), u64(0))
+  frontier.add(edit alive, graph.root())
+  var state = Search { waiting: alive, alive, stages }
+
+  // A round on all cores goes through every cluster's bit, so it needs this much work to pay.
+  enough = graph.size() / graph.grain.crowd + 1
+  var copies = List.filled(searcher_count, List<u64>())
+  loop {
+    if frontier.count(state.waiting) < enough and not state.follow_queue(graph, 2 * enough) {
+      return state
     }
 
-    waiting = tree.order[done..tree.count].first_items(share * shares.size)
-    used = waiting.size.ceil_div(share)
-    alive = tree.alive[..]
-    edit waiting_weights = weights[min(done, weights.size)..].first_items(waiting.size)
-    parallel.each_index(used, k => {
-      clusters = waiting.chunk_up_to(k, share)
-      list_unseen(graph, alive, clusters, done + k * share, edit shares[k])
-      if not graph.has_amounts { return }
-      for i, edit weight in waiting_weights.chunk_up_to(k, share) {
-        weight = own_weight(graph, clusters[i], shift)
+    state.follow_stripes(graph, edit copies)
+  }
+}
+
+// Returns true if it stopped because `limit` clusters or references were waiting.
+fn Search.follow_queue(edit self, graph: Graph, limit: Int) -> Bool {
+  var queue = List<u32>(), edges = List<Edge>(), head = 0
+  frontier.list_bits(@waiting, 0, edit queue)
+  @waiting.fill(0)
+  while head < queue.size {
+    if head + lead < queue.size {
+      graph.clusters.prefetch(queue[head + lead])
+      graph.targets.prefetch(graph.clusters[queue[head + lead / 2]].start)
+    }
+
+    targets = graph.targets_of(queue[head])
+    if queue.size - head + targets.size >= limit { break }
+    for target in targets {
+      if has(@alive, target) { continue }
+      frontier.add(edit @alive, target)
+      queue.push(target)
+      if @stages is not none { edges.push(frontier.edge(target, queue[head])) }
+    }
+
+    head += 1
+  }
+
+  for cluster in queue[head..] { frontier.add(edit @waiting, cluster) }
+  if edit @stages is some(stages) { stages.push(:queued(edges)) }
+  head < queue.size
+}
+
+fn Search.follow_stripes(edit self, graph: Graph, edit copies: [List<u64>]) {
+  stripe = graph.grain.stripe()
+  stripe_count = graph.size().ceil_div(stripe)
+  (alive, waiting, keeps_edges) = (@alive[..], @waiting[..], @stages is not none)
+  var found = List.filled(copies.size, List<List<Edge>>())
+  parallel.each_index(copies.size, k => {
+    edit seen = copies[k]
+    seen.clear()
+    seen.extend(alive)
+    var clusters = List<u32>(), edges = List<Edge>()
+    for number in k..stripe_count by searcher_count {
+      frontier.list_bits(waiting.chunk_up_to(number, stripe / 64), number * stripe, edit clusters)
+      if keeps_edges {
+        edges.clear()
+        list_new(graph, clusters, edit seen, edit edges)
+        found[k].push(copy edges)
+      } else {
+        mark_targets(graph, clusters, edit seen)
+      }
+    }
+  })
+
+  if edit @stages is some(stages) {
+    // A cluster that several searchers found belongs to the first.
+    found.parallel_each((k, edit stripes) => {
+      if k == 0 { return }
+      var taken = copy copies[0]
+      for other in copies[1..k] { add_all(edit taken, other) }
+      for edit edges in stripes {
+        edges.truncate(frontier.retain(edit edges, edge => not has(taken, target_of(edge))))
       }
     })
 
-    done += waiting.size
-    for edges in shares[..used] { tree.visit(edges.all()) }
+    stages.push(:striped(List.filled_by(stripe_count, number => {
+      found[number % searcher_count][number / searcher_count].take()
+    })))
   }
 
-  tree.order.truncate(tree.count)
-  tree.parents.truncate(tree.count)
-  weights.truncate(tree.count)
-  for place in reverse 1..weights.size { weights[tree.parents[place]] += weights[place] }
-  tree.weights = weights
-  tree
+  edit all = @alive[..]
+  edit new = @waiting[..]
+  parallel.each_index(stripe_count, number => {
+    edit all_here = all.chunk_up_to(number, stripe / 64)
+    edit new_here = new.chunk_up_to(number, stripe / 64)
+    new_here.copy_from(all_here)
+    for seen in copies {
+      add_all(edit all_here, seen.chunk_up_to(number, stripe / 64))
+    }
+
+    for i, word in all_here { new_here[i] ^= word }
+  })
 }
 
-// The first place of its children, and the one after the last.
-pub fn Spanning.children(self, place: u32) -> (Int, Int) {
-  parents = @parents[1..]
-  (
-    1 + parents.partition_point(parent => parent < place),
-    1 + parents.partition_point(parent => parent <= place),
+simd fn add_all(edit marks: [u64], more: [u64]) {
+  require more.size == marks.size
+
+  for i, word in more { marks[i] |= word }
+}
+
+simd fn mark_targets(graph: Graph, clusters: [u32], edit seen: [u64]) {
+  frontier.each_group(
+    graph,
+    clusters,
+    _ => 0,
+    (edit group) => {
+      for edge in group { frontier.add(edit seen, target_of(edge)) }
+    },
   )
 }
 
-inline fn own_weight(graph: Graph, cluster: u32, shift: Int) -> u32 {
-  u32((Int(graph.clusters[cluster].bytes) >> shift) + 1)
-}
+// Marks the targets, and adds an edge for each that's new.
+simd fn list_new(graph: Graph, clusters: [u32], edit seen: [u64], edit edges: List<Edge>) {
+  frontier.each_group(
+    graph,
+    clusters,
+    cluster => cluster,
+    (edit group) => {
+      new_count = frontier.retain(edit group, edge => {
+        is_new = not has(seen, target_of(edge))
+        frontier.add(edit seen, target_of(edge))
+        is_new
+      })
 
-simd fn list_unseen(
-  graph: Graph,
-  alive: [u64],
-  clusters: [u32],
-  first_place: Int,
-  edit edges: Edges,
-) {
-  edges.clear()
-  edges.add(graph, clusters, i => u32(first_place + i))
-  edges.retain(_ => {}, edge => not has(alive, edge.target))
-}
-
-pub inline fn has(marks: [u64], cluster: u32) -> Bool {
-  (marks[cluster / 64] >> (cluster % 64)) & 1 == 1
-}
-
-fn Spanning.visit(edit self, edges: [Edge]) { @visit_each(edges.size, i => edges[i]) }
-
-fn Spanning.visit_targets(edit self, targets: [u32], parent: u32) {
-  @visit_each(targets.size, i => Edge { target: targets[i], tag: parent })
-}
-
-// Each target is written at the end of the queue, and stays there only if it's new.
-inline fn Spanning.visit_each(edit self, edge_count: Int, edge_at: fn(Int) -> Edge) {
-  edit alive = @alive[..]
-  edit order = @order[..]
-  edit parents = @parents[..]
-  var count = @count
-  for i in 0..edge_count {
-    Edge { target, tag } = edge_at(i)
-    order[count] = target
-    parents[count] = tag
-    count += Int(not has(alive, target))
-    alive[target / 64] |= u64(1) << (target % 64)
-  }
-
-  @count = count
+      edges.extend(group[..new_count])
+    },
+  )
 }

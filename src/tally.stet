@@ -3,9 +3,9 @@
 import cores
 import masks
 import ./checksum { Checksum }
+import ./frontier
 import ./graph { Graph, Runs }
 import ./holders { Amount }
-import ./spanning
 import ./stored { Declined, Piece, Stored, number_at }
 
 // Each part has an amount for every name, so a snapshot with very many names gets fewer parts.
@@ -86,7 +86,7 @@ simd fn live_objects(graph: Graph, alive: [u64], runs: Runs, first: Int) -> List
       while rest != 0 {
         owner = runs.owners[run]
         cluster = if owner == 0 { 0 } else { first_cluster + owner - 1 }
-        is_alive = u64(Int((owner != 0) & spanning.has(alive, cluster)))
+        is_alive = u64(Int((owner != 0) & frontier.has(alive, cluster)))
         changes ^= (is_alive ^ was_alive) << masks.first_set_bit(rest)
         was_alive = is_alive
         rest = masks.clear_first_set_bit(rest)
