@@ -4,12 +4,16 @@
 // it, it's alive or dead as a whole, and every strong reference out of it leads to a head. Each
 // gate is a head. An object that no head in its block leads to is garbage, and is in no cluster.
 import masks
+import ./edge_bits { Edge, new_edge, tag_of, target_of }
 import ./grain { max_block }
 import ./snapshot { flag }
 import ./stored { number_at, padding }
 
 // An object that's wide or has this many bytes is a cluster by itself. So no cluster has 4 GiB.
 const large: u32 = (1 << 32) / max_block
+
+// Most objects have at most this many references.
+const copy_size = 4
 
 // A block's share of the snapshot's columns.
 pub data Block {
@@ -46,31 +50,41 @@ pub data Clusters {
   targets: List<u32> = [],  // the heads that they refer to
 }
 
-// A reference's target in the low half, and the number of its holder's cluster in the high half.
 // Within a block, clusters are numbered from 1.
-type Edge = u64
+type ClusterNumber = u32 where it <= max_block
 
-inline fn target_of(edge: Edge) -> u32 { u32.wrap(edge) }
+// The arrays that have an item for each object of a block. A fixed size saves tests of indexes.
+type Tables {
+  // Its cluster's number, or 0 if it's in none.
+  owners: [u16; max_block] = [0; max_block],
+  // Whether it's a head. The item after the last object stands for every other target.
+  stops: [Bool; max_block + 1] = [false; max_block + 1],
+  starts: [u32; max_block + 1] = [0; max_block + 1],
+  sizes: [u32; max_block] = [0; max_block],
+  // For each cluster, its objects in the high half, and its bytes in the low.
+  amounts: [u64; max_block + 1] = [0; max_block + 1],
+}
 
-// The memory for merging, which one block after another can use.
+// The memory for merging, which one block after another can use. An edge's tag is its holder's
+// cluster.
 pub type Merger {
-  // For each object of the last block, its cluster's number, or 0 if it's in none.
-  pub readonly owners: List<u16> = List.filled(max_block, 0),
-  // 1 for each head. The last item stands for all the targets outside the block, and weak ones.
-  stops: List<u8> = List.filled(max_block + 1, 0),
-  amounts: List<u64> = [],  // each cluster's objects in the high half, and bytes in the low
+  tables: Box<Tables> = Box.of(Tables {}),
   arrivals: List<Edge> = [],
   departures: List<Edge> = [],
   exits: List<Edge> = [],  // the edges that lead to heads
   exit_count: Size = 0,
+  cluster_count: Size = 0,
   places: List<u32> = [],
 }
+
+pub fn Merger.owners(self) -> [u16] { @tables.owners[..] }
 
 pub fn Merger.new() -> Merger { Merger {} }
 
 // `heads` has a bit for each of the block's gates, and gets one for each of its other heads.
 pub fn Merger.merge(edit self, block: Block, edit heads: [u64], edit out: Clusters) {
-  wide = isolate_loners(block, edit heads)
+  has_loners = @tables.load(block)
+  wide = if has_loners { isolate_loners(block, edit heads) } else { List<Int>() }
   room = min(Int(block.start(block.size)), block.size * block.wide) + block.size + padding
   @arrivals.grow_to(room, 0)
   @departures.grow_to(room, 0)
@@ -90,7 +104,6 @@ inline fn add_head(edit heads: [u64], index: Int) { heads[index / 64] |= u64(1) 
 // Returns the wide ones.
 fn isolate_loners(block: Block, edit heads: [u64]) -> List<Int> {
   var wide = List<Int>()
-  if not has_loners(block.starts, block.sizes, u32(block.wide)) { return wide }
   for index in 0..block.size {
     is_wide = block.degree(index) > block.wide
     if is_wide { wide.push(index) } else if block.bytes(index) < large { continue }
@@ -103,14 +116,24 @@ fn isolate_loners(block: Block, edit heads: [u64]) -> List<Int> {
   wide
 }
 
-simd fn has_loners(starts: [u8], sizes: [u8], wide: u32) -> Bool {
-  var widest = 0, largest = u32(0)
-  for i in 1..starts.size / 4 {
-    widest = max(widest, Int(number_at(starts, i)) - number_at(starts, i - 1))
+// Returns whether any object is wide or large.
+simd fn Tables.load(edit self, block: Block) -> Bool {
+  (starts, sizes) = (block.starts[..4 * (block.size + 1)], block.sizes)
+  for i in 0..block.size + 1 { @starts[i] = number_at(starts, i) }
+  edit copies = @sizes[..sizes.size / 4]
+  var widest = u32(0), largest = u32(0)
+  for i in 0..block.size {
+    (start, end) = (@starts[i], @starts[i + 1])
+    widest = max(widest, max(start, end) - start)
   }
 
-  for i in 0..sizes.size / 4 { largest = max(largest, number_at(sizes, i)) }
-  widest > wide or largest >= large
+  for i in 0..copies.size {
+    size = number_at(sizes, i)
+    copies[i] = size
+    largest = max(largest, size)
+  }
+
+  widest > block.wide or largest >= large
 }
 
 // Makes a head of each object that the block refers to more than once.
@@ -127,110 +150,126 @@ fn add_joins(block: Block, edit heads: [u64]) {
 
 // Searches from all the heads at once, a level at a time. Returns false if two clusters meet at an
 // object that isn't a head.
-fn Merger.claim_objects(edit self, block: Block, heads: [u64]) -> Bool {
-  @owners.fill(0)
-  @stops.fill(0)
-  @stops[block.size] = 1
-  var count = 0
+simd fn Merger.claim_objects(edit self, block: Block, heads: [u64]) -> Bool {
+  edit tables = @tables.value
+  tables.owners.fill(0)
+  tables.stops.fill(false)
+  tables.stops[block.size] = true
+  edit arrivals = @arrivals[..]
+  var count: Size = 0
   for i, word in heads {
     var rest = word
     while rest != 0 {
       index = 64 * i + masks.first_set_bit(rest)
       rest = masks.clear_first_set_bit(rest)
-      @stops[index] = 1
-      @arrivals[count] = (u64(count + 1) << 32) | u64(block.first + index)
+      tables.stops[index] = true
+      arrivals[count] = new_edge(block.first + u32(index), u32(count + 1))
       count += 1
     }
   }
 
-  @amounts.clear()
-  @amounts.grow_to(count + 1, 0)
-  @exit_count = search(
-    block,
-    @stops,
-    count,
-    edit @arrivals,
-    edit @departures,
-    edit @exits,
-    edit @owners,
-    edit @amounts,
-  ) else return false
+  tables.amounts[..count + 1].fill(0)
+  @cluster_count = count
+  @exit_count = 0
+  while count > 0 {
+    departure_count =
+      depart(block, edit tables, arrivals[..count], edit @departures) else return false
+    departures = @departures[..departure_count]
+    (arrival_count, exit_count) = arrive(
+      block,
+      tables,
+      departures,
+      edit arrivals[..departure_count],
+      edit @exits[@exit_count..][..departure_count],
+    )
+    count = arrival_count
+    @exit_count += exit_count
+  }
 
   true
 }
 
-// Returns the number of exits. Neither inner loop has a branch that depends on the heap's shape,
-// apart from rare ones. An item is written whether it's wanted or not, and counted only if it is.
-simd fn search(
+// Gives each object that was arrived at to its cluster, and lists its references. Returns how many
+// those are. Copying a fixed number of them saves a branch that can't be predicted.
+simd fn depart(
   block: Block,
-  stops: [u8],
-  head_count: Size,
-  edit arrivals: [Edge],
+  edit tables: Tables,
+  arrivals: [Edge],
   edit departures: [Edge],
-  edit exits: [Edge],
-  edit owners: [u16],
-  edit amounts: [u64],
 ) -> Size? {
-  Block { first, size, starts, sizes, targets, wide } = block
-  first_reference = number_at(starts, 0)
-  var arrival_count = head_count, exit_count: Size = 0
-  while arrival_count > 0 {
-    var departure_count: Size = 0
-    for arrival in arrivals[..arrival_count] {
-      index = Int(target_of(arrival)) - first
-      cluster = u16(arrival >> 32)
-      if owners[index] != 0 {
-        if owners[index] != cluster { return none }
-        continue
-      }
-
-      owners[index] = cluster
-      if not sizes.is_empty() { amounts[cluster] += (u64(1) << 32) | number_at(sizes, index) }
-
-      start = Int(number_at(starts, index)) - first_reference
-      degree = Int(number_at(starts, index + 1)) - number_at(starts, index)
-      tag = u64(cluster) << 32
-      copy_edges(targets, start, tag, edit departures, departure_count)
-      if degree > padding or degree > wide {
-        if degree > wide { continue }
-        for at in padding..degree by padding {
-          copy_edges(targets, start + at, tag, edit departures, departure_count + at)
-        }
-      }
-
-      departure_count += degree
+  Block { first, targets, wide, .. } = block
+  first_reference = tables.starts[0]
+  few = min(wide, copy_size)
+  var count: Size = 0
+  for arrival in arrivals {
+    index = Int(target_of(arrival)) - first
+    cluster = ClusterNumber(tag_of(arrival))
+    if tables.owners[index] != 0 {
+      if tables.owners[index] != cluster { return none }
+      continue
     }
 
-    arrival_count = 0
-    for edge in departures[..departure_count] {
-      target = target_of(edge)
-      stop = stops[min(target -% first, u32(size))]
-      arrivals[arrival_count] = edge
-      arrival_count += 1 - Int(stop)
-      exits[exit_count] = edge
-      exit_count += Int(stop) - Int(target / flag)
+    tables.owners[index] = u16(cluster)
+    tables.amounts[cluster] += (u64(1) << 32) | tables.sizes[index]
+    start = Int(tables.starts[index]) - first_reference
+    degree = Int(tables.starts[index + 1] - tables.starts[index])
+    copy_edges(targets, start, arrival, edit departures, count)
+    if degree > few {
+      if degree > wide { continue }
+      for at in copy_size..degree by copy_size {
+        copy_edges(targets, start + at, arrival, edit departures, count + at)
+      }
     }
+
+    count += degree
   }
 
-  exit_count
+  count
 }
 
-inline fn copy_edges(targets: [u8], from: Int, tag: u64, edit edges: [Edge], to: Int) {
-  source = targets[4 * from..4 * (from + padding)]
-  var row = [u64(0); padding]
-  for k in 0..padding { row[k] = tag | number_at(source, k) }
-  edges[to..to + padding].copy_from(row)
+// The copies get the tag of `like`.
+inline fn copy_edges(targets: [u8], from: Int, like: Edge, edit edges: [Edge], to: Int) {
+  source = targets[4 * from..4 * (from + copy_size)]
+  var row = [Edge(0); copy_size]
+  for k in 0..copy_size { row[k] = new_edge(number_at(source, k), tag_of(like)) }
+  edges[to..to + copy_size].copy_from(row)
+}
+
+// Divides the strong edges into those that lead to heads and the rest, and returns how many each
+// list got. To save a branch, an edge is written to both, and counted only where it belongs.
+fn arrive(
+  block: Block,
+  tables: Tables,
+  departures: [Edge],
+  edit arrivals: [Edge],
+  edit exits: [Edge],
+) -> (Size, Size) {
+  require arrivals.size == departures.size, exits.size == departures.size
+
+  (first, size) = (block.first, u32(block.size))
+  var arrival_count: Size = 0, exit_count: Size = 0
+  for i, next in departures {
+    invariant arrival_count <= i and exit_count <= i
+
+    stops = tables.stops[min(target_of(next) -% first, size)]
+    arrivals[arrival_count] = next
+    arrival_count += Int(not stops)
+    exits[exit_count] = next
+    exit_count += Int(stops & (target_of(next) < flag))
+  }
+
+  (arrival_count, exit_count)
 }
 
 // Groups the exits by their clusters, with a counting sort. A wide object's weren't searched.
 fn Merger.add_clusters(edit self, block: Block, wide: [Int], edit out: Clusters) {
   exits = @exits[..@exit_count]
   @places.clear()
-  @places.grow_to(@amounts.size, 0)
+  @places.grow_to(@cluster_count + 1, 0)
   edit places = @places[..]
-  for exit in exits { places[exit >> 32] += 1 }
+  for exit in exits { places[tag_of(exit)] += 1 }
   for index in wide {
-    block.each_strong_target(index, _ => { places[@owners[index]] += 1 })
+    block.each_strong_target(index, _ => { places[@tables.owners[index]] += 1 })
   }
 
   before = out.clusters.size
@@ -239,7 +278,7 @@ fn Merger.add_clusters(edit self, block: Block, wide: [Int], edit out: Clusters)
   edit clusters = out.clusters[before..]
   edit counts = out.counts[before..]
   var end = u32(out.targets.size)
-  for i, amount in @amounts[1..] {
+  for i, amount in @tables.amounts[1..places.size] {
     clusters[i] = Cluster { start: end, bytes: u32.wrap(amount) }
     counts[i] = u16(amount >> 32)
     end += replace(edit places[i + 1], end)
@@ -248,13 +287,13 @@ fn Merger.add_clusters(edit self, block: Block, wide: [Int], edit out: Clusters)
   out.targets.grow_to(end, 0)
   edit targets = out.targets[..]
   for exit in exits {
-    edit place = places[exit >> 32]
+    edit place = places[tag_of(exit)]
     targets[place] = target_of(exit)
     place += 1
   }
 
   for index in wide {
-    var place = places[@owners[index]]
+    var place = places[@tables.owners[index]]
     block.each_strong_target(index, target => {
       targets[place] = target
       place += 1

@@ -15,7 +15,7 @@ fn merge_all(heap: Sketch, wide: Int = 64) -> Merged {
   var merger = Merger.new(), heads = [u64(1)], out = Clusters {}
   merger.merge(Block { first: 0, size, starts, sizes, targets, wide }, edit heads, edit out)
   Merged {
-    owners: copy merger.owners[..size],
+    owners: copy merger.owners()[..size],
     heads: List.filled_by(size, i => i).filter(i => (heads[0] >> i) & 1 == 1),
     out,
   }

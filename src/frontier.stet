@@ -3,6 +3,7 @@
 // A search keeps its frontier as a bit for each cluster, and the cores share it out in *stripes*.
 // Taking the clusters in order reads the graph in order, which is several times faster.
 import masks
+import ./edge_bits { Edge, new_edge }
 import ./graph { Graph }
 import ./stored { padding }
 
@@ -11,13 +12,6 @@ pub const lead = 16
 
 // The most edges that are passed on at once.
 const group_size = 1024
-
-// A reference's target in the low half, and what the search knows of its holder in the high half.
-pub type Edge = u64
-
-pub inline fn edge(target: u32, tag: u32) -> Edge { (u64(tag) << 32) | target }
-pub inline fn target_of(edge: Edge) -> u32 { u32.wrap(edge) }
-pub inline fn tag_of(edge: Edge) -> u32 { u32(edge >> 32) }
 
 pub inline fn has(marks: [u64], index: u32) -> Bool { (marks[index / 64] >> (index % 64)) & 1 == 1 }
 pub inline fn add(edit marks: [u64], index: u32) { marks[index / 64] |= u64(1) << (index % 64) }
@@ -60,7 +54,7 @@ pub inline fn each_group(
     // Copying a fixed number saves a branch that can't be predicted.
     var start = Int(records[cluster].start)
     end = Int(records[Int(cluster) + 1].start)
-    tag = edge(0, tag_for(cluster))
+    tag = new_edge(0, tag_for(cluster))
     loop {
       if size > group_size {
         handle(edit group[..size])

@@ -88,17 +88,24 @@ inline fn leaves_block(target: u32, first: u32, size: u32) -> Bool {
 
 // Marks each strong target that isn't one of the `size` objects from `first`.
 simd fn mark_outside(edit marks: [u64], targets: [u8], first: u32, size: u32) {
-  var at: Size = 0
+  // Each mark is loaded when its target is found, and set once a few hundred have been.
+  var found = [u32(0); 256], count: Size = 0, at: Size = 0
   while at + 256 <= targets.size {
     group = targets[at..at + 256]
     var leaving = masks.bitmask_x64(k => leaves_block(number_at(group, k), first, size))
     while leaving != 0 {
       target = number_at(group, masks.first_set_bit(leaving))
-      marks[target / 64] |= u64(1) << (target % 64)
+      marks.prefetch(target / 64)
+      found[count] = target
+      count += 1
       leaving = masks.clear_first_set_bit(leaving)
     }
 
     at += 256
+    if count > found.size - 64 or at + 256 > targets.size {
+      for target in found[..count] { marks[target / 64] |= u64(1) << (target % 64) }
+      count = 0
+    }
   }
 
   for i in at / 4..targets.size / 4 {

@@ -6,8 +6,10 @@ pub const max_block = 4096
 pub data Grain {
   // The objects in a block. A block's arrays should fit in the first-level cache.
   block: Int = max_block,
-  // The blocks that a core reads at once. They should fit in the second-level cache.
-  batch: Int = 16,
+  // The blocks that a core reads at once. They should fit well within the second-level cache.
+  blocks_per_read: Int = 4,
+  // The blocks that a core takes at once.
+  batch: Int = 32,
   // The references that a core takes at once, where they needn't be those of whole blocks.
   references: Int = 32_768,
   // A stripe has 2 to the power of this many clusters. Its marks should fit in the second-level
@@ -22,6 +24,7 @@ pub data Grain {
 }
   where 64 <= block <= max_block
     and block % 64 == 0
+    and blocks_per_read > 0
     and batch > 0
     and references > 0
     and wide > 0

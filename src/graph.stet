@@ -7,7 +7,7 @@ import ./clusters { Block, Cluster, Clusters, Merger }
 import ./gates { Gates }
 import ./grain { Grain }
 import ./snapshot { root_set }
-import ./stored { Declined, Piece, Stored, padding }
+import ./stored { Declined, Piece, Stored, number_at, padding }
 
 // Which of 32 objects are heads, and the cluster that the first of those has, or would have.
 data Heads { marks: u32 = 0, first_cluster: u32 = 0 }
@@ -40,14 +40,15 @@ pub type Graph {
 
 data Batch {
   number: Int,
-  bytes: Int,
-  merged: Clusters,
-  heads: List<u64>,
-  runs: Runs,
-  checksums: Checksums,
+  heads: List<u64>,  // a bit for each object
+  merged: Clusters = Clusters {},
+  bytes: Int = 0,
+  runs: Runs = Runs {},
+  checksums: Checksums = Checksums {},
 }
 
-// Unless `has_amounts` is true, the sizes aren't read, and every cluster has 0 objects and bytes.
+// Unless `has_amounts` is true, the sizes aren't read, and every cluster has 0 bytes, and there are
+// no counts.
 pub fn Graph.of(heap: Stored, grain: Grain, has_amounts: Bool) -> Graph fails Declined {
   Graph.behind(Gates.find(heap, grain), heap, grain, has_amounts)
 }
@@ -105,42 +106,71 @@ fn Batch.read(heap: Stored, grain: Grain, gates: Gates, number: Int, has_amounts
     fails Declined {
   first = number * grain.batch_size()
   size = min(grain.batch_size(), heap.object_count - first)
-  var starts = Piece.new(), sizes = Piece.new(), targets = Piece.new(), checksums = Checksums {}
-  heap.read(:starts, first, first + size + 1, edit starts)
-  heap.read(:targets, starts.at(0), starts.at(size), edit targets)
-  if has_amounts { heap.read(:sizes, first, first + size, edit sizes) }
+  (first_block, end_block) = (first / grain.block, (first + size).ceil_div(grain.block))
+  var batch = Batch { number, heads: copy gates.marks[first / 64..(first + size).ceil_div(64)] }
+  batch.merged.clusters.reserve(size)
+  batch.merged.counts.reserve(size)
+  batch.merged.targets.reserve(gates.block_starts[end_block] - gates.block_starts[first_block])
+  batch.runs.firsts.reserve(batch.heads.size)
 
-  // The last start is also the next batch's first.
-  checksums.starts.add(starts.bytes()[if number == 0 { 0 } else { 4 }..])
-  checksums.targets.add(targets.bytes())
-  checksums.sizes.add(sizes.bytes())
+  var pieces = Pieces {}, merger = Merger.new()
+  for from in first..first + size by grain.blocks_per_read * grain.block {
+    to = min(from + grain.blocks_per_read * grain.block, first + size)
+    pieces.read(heap, from, to, has_amounts, edit batch.checksums)
+    for object in from..to by grain.block {
+      block = pieces.block(grain, from, object, min(grain.block, to - object))
+      bounds = gates.block_starts[object / grain.block..]
+      if number_at(block.starts, 0) != bounds[0]
+          or number_at(block.starts, block.size) != bounds[1] {
+        fail Declined {}
+      }
 
-  var heads = copy gates.marks[first / 64..(first + size).ceil_div(64)]
-  var merger = Merger.new(), merged = Clusters {}, runs = Runs {}
-  for from in 0..size by grain.block {
-    to = min(from + grain.block, size)
-    bounds = gates.block_starts[(first + from) / grain.block..]
-    if starts.at(from) != bounds[0] or starts.at(to) != bounds[1] { fail Declined {} }
-    block = Block {
-      first: u32(first + from),
-      size: to - from,
-      starts: starts.bytes()[4 * from..4 * (to + 1)],
-      sizes: if has_amounts { sizes.bytes()[4 * from..4 * to] } else { sizes.bytes() },
-      targets: targets.padded_bytes()[4 * Int(starts.at(from) - starts.at(0))..],
-      wide: grain.wide,
+      edit heads = batch.heads[(object - first) / 64..][..block.size.ceil_div(64)]
+      merger.merge(block, edit heads, edit batch.merged)
+      batch.runs.add(merger.owners()[..block.size.round_up(64)])
     }
-
-    merger.merge(block, edit heads[from / 64..to.ceil_div(64)], edit merged)
-    runs.add(merger.owners[..block.size.round_up(64)])
   }
 
-  Batch {
-    number,
-    bytes: merged.clusters.sum(cluster => Int(cluster.bytes)),
-    merged,
-    heads,
-    runs,
-    checksums,
+  batch.runs.owners.shrink_to_fit()
+  batch.bytes = batch.merged.clusters.sum(cluster => Int(cluster.bytes))
+  batch
+}
+
+// The columns of a few blocks.
+type Pieces {
+  starts: Piece = Piece.new(),
+  sizes: Piece = Piece.new(),
+  targets: Piece = Piece.new(),
+}
+
+fn Pieces.read(
+  edit self,
+  heap: Stored,
+  from: Int,
+  to: Int,
+  has_amounts: Bool,
+  edit checksums: Checksums,
+) fails Declined {
+  heap.read(:starts, from, to + 1, edit @starts)
+  heap.read(:targets, @starts.at(0), @starts.at(to - from), edit @targets)
+  if has_amounts { heap.read(:sizes, from, to, edit @sizes) }
+
+  // The last start is also the next piece's first.
+  checksums.starts.add(@starts.bytes()[if from == 0 { 0 } else { 4 }..])
+  checksums.targets.add(@targets.bytes())
+  checksums.sizes.add(@sizes.bytes())
+}
+
+// The pieces begin at the object `from`, and the block at `first`.
+fn Pieces.block(self, grain: Grain, from: Int, first: Int, size: Int) -> Block {
+  at = first - from
+  Block {
+    first: u32(first),
+    size,
+    starts: @starts.bytes()[4 * at..4 * (at + size + 1)],
+    sizes: if @sizes.size > 0 { @sizes.bytes()[4 * at..4 * (at + size)] } else { @sizes.bytes() },
+    targets: @targets.padded_bytes()[4 * Int(@starts.at(at) - @starts.at(0))..],
+    wide: grain.wide,
   }
 }
 
@@ -182,7 +212,7 @@ fn Graph.add(edit self, take batch: Batch) {
   offset = u32(@targets.size)
   for edit cluster in batch.merged.clusters { cluster.start += offset }
   @clusters.extend(batch.merged.clusters)
-  @counts.extend(batch.merged.counts)
+  if @has_amounts { @counts.extend(batch.merged.counts) }
   @targets.extend(batch.merged.targets)
   @bytes += batch.bytes
   @runs[batch.number] = take batch.runs
@@ -190,7 +220,10 @@ fn Graph.add(edit self, take batch: Batch) {
 
 // Replaces each head by its cluster.
 simd fn number_targets(heads: [Heads], edit targets: [u32]) {
-  for edit target in targets { target = first_cluster_from(heads, target) }
+  for i in 0..targets.size {
+    if i + 64 < targets.size { heads.prefetch(targets[i + 64] / 32) }
+    targets[i] = first_cluster_from(heads, targets[i])
+  }
 }
 
 inline fn first_cluster_from(heads: [Heads], object: u32) -> u32 {

@@ -8,7 +8,8 @@
 // its dominator's subtree, there's a path that those missed. So a link is added, and the tree is
 // built again. That only moves nodes up, so the keepers found so far are still good to start from.
 import parallel
-import ./frontier { Edge, has, lead, tag_of, target_of }
+import ./edge_bits { Edge, new_edge, tag_of, target_of }
+import ./frontier { has, lead }
 import ./graph { Graph }
 import ./holders { Amount }
 import ./lineage { Lineage, Span }
@@ -90,9 +91,7 @@ fn Keepers.spread(edit self, graph: Graph, skeleton: Skeleton) fails Declined {
   var senders = List.filled(sender_count, sender)
 
   bits = graph.grain.stripe_bits
-  for exit in skeleton.exits {
-    senders[0].post([frontier.edge(exit.to, exit.from + 1)], bits)
-  }
+  for exit in skeleton.exits { senders[0].post([new_edge(exit.to, exit.from + 1)], bits) }
 
   senders.parallel_each((k, edit sender_k) => {
     for node, opened in skeleton.opened {
@@ -153,7 +152,7 @@ simd fn Sender.send(edit self, graph: Graph, marks: [Mark], clusters: [u32]) {
 
 fn Sender.post_all(edit self, targets: [u32], mark: u32, stripe_bits: Int) {
   @work += targets.size
-  for target in targets { @post([frontier.edge(target, mark)], stripe_bits) }
+  for target in targets { @post([new_edge(target, mark)], stripe_bits) }
 }
 
 inline fn Sender.post(edit self, edges: [Edge], stripe_bits: Int) {

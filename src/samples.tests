@@ -16,6 +16,7 @@ pub fn small_grain(seed: u32) -> Grain {
   var rng = random.new(seed)
   Grain {
     block: 64 * rng.between(1, 2),
+    blocks_per_read: rng.between(1, 2),
     batch: rng.between(1, 3),
     references: rng.between(1, 200),
     stripe_bits: rng.between(6, 7),

@@ -3,7 +3,8 @@
 // While the frontier is small, one core takes it from a queue. Otherwise each core takes some of
 // its stripes, and marks what it finds in a copy of its own, so that none has to wait for another.
 import parallel
-import ./frontier { Edge, has, lead, tag_of, target_of }
+import ./edge_bits { Edge, new_edge, tag_of, target_of }
+import ./frontier { has, lead }
 import ./graph { Graph }
 
 // Each searcher has a bit for every cluster, so more of them would cost more than they save.
@@ -61,7 +62,7 @@ fn add_children(edit weights: [u32], take stripes: List<List<Edge>>, stripe: Int
     edges.parallel_chunks(stripe, (_, edit part) => {
       for i in 0..part.size {
         if i + 2 * lead < part.size { weights.prefetch(target_of(part[i + 2 * lead])) }
-        part[i] = frontier.edge(weights[target_of(part[i])], tag_of(part[i]))
+        part[i] = new_edge(weights[target_of(part[i])], tag_of(part[i]))
       }
     })
   })
@@ -105,7 +106,7 @@ fn Search.follow_queue(edit self, graph: Graph, limit: Int) -> Bool {
       if has(@alive, target) { continue }
       frontier.add(edit @alive, target)
       queue.push(target)
-      if @stages is not none { edges.push(frontier.edge(target, queue[head])) }
+      if @stages is not none { edges.push(new_edge(target, queue[head])) }
     }
 
     head += 1

@@ -3,7 +3,7 @@
 import cores
 import masks
 import ./checksum { Checksum }
-import ./frontier
+import ./grain { max_block }
 import ./graph { Graph, Runs }
 import ./holders { Amount }
 import ./stored { Declined, Piece, Stored, number_at }
@@ -77,16 +77,18 @@ fn Part.read(heap: Stored, graph: Graph, alive: [u64], share_of: fn(Int) -> (Int
 
 // Returns a bit for each object of the batch that begins at `first`.
 simd fn live_objects(graph: Graph, alive: [u64], runs: Runs, first: Int) -> List<u64> {
+  owners = runs.owners[..]
   var live = List<u64>(), run = 0, was_alive = u64(0)
+  live.reserve(runs.firsts.size)
   for block, words in runs.firsts.chunks(graph.grain.block / 64) {
     first_cluster = graph.first_cluster_from(u32(first + block * graph.grain.block))
+    is_kept = live_owners(alive, first_cluster)
     for word in words {
       // Find where the answer changes, and then carry each change to the bits above it.
       var rest = word, changes = was_alive
       while rest != 0 {
-        owner = runs.owners[run]
-        cluster = if owner == 0 { 0 } else { first_cluster + owner - 1 }
-        is_alive = u64(Int((owner != 0) & frontier.has(alive, cluster)))
+        owner = owners[run]
+        is_alive = (is_kept[owner / 64] >> (owner % 64)) & 1
         changes ^= (is_alive ^ was_alive) << masks.first_set_bit(rest)
         was_alive = is_alive
         rest = masks.clear_first_set_bit(rest)
@@ -101,13 +103,34 @@ simd fn live_objects(graph: Graph, alive: [u64], runs: Runs, first: Int) -> List
   live
 }
 
+// Bit k says whether a block's cluster k is alive. They're counted from 1, and bit 0 is clear.
+fn live_owners(alive: [u64], first_cluster: u32) -> [u64; max_block / 64 + 1] {
+  var bits = [u64(0); max_block / 64 + 1], carry = u64(0)
+  (words, shift) = (alive[first_cluster / 64..], first_cluster % 64)
+  for i, word in words.first_items(bits.size) {
+    next = if i + 1 < words.size and shift > 0 { words[i + 1] <<% (64 - shift) } else { 0 }
+    own = (word >> shift) | next
+    bits[i] = (own <<% 1) | carry
+    carry = own >> 63
+  }
+
+  if words.size < bits.size { bits[words.size] = carry }
+  bits
+}
+
 simd fn Tally.add(edit self, live: [u64], types: [u8], sizes: [u8]) {
   edit by_type = @by_type[..]
   for i, word in live {
+    group_types = types[256 * i..]
+    group_sizes = sizes[256 * i..][..group_types.size]
     var rest = word
     while rest != 0 {
-      object = 64 * i + masks.first_set_bit(rest)
-      by_type[number_at(types, object)].add(Amount { objects: 1, bytes: number_at(sizes, object) })
+      k = masks.first_set_bit(rest)
+      by_type[number_at(group_types, k)].add(Amount {
+        objects: 1,
+        bytes: number_at(group_sizes, k),
+      })
+
       rest = masks.clear_first_set_bit(rest)
     }
   }
