@@ -19,6 +19,8 @@ pub data Grain {
   crowd: Int = 512,
   // The clusters that are opened at first, beyond a few for each holder that's asked for.
   spare_clusters: Size = 24,
+  // The references that are followed to guess where the biggest holders are.
+  scouted: Size = 8192,
   // An object is *wide* if it has more references than this.
   wide: Int = 64,
 }

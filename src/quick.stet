@@ -2,13 +2,14 @@
 // the dominator tree, and as much of that as it takes to be sure that no bigger holder is below.
 // Whatever it declines is left to the plain way, which reads the snapshot whole.
 import ./excerpt { Excerpt }
-import ./grain { Grain }
+import ./grain { Grain, max_block }
 import ./graph { Graph }
 import ./growth { Census }
 import ./holders { Amount, Holder, ranks_below }
 import ./keepers { Keepers }
 import ./pages { Pages }
 import ./report { Layout, Report }
+import ./scout
 import ./skeleton { Heavy, Skeleton, max_nodes }
 import ./snapshot { root_set }
 import ./spanning { Spanning }
@@ -24,13 +25,12 @@ pub fn examine(heap: Stored, layout: Layout, grain: Grain = Grain {}) -> (Report
     fails Declined {
   if layout.top >= max_nodes { fail Declined {} }
   graph = Graph.of(heap, grain, has_amounts: true)
-  tree = Spanning.of(graph)
   var pages = Pages.of(heap)
-  Ranking { alive, biggest, dominators } = rank(edit pages, graph, tree, layout)
+  Ranking { alive, live_clusters, biggest, dominators, .. } = rank(edit pages, graph, layout)
   excerpt = Excerpt.of(edit pages, ways_to(biggest, dominators))
 
   // This comes last, since it confirms that the file was intact and hasn't changed.
-  tally = Tally.of(heap, graph, tree.alive)
+  tally = Tally.of(heap, graph, live_clusters)
   everything = Amount { objects: heap.object_count - 1, bytes: tally.all_bytes }
   (
     Report.of_excerpt(excerpt, layout, everything, alive, biggest),
@@ -38,47 +38,57 @@ pub fn examine(heap: Stored, layout: Layout, grain: Grain = Grain {}) -> (Report
   )
 }
 
-// `dominators` has each node's nearest dominator. Both are objects.
-data Ranking { alive: Amount, biggest: List<Holder>, dominators: Map<u32, u32> }
-
-// Returns a ranking that nothing outside its skeleton could get into.
-fn rank(edit pages: Pages, graph: Graph, tree: Spanning, layout: Layout) -> Ranking fails Declined {
-  // The first try is a guess: a few clusters for each holder, but none that's far too light.
-  guess = 4 * layout.top + graph.grain.spare_clusters
-  likely = skeleton.heaviest(tree, guess + 1)
-  too_light = (likely.get(layout.top)?.weight else 0) / 16
-  first_count = min(count_above(graph, likely, too_light), guess)
-  first = rank_within(edit pages, graph, likely[..first_count], layout)
-  if first.is_final(likely.get(first_count), layout) { return first }
-
-  // The second opens all that could beat the first's last holder, if there's room.
-  heavy = skeleton.heaviest(tree, max_nodes + 1)
-  count = count_above(graph, heavy, first.bytes_to_beat(layout))
-  if count <= first_count { fail Declined {} }
-  second = rank_within(edit pages, graph, heavy[..count], layout)
-  if not second.is_final(heavy.get(count), layout) { fail Declined {} }
-  second
+// The biggest holders among the nodes of a skeleton.
+data Ranking {
+  alive: Amount,
+  live_clusters: List<u64>,  // a bit for each cluster
+  biggest: List<Holder>,
+  dominators: Map<u32, u32>,  // each node's nearest dominator. Both are objects
+  ceiling: Int,               // each live object that isn't a node retains fewer bytes than this
 }
 
-// How many of the clusters are heavier than `weight`, and fit in a skeleton.
-fn count_above(graph: Graph, heavy: [Heavy], weight: Int) -> Int {
-  skeleton.room_for(graph, heavy[..heavy.partition_point(cluster => cluster.weight > weight)])
+// Returns a ranking that nothing outside its skeleton could get into.
+fn rank(edit pages: Pages, graph: Graph, layout: Layout) -> Ranking fails Declined {
+  scouted = scout.likely_heaviest(graph)
+  first = rank_within(edit pages, graph, scouted[..count_to_try(graph, scouted, layout)], layout)
+  if first.ceiling <= first.bytes_to_beat(layout) { return first }
+
+  // The second try goes by real weights, and each of those is a ceiling too.
+  heavy = skeleton.heaviest(Spanning.of(graph), max_nodes + 1)
+  tried = count_to_try(graph, heavy, layout)
+  second = rank_within(edit pages, graph, heavy[..tried], layout)
+  if min(second.ceiling, heavy.get(tried)?.weight else 0) <= second.bytes_to_beat(layout) {
+    return second
+  }
+
+  // The last opens all that could beat the holders that are known.
+  rivals = heavier_than(heavy, max(first.bytes_to_beat(layout), second.bytes_to_beat(layout)))
+  if skeleton.room_for(graph, rivals, max_nodes) < rivals.size { fail Declined {} }
+  rank_within(edit pages, graph, rivals, layout)
+}
+
+// A few clusters for each holder, but none that's far too light. A small skeleton is quicker, and
+// gives a lower ceiling.
+fn count_to_try(graph: Graph, heavy: [Heavy], layout: Layout) -> Int {
+  likely = heavier_than(heavy, (heavy.get(layout.top)?.weight else 0) / 16)
+  room = min(max_block + 8 * layout.top, max_nodes)
+  skeleton.room_for(graph, likely.first_items(4 * layout.top + graph.grain.spare_clusters), room)
+}
+
+fn heavier_than(heavy: [Heavy], weight: Int) -> [Heavy] {
+  heavy[..heavy.partition_point(cluster => cluster.weight > weight)]
 }
 
 fn Ranking.bytes_to_beat(self, layout: Layout) -> Int {
   @biggest.get(layout.top - 1)?.retained.bytes else 0
 }
 
-// `next` is the heaviest cluster that wasn't opened.
-fn Ranking.is_final(self, next: read Heavy?, layout: Layout) -> Bool {
-  (next?.weight else 0) <= @bytes_to_beat(layout)
-}
-
 fn rank_within(edit pages: Pages, graph: Graph, opened: [Heavy], layout: Layout) -> Ranking
     fails Declined {
   bones = Skeleton.of(edit pages, graph, opened)
   keepers = Keepers.of(graph, bones)
-  retained = keepers.retained(graph, bones.objects.map(object => pages.get(:sizes, object)))
+  (retained, ceiling) =
+    keepers.retained(graph, bones.objects.map(object => pages.get(:sizes, object)))
 
   var biggest = List<Holder>(), dominators = Map<u32, u32>()
   for node in 1..bones.objects.size {
@@ -94,7 +104,8 @@ fn rank_within(edit pages: Pages, graph: Graph, opened: [Heavy], layout: Layout)
 
   biggest.sort_with((a, b) => ranks_below(b, a))
   biggest.truncate(layout.top)
-  Ranking { alive: retained[0], biggest, dominators }
+  live_clusters = keepers.live_clusters(bones)
+  Ranking { alive: retained[0], live_clusters, biggest, dominators, ceiling }
 }
 
 // The holders and all their dominators, each under its own nearest dominator.

@@ -13,10 +13,10 @@ import ./stored { Declined }
 // So that a node and a flag fit in 16 bits.
 pub const max_nodes = (1 << 15) - 1
 
-// None of the cluster's objects retains as many bytes as its weight.
 pub data Heavy { cluster: u32, weight: Int }
 
-// Returns up to `count` live clusters, heaviest first. So each comes after its parent.
+// Returns up to `count` live clusters, heaviest first. So each comes after its parent. None of a
+// cluster's objects retains as many bytes as its weight.
 pub fn heaviest(tree: Spanning, count: Int) -> List<Heavy> {
   require count > 0
 
@@ -35,12 +35,12 @@ pub fn heaviest(tree: Spanning, count: Int) -> List<Heavy> {
   best.first_items(count).map(heavy => Heavy { ..heavy, weight: heavy.weight * tree.unit })
 }
 
-// How many of the first clusters can be opened together.
-pub fn room_for(graph: Graph, clusters: [Heavy]) -> Int {
+// How many of the first clusters can be opened, with at most `room` nodes in all.
+pub fn room_for(graph: Graph, clusters: [Heavy], room: Int) -> Int {
   var nodes = 0
   for i, heavy in clusters {
     nodes += graph.counts[heavy.cluster]
-    if nodes > max_nodes { return i }
+    if nodes > room { return i }
   }
 
   clusters.size
