@@ -18,27 +18,41 @@ pub inline fn add(edit marks: [u64], index: u32) { marks[index / 64] |= u64(1) <
 
 pub simd fn count(marks: [u64]) -> Int { marks.sum(word => word.count_ones()) }
 
-// Replaces `found` by the indexes of the set bits. The first word's lowest bit has index `first`.
+// Adds the indexes of the set bits to `found`. The first word's lowest bit has index `first`.
 pub simd fn list_bits(words: [u64], first: Int, edit found: List<u32>) {
-  found.clear()
-  found.grow_to(count(words), 0)
+  var at = found.size
+  found.grow_by(count(words), 0)
   edit indexes = found[..]
-  var at: Size = 0
-  for i, word in words {
-    var rest = word
-    while rest != 0 {
-      indexes[at] = u32(first + 64 * i + masks.first_set_bit(rest))
-      at += 1
-      rest = masks.clear_first_set_bit(rest)
+  for from in 0..words.size by 64 {
+    var used = nonzero(words[from..])
+    while used != 0 {
+      i = from + masks.first_set_bit(used)
+      used = masks.clear_first_set_bit(used)
+      base = u32(first + 64 * i)
+      var rest = words[i]
+      while rest != 0 {
+        indexes[at] = base + u32(masks.first_set_bit(rest))
+        at += 1
+        rest = masks.clear_first_set_bit(rest)
+      }
     }
   }
 }
 
-// Passes the references of `clusters` to `handle`, a group at a time.
+// A bit for each of the first 64 words.
+inline fn nonzero(words: [u64]) -> u64 {
+  if words.size >= 64 { return masks.bitmask_x64(k => words[k] != 0) }
+  var bits = u64(0)
+  for k, word in words { bits |= u64(Int(word != 0)) << k }
+  bits
+}
+
+// Passes the references of `clusters` to `handle`, a group at a time. `tag_for` is given a
+// position in `clusters`.
 pub inline fn each_group(
   graph: Graph,
   clusters: [u32],
-  tag_for: fn(u32) -> u32,
+  tag_for: fn(Int) -> u32,
   handle: fn(edit [Edge]),
 ) {
   (records, targets) = (graph.clusters[..], graph.targets[..])
@@ -54,7 +68,7 @@ pub inline fn each_group(
     // Copying a fixed number saves a branch that can't be predicted.
     var start = Int(records[cluster].start)
     end = Int(records[Int(cluster) + 1].start)
-    tag = new_edge(0, tag_for(cluster))
+    tag = new_edge(0, tag_for(i))
     loop {
       if size > group_size {
         handle(edit group[..size])

@@ -17,6 +17,8 @@ pub data Grain {
   stripe_bits: Int = 16,
   // A search goes on all cores once about one cluster in this many is waiting.
   crowd: Int = 512,
+  // About this many clusters pass on their keepers at once, which limits the letters in memory.
+  round: Int = 1 << 19,
   // The clusters that are opened at first, beyond a few for each holder that's asked for.
   spare_clusters: Size = 24,
   // The references that are followed to guess where the biggest holders are.
@@ -32,9 +34,13 @@ pub data Grain {
     and wide > 0
     and 6 <= stripe_bits <= 16
     and crowd > 0
+    and round > 0
 
 // The objects in a batch.
 pub fn Grain.batch_size(self) -> Int { @block * @batch }
+
+// The objects that are read at once.
+pub fn Grain.read_size(self) -> Int { @block * @blocks_per_read }
 
 // The clusters in a stripe.
 pub fn Grain.stripe(self) -> Int { 1 << @stripe_bits }

@@ -114,8 +114,8 @@ fn Batch.read(heap: Stored, grain: Grain, gates: Gates, number: Int, has_amounts
   batch.runs.firsts.reserve(batch.heads.size)
 
   var pieces = Pieces {}, merger = Merger.new()
-  for from in first..first + size by grain.blocks_per_read * grain.block {
-    to = min(from + grain.blocks_per_read * grain.block, first + size)
+  for from in first..first + size by grain.read_size() {
+    to = min(from + grain.read_size(), first + size)
     pieces.read(heap, from, to, has_amounts, edit batch.checksums)
     for object in from..to by grain.block {
       block = pieces.block(grain, from, object, min(grain.block, to - object))
@@ -233,6 +233,8 @@ inline fn first_cluster_from(heads: [Heads], object: u32) -> u32 {
 
 // The number of clusters.
 pub fn Graph.size(self) -> Int { @clusters.size - 1 }
+
+pub fn Graph.stripe_count(self) -> Int { @size().ceil_div(@grain.stripe()) }
 
 pub fn Graph.root(self) -> u32 { @first_cluster_from(root_set) }
 

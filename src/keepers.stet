@@ -14,11 +14,12 @@
 // of all those that have the same two.
 import masks
 import parallel
-import ./edge_bits { Edge, new_edge, tag_of, target_of }
-import ./frontier { has, lead }
+import ./frontier { has }
 import ./graph { Graph }
 import ./holders { Amount }
 import ./lineage { Lineage }
+import ./marking { Mark, Rules, keeper_of }
+import ./senders { Sender }
 import ./skeleton { Link, Skeleton }
 import ./stored { Declined }
 
@@ -29,36 +30,12 @@ const least_pass = 100_000
 
 const sender_count = 8
 
-// 1 more than a cluster's keeper, with its shade in the bits below, or 0 if nothing has come to it.
-// An opened cluster's mark is for what arrives at its head, and isn't passed on.
-type Mark = u16
-type ShadeBits = Int where 0 <= it <= 8
-
-// Only the low bits of `shade` count.
-inline fn new_mark(keeper: u32, shade: Int, bits: ShadeBits) -> Mark {
-  u16(((Int(keeper) + 1) << bits) | (shade & ((1 << bits) - 1)))
-}
-
-inline fn keeper_of(mark: Mark, bits: ShadeBits) -> u32 { u32(mark >> bits) - 1 }
-
-// A mark on its way to a cluster, which is given by its position in its stripe.
-data Letter { position: u16, mark: Mark }
-
-// One core's letters for each stripe, and the targets and keepers that it sent last. Many
-// references lead to the same few objects, and sending one a keeper again can't change anything.
-type Sender {
-  shade_bits: ShadeBits,
-  letters: List<List<Letter>>,
-  recent: List<Edge>,
-  work: Int = 0,
-}
-
-const recent_size = 4096
+// A sender gathers this many clusters before it follows them, so that its loads can overlap.
+const least_gathered = 2048
 
 pub type Keepers {
-  marks: List<Mark>,
-  shade_bits: ShadeBits,
-  pub readonly lineage: Lineage,
+  marks: List<Mark>,  // an opened cluster's is for what arrives at its head, and isn't passed on
+  rules: Rules,
   waiting: List<u64>,  // a bit for each cluster whose mark has to be passed on
   work_left: Int,
 }
@@ -67,8 +44,7 @@ pub fn Keepers.of(graph: Graph, skeleton: Skeleton) -> Keepers fails Declined {
   var links = copy skeleton.links
   var keepers = Keepers {
     marks: List.filled(graph.size(), 0),
-    shade_bits: min(16 - u64(skeleton.objects.size).bit_width(), 8),
-    lineage: Lineage.of(skeleton.objects.size, links) else fail Declined {},
+    rules: Rules.of(Lineage.of(skeleton.objects.size, links) else fail Declined {}),
     waiting: List.filled(skeleton.is_opened.size, 0),
     work_left: max_passes * max(graph.size() + graph.targets.size, least_pass),
   }
@@ -78,19 +54,22 @@ pub fn Keepers.of(graph: Graph, skeleton: Skeleton) -> Keepers fails Declined {
     known = links.size
     for node, opened in skeleton.opened {
       arrived = replace(edit keepers.marks[opened.cluster], 0)
-      dominator = keepers.lineage.dominators[node]
+      dominator = keepers.dominator_of(node)
       if arrived == 0 { continue }
-      keeper = keeper_of(arrived, keepers.shade_bits)
-      from = keepers.lineage.meet(dominator, keepers.lineage.rank(keeper))
+      keeper = keeper_of(arrived, keepers.rules.shade_bits)
+      from = keepers.rules.lineage.meet(dominator, keepers.rules.lineage.rank(keeper))
       if from != dominator { links.push(Link { from, to: u32(node) }) }
     }
 
     if links.size == known { return keepers }
-    keepers.lineage = Lineage.of(skeleton.objects.size, links) else panic("links were only added")
+    keepers.rules =
+      Rules.of(Lineage.of(skeleton.objects.size, links) else panic("links were only added"))
     keepers.spend(graph.size())
     add_marked(edit keepers.waiting, keepers.marks)
   }
 }
+
+pub fn Keepers.dominator_of(self, node: Int) -> u32 { @rules.lineage.dominators[node] }
 
 // Returns a bit for each cluster.
 pub fn Keepers.live_clusters(self, skeleton: Skeleton) -> List<u64> {
@@ -124,144 +103,120 @@ fn Keepers.spend(edit self, work: Int) fails Declined {
 
 // Passes marks on from the nodes and the waiting clusters, until none changes.
 fn Keepers.spread(edit self, graph: Graph, skeleton: Skeleton) fails Declined {
-  stripe_count = graph.size().ceil_div(graph.grain.stripe())
-  sender = Sender {
-    shade_bits: @shade_bits,
-    letters: List.filled(stripe_count, []),
-    recent: List.filled(recent_size, 0),
+  var team = List.filled(sender_count, Sender.new(graph, @rules.shade_bits))
+  for i, exit in skeleton.exits { team[0].start(exit.from, i, [exit.to]) }
+  var counts = @deliver(graph, skeleton.is_opened, edit team)
+  for round in wide_rounds(graph, skeleton) {
+    team.parallel_each((k, edit sender) => {
+      for i in k..round.size by sender_count { sender.start(round[i].node, i, round[i].targets) }
+    })
+
+    counts = @deliver(graph, skeleton.is_opened, edit team)
   }
-
-  var senders = List.filled(sender_count, sender)
-
-  bits = graph.grain.stripe_bits
-  for i, exit in skeleton.exits {
-    senders[0].post([new_edge(exit.to, new_mark(exit.from, i, @shade_bits))], bits)
-  }
-
-  senders.parallel_each((k, edit sender_k) => {
-    for node, opened in skeleton.opened {
-      if not opened.is_wide { continue }
-      targets = graph.targets_of(opened.cluster)
-      sender_k.post_all(
-        targets[targets.size * k / sender_count..targets.size * (k + 1) / sender_count],
-        u32(node),
-        bits,
-      )
-    }
-  })
 
   // A round on all cores goes through every cluster's bit, so it needs this much work to pay.
   enough = graph.size() / (8 * graph.grain.crowd) + 1
+  var end = 0
   loop {
-    @deliver(graph, skeleton.is_opened, edit senders)
-    if frontier.count(@waiting) < enough
-        and not @follow_queue(graph, skeleton.is_opened, 2 * enough) {
-      return
+    if counts.sum() < enough {
+      if not @follow_queue(graph, skeleton.is_opened, 2 * enough) { return }
+      @send(graph, 0, counts.size, edit team)
+    } else {
+      // The stripes take turns.
+      first = end % counts.size
+      var taken = 0
+      end = first
+      while end < counts.size and taken < graph.grain.round {
+        taken += counts[end]
+        end += 1
+      }
+
+      @send(graph, first, end, edit team)
     }
 
-    @send(graph, edit senders)
+    counts = @deliver(graph, skeleton.is_opened, edit team)
   }
 }
 
-fn Keepers.send(edit self, graph: Graph, edit senders: [Sender]) {
-  stripe = graph.grain.stripe()
-  (marks, waiting) = (@marks[..], @waiting[..])
-  senders.parallel_each((k, edit sender) => {
-    var clusters = List<u32>()
-    for number in k..sender.letters.size by sender_count {
-      frontier.list_bits(waiting.chunk_up_to(number, stripe / 64), number * stripe, edit clusters)
-      sender.send(graph, marks, clusters)
+// Some of a wide node's references.
+data Portion { node: u32, targets: [u32] }
+
+fn wide_rounds(graph: Graph, skeleton: Skeleton) -> List<List<Portion>> {
+  var rounds = List<List<Portion>>(), room = 0
+  for node, opened in skeleton.opened {
+    if not opened.is_wide { continue }
+    for targets in graph.targets_of(opened.cluster).chunks(graph.grain.references) {
+      if room <= 0 {
+        rounds.push([])
+        room = graph.grain.round
+      }
+
+      rounds[rounds.size - 1].push(Portion { node: u32(node), targets })
+      room -= targets.size
     }
+  }
+
+  rounds
+}
+
+// Passes on the marks that are waiting in the stripes first..end.
+fn Keepers.send(edit self, graph: Graph, first: Int, end: Int, edit team: [Sender]) {
+  stripe = graph.grain.stripe()
+  (from, to) = (first * stripe / 64, min(end * stripe / 64, @waiting.size))
+  share = (stripe / 64).ceil_div(sender_count)
+  (marks, waiting) = (@marks[..], @waiting[..to])
+  team.parallel_each((k, edit sender) => {
+    var clusters = List<u32>()
+    for word in from + k * share..to by sender_count * share {
+      frontier.list_bits(waiting[word..].first_items(share), 64 * word, edit clusters)
+      if clusters.size >= least_gathered {
+        sender.pass_on(graph, marks, clusters)
+        clusters.clear()
+      }
+    }
+
+    sender.pass_on(graph, marks, clusters)
   })
 
-  @waiting.fill(0)
+  @waiting[from..to].fill(0)
 }
 
-simd fn Sender.send(edit self, graph: Graph, marks: [Mark], clusters: [u32]) {
-  @work += clusters.size
-  shade_bits = @shade_bits
-  frontier.each_group(
-    graph,
-    clusters,
-    cluster => marks[cluster],
-    (edit group) => {
-      @work += group.size
-      edit recent = @recent[..recent_size]
-      new_count = frontier.retain(edit group, edge => {
-        sent = new_edge(target_of(edge), tag_of(edge) >> shade_bits)
-        replace(edit recent[(target_of(sent) ^ tag_of(sent)) % recent_size], sent) != sent
-      })
-
-      @post(group[..new_count], graph.grain.stripe_bits)
-    },
-  )
-}
-
-fn Sender.post_all(edit self, targets: [u32], keeper: u32, stripe_bits: Int) {
-  @work += targets.size
-  for i, target in targets {
-    @post([new_edge(target, new_mark(keeper, i, @shade_bits))], stripe_bits)
-  }
-}
-
-inline fn Sender.post(edit self, edges: [Edge], stripe_bits: Int) {
-  require 0 <= stripe_bits <= 16
-
-  edit letters = @letters[..]
-  for edge in edges {
-    position = u16(target_of(edge) & ((u32(1) << stripe_bits) - 1))
-    letters[target_of(edge) >> stripe_bits].push(Letter { position, mark: u16(tag_of(edge)) })
-  }
-}
-
-fn Keepers.deliver(edit self, graph: Graph, is_opened: [u64], edit senders: [Sender])
+// Returns how many clusters are then waiting in each stripe.
+fn Keepers.deliver(edit self, graph: Graph, is_opened: [u64], edit team: [Sender]) -> List<Int>
     fails Declined {
   stripe = graph.grain.stripe()
-  lineage = @lineage
-  shade_bits = @shade_bits
+  rules = @rules
   edit marks = @marks[..]
   edit waiting = @waiting[..]
-  parallel.each_index(graph.size().ceil_div(stripe), number => {
+  var counts = List.filled(graph.stripe_count(), 0)
+  parallel.each_index(counts.size, number => {
     edit marks_here = marks.chunk_up_to(number, stripe)
     edit waiting_here = waiting.chunk_up_to(number, stripe / 64)
-    for sender in senders {
-      receive(lineage, shade_bits, sender.letters[number], edit marks_here, edit waiting_here)
+    if team.sum(sender => sender.letters[number].size) > stripe / 32 {
+      for at in 0..marks_here.size by 32 { marks_here.prefetch(at) }
+    } else {
+      for sender in team {
+        for letter in sender.letters[number] { marks_here.prefetch(letter.position) }
+      }
     }
 
-    for i, word in is_opened.chunk_up_to(number, stripe / 64) { waiting_here[i] &= ~word }
+    for sender in team {
+      rules.receive(sender.letters[number], edit marks_here, edit waiting_here)
+    }
+
+    counts[number] = remove_all(edit waiting_here, is_opened.chunk_up_to(number, stripe / 64))
   })
 
-  for edit sender in senders {
-    for edit letters in sender.letters { letters.clear() }
-    @spend(replace(edit sender.work, 0))
-  }
+  for edit sender in team { @spend(sender.clear()) }
+  counts
 }
 
-simd fn receive(
-  lineage: Lineage,
-  bits: ShadeBits,
-  letters: [Letter],
-  edit marks: [Mark],
-  edit waiting: [u64],
-) {
-  for i, letter in letters {
-    if i + lead < letters.size { marks.prefetch(letters[i + lead].position) }
-    has_changed = take_in(lineage, bits, edit marks[letter.position], letter.mark)
-    waiting[letter.position / 64] |= u64(Int(has_changed)) << (letter.position % 64)
-  }
-}
+// Returns how many bits are left.
+simd fn remove_all(edit bits: [u64], unwanted: [u64]) -> Int {
+  require unwanted.size == bits.size
 
-// Returns whether the mark changed.
-inline fn take_in(lineage: Lineage, bits: ShadeBits, edit mark: Mark, arriving: Mark) -> Bool {
-  if mark == 0 {
-    mark = arriving
-    return true
-  }
-
-  keeper = lineage.meet(keeper_of(mark, bits), lineage.rank(keeper_of(arriving, bits)))
-  if keeper == keeper_of(mark, bits) { return false }
-  mark = new_mark(keeper, mark, bits)
-  true
+  for i, word in unwanted { bits[i] &= ~word }
+  frontier.count(bits)
 }
 
 // Returns true if it stopped because `limit` clusters or references were waiting.
@@ -277,7 +232,7 @@ fn Keepers.follow_queue(edit self, graph: Graph, is_opened: [u64], limit: Int) -
     @waiting[cluster / 64] &= ~(u64(1) << (cluster % 64))
     mark = @marks[cluster]
     for target in targets {
-      has_changed = take_in(@lineage, @shade_bits, edit @marks[target], mark)
+      has_changed = @rules.take_in(edit @marks[target], mark)
       if has_changed and not has(@waiting, target) and not has(is_opened, target) {
         frontier.add(edit @waiting, target)
         graph.clusters.prefetch(target)
@@ -294,7 +249,7 @@ fn Keepers.follow_queue(edit self, graph: Graph, is_opened: [u64], limit: Int) -
 pub fn Keepers.retained(self, graph: Graph, sizes: [u32]) -> (List<Amount>, Int) {
   part_size = max(graph.size().ceil_div(sender_count), graph.grain.references)
   var parts = parallel.filled_by(graph.size().ceil_div(part_size), k => {
-    var by_mark = List.filled((sizes.size + 1) << @shade_bits, Amount {})
+    var by_mark = List.filled((sizes.size + 1) << @rules.shade_bits, Amount {})
     for cluster in k * part_size..min((k + 1) * part_size, graph.size()) {
       amount = Amount { objects: graph.counts[cluster], bytes: graph.clusters[cluster].bytes }
       by_mark[@marks[cluster]].add(amount)
@@ -306,15 +261,15 @@ pub fn Keepers.retained(self, graph: Graph, sizes: [u32]) -> (List<Amount>, Int)
   var retained =
     List.filled_by(sizes.size, node => Amount { objects: Int(node > 0), bytes: sizes[node] })
   var by_mark = parts.remove(0), ceiling = 0
-  for mark in 1 << @shade_bits..by_mark.size {
+  for mark in 1 << @rules.shade_bits..by_mark.size {
     edit amount = by_mark[mark]
     for part in parts { amount.add(part[mark]) }
-    retained[keeper_of(u16(mark), @shade_bits)].add(amount)
+    retained[keeper_of(u16(mark), @rules.shade_bits)].add(amount)
     if amount.objects > 0 { ceiling = max(ceiling, amount.bytes + 1) }
   }
 
-  for node in reverse @lineage.order[1..] {
-    retained[@lineage.dominators[node]].add(retained[node])
+  for node in reverse @rules.lineage.order[1..] {
+    retained[@dominator_of(node)].add(retained[node])
   }
 
   (retained, ceiling)

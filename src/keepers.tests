@@ -32,7 +32,7 @@ test "each node has the plain way's answers, and all else is below the ceiling" 
 
     for node in 1..bones.objects.size {
       object = bones.objects[node]
-      dominator = bones.objects[keepers.lineage.dominators[node]]
+      dominator = bones.objects[keepers.dominator_of(node)]
       expect plain.get(object) == Holder { object, retained: retained[node], dominator }
     }
   }

@@ -1,6 +1,5 @@
 // The command: it reads the arguments and the files, and chooses the exit code.
 import cli
-import cores
 import io
 import system
 import ./growth { Census }
@@ -94,7 +93,6 @@ fn run(command: Command) {
 }
 
 fn main() -> u8 {
-  cores.use_huge_pages()
   command = cli.read<Command>("holders") catch e { return cli.report(e) }
   run(command) catch failure {
     return io.report(failure.exit_code, "holders: {system.unquoted_line(failure.message)}")

@@ -92,7 +92,7 @@ fn rank_within(edit pages: Pages, graph: Graph, opened: [Heavy], layout: Layout)
 
   var biggest = List<Holder>(), dominators = Map<u32, u32>()
   for node in 1..bones.objects.size {
-    (object, dominator) = (bones.objects[node], bones.objects[keepers.lineage.dominators[node]])
+    (object, dominator) = (bones.objects[node], bones.objects[keepers.dominator_of(node)])
     dominators[object] = dominator
     is_folded = layout.fold
       and dominator != root_set

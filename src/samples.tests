@@ -23,6 +23,7 @@ pub fn small_grain(seed: u32) -> Grain {
     crowd: 1 << rng.below(8),
     spare_clusters: rng.below(3),
     wide: rng.between(1, 12),
+    round: 1 << rng.below(10),
     scouted: 1 << rng.below(10),
   }
 }

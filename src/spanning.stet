@@ -119,7 +119,7 @@ fn Search.follow_queue(edit self, graph: Graph, limit: Int) -> Bool {
 
 fn Search.follow_stripes(edit self, graph: Graph, edit copies: [List<u64>]) {
   stripe = graph.grain.stripe()
-  stripe_count = graph.size().ceil_div(stripe)
+  stripe_count = graph.stripe_count()
   (alive, waiting, keeps_edges) = (@alive[..], @waiting[..], @stages is not none)
   var found = List.filled(copies.size, List<List<Edge>>())
   parallel.each_index(copies.size, k => {
@@ -128,6 +128,7 @@ fn Search.follow_stripes(edit self, graph: Graph, edit copies: [List<u64>]) {
     seen.extend(alive)
     var clusters = List<u32>(), edges = List<Edge>()
     for number in k..stripe_count by searcher_count {
+      clusters.clear()
       frontier.list_bits(waiting.chunk_up_to(number, stripe / 64), number * stripe, edit clusters)
       if keeps_edges {
         edges.clear()
@@ -191,7 +192,7 @@ simd fn list_new(graph: Graph, clusters: [u32], edit seen: [u64], edit edges: Li
   frontier.each_group(
     graph,
     clusters,
-    cluster => cluster,
+    i => clusters[i],
     (edit group) => {
       new_count = frontier.retain(edit group, edge => {
         is_new = not has(seen, target_of(edge))

@@ -56,14 +56,20 @@ fn Part.read(heap: Stored, graph: Graph, alive: [u64], share_of: fn(Int) -> (Int
   for batch in first_batch..end_batch {
     first = batch * grain.batch_size()
     end = min(first + grain.batch_size(), heap.object_count)
-    heap.read(:types, first, end, edit types)
-    heap.read(:sizes, first, end, edit sizes)
-    part.types.add(types.bytes())
-    part.sizes.add(sizes.bytes())
-
     var live = live_objects(graph, alive, graph.runs[batch], first)
     if batch == 0 { live[0] &= ~u64(1) }  // The root set isn't an object.
-    part.tally.add(live, types.bytes(), sizes.bytes())
+    for from in first..end by grain.read_size() {
+      to = min(from + grain.read_size(), end)
+      heap.read(:types, from, to, edit types)
+      part.types.add(types.bytes())
+      heap.read(:sizes, from, to, edit sizes)
+      part.sizes.add(sizes.bytes())
+      part.tally.add(
+        live[(from - first) / 64..(to - first).ceil_div(64)],
+        types.bytes(),
+        sizes.bytes(),
+      )
+    }
   }
 
   (from, to) = share_of(heap.reference_count)
@@ -126,11 +132,8 @@ simd fn Tally.add(edit self, live: [u64], types: [u8], sizes: [u8]) {
     var rest = word
     while rest != 0 {
       k = masks.first_set_bit(rest)
-      by_type[number_at(group_types, k)].add(Amount {
-        objects: 1,
-        bytes: number_at(group_sizes, k),
-      })
-
+      amount = Amount { objects: 1, bytes: number_at(group_sizes, k) }
+      by_type[number_at(group_types, k)].add(amount)
       rest = masks.clear_first_set_bit(rest)
     }
   }
