@@ -49,24 +49,54 @@ pub fn Keepers.of(graph: Graph, skeleton: Skeleton) -> Keepers fails Declined {
     work_left: max_passes * max(graph.size() + graph.targets.size, least_pass),
   }
 
+  var has_news = List.filled(skeleton.objects.size, true)
   loop {
-    keepers.spread(graph, skeleton)
-    known = links.size
-    for node, opened in skeleton.opened {
-      arrived = replace(edit keepers.marks[opened.cluster], 0)
-      dominator = keepers.dominator_of(node)
-      if arrived == 0 { continue }
-      keeper = keeper_of(arrived, keepers.rules.shade_bits)
-      from = keepers.rules.lineage.meet(dominator, keepers.rules.lineage.rank(keeper))
-      if from != dominator { links.push(Link { from, to: u32(node) }) }
-    }
+    keepers.spread(graph, skeleton, has_news)
+    missed = keepers.missed_links(skeleton)
+    if missed.is_empty() { break }
 
-    if links.size == known { return keepers }
-    keepers.rules =
-      Rules.of(Lineage.of(skeleton.objects.size, links) else panic("links were only added"))
-    keepers.spend(graph.size())
-    add_marked(edit keepers.waiting, keepers.marks)
+    links.append(missed)
+    lineage = Lineage.of(skeleton.objects.size, links) else panic("links were only added")
+    keepers.spend(graph.size() + links.size)
+    has_news = keepers.move_to(lineage)
   }
+
+  for opened in skeleton.opened { keepers.marks[opened.cluster] = 0 }
+  keepers
+}
+
+fn Keepers.missed_links(self, skeleton: Skeleton) -> List<Link> {
+  Rules { lineage, shade_bits, .. } = @rules
+  var links = List<Link>()
+  for node, opened in skeleton.opened {
+    arrived = @marks[opened.cluster]
+    if arrived == 0 { continue }
+    from = lineage.meet(@dominator_of(node), lineage.rank(keeper_of(arrived, shade_bits)))
+    if from != @dominator_of(node) { links.push(Link { from, to: u32(node) }) }
+  }
+
+  links
+}
+
+// Changes to a new tree. A node's mark has to be sent again only if the node has come out from
+// under some cluster's keeper. Returns which nodes have, and wakes the clusters that they keep.
+fn Keepers.move_to(edit self, take lineage: Lineage) -> List<Bool> {
+  (marks, shade_bits) = (@marks[..], @rules.shade_bits)
+  var is_used = List.filled(lineage.order.size + 1, false)
+  for mark in marks { is_used[mark >> shade_bits] = true }
+  (before, after) = (@rules.lineage.count_above(is_used[1..]), lineage.count_above(is_used[1..]))
+  has_news = List.filled_by(before.size, node => before[node] != after[node])
+
+  @waiting.parallel_chunks(1024, (first, edit words) => {
+    for i, edit word in words {
+      for k, mark in marks.chunk_up_to(first + i, 64) {
+        word |= u64(Int(mark != 0 and has_news[keeper_of(mark, shade_bits)])) << k
+      }
+    }
+  })
+
+  @rules = Rules.of(lineage)
+  has_news
 }
 
 pub fn Keepers.dominator_of(self, node: Int) -> u32 { @rules.lineage.dominators[node] }
@@ -74,18 +104,11 @@ pub fn Keepers.dominator_of(self, node: Int) -> u32 { @rules.lineage.dominators[
 // Returns a bit for each cluster.
 pub fn Keepers.live_clusters(self, skeleton: Skeleton) -> List<u64> {
   var alive = copy skeleton.is_opened
-  add_marked(edit alive, @marks)
+  alive.parallel_chunks(1024, (first, edit words) => add_marked(edit words, @marks[64 * first..]))
   alive
 }
 
-fn add_marked(edit bits: [u64], marks: [Mark]) {
-  bits.parallel_chunks(
-    1024,
-    (first, edit words) => add_marked_part(edit words, marks[64 * first..]),
-  )
-}
-
-simd fn add_marked_part(edit words: [u64], marks: [Mark]) {
+simd fn add_marked(edit words: [u64], marks: [Mark]) {
   for i, edit word in words {
     group = marks.chunk_up_to(i, 64)
     if group.size == 64 {
@@ -101,12 +124,15 @@ fn Keepers.spend(edit self, work: Int) fails Declined {
   if @work_left < 0 { fail Declined {} }
 }
 
-// Passes marks on from the nodes and the waiting clusters, until none changes.
-fn Keepers.spread(edit self, graph: Graph, skeleton: Skeleton) fails Declined {
+// Passes marks on from the nodes that have news and the waiting clusters, until none changes.
+fn Keepers.spread(edit self, graph: Graph, skeleton: Skeleton, has_news: [Bool]) fails Declined {
   var team = List.filled(sender_count, Sender.new(graph, @rules.shade_bits))
-  for i, exit in skeleton.exits { team[0].start(exit.from, i, [exit.to]) }
+  for i, exit in skeleton.exits {
+    if has_news[exit.from] { team[0].start(exit.from, i, [exit.to]) }
+  }
+
   var counts = @deliver(graph, skeleton.is_opened, edit team)
-  for round in wide_rounds(graph, skeleton) {
+  for round in wide_rounds(graph, skeleton, has_news) {
     team.parallel_each((k, edit sender) => {
       for i in k..round.size by sender_count { sender.start(round[i].node, i, round[i].targets) }
     })
@@ -141,10 +167,10 @@ fn Keepers.spread(edit self, graph: Graph, skeleton: Skeleton) fails Declined {
 // Some of a wide node's references.
 data Portion { node: u32, targets: [u32] }
 
-fn wide_rounds(graph: Graph, skeleton: Skeleton) -> List<List<Portion>> {
+fn wide_rounds(graph: Graph, skeleton: Skeleton, has_news: [Bool]) -> List<List<Portion>> {
   var rounds = List<List<Portion>>(), room = 0
   for node, opened in skeleton.opened {
-    if not opened.is_wide { continue }
+    if not (opened.is_wide and has_news[node]) { continue }
     for targets in graph.targets_of(opened.cluster).chunks(graph.grain.references) {
       if room <= 0 {
         rounds.push([])

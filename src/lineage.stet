@@ -57,3 +57,14 @@ pub inline fn Lineage.meet(self, node: u32, rank: u32) -> u32 {
 
   at
 }
+
+// For each node, how many of the other nodes that dominate it are counted.
+pub fn Lineage.count_above(self, is_counted: [Bool]) -> List<Int> {
+  var counts = List.filled(@order.size, 0)
+  for node in @order[1..] {
+    parent = @dominators[node]
+    counts[node] = counts[parent] + Int(is_counted[parent])
+  }
+
+  counts
+}

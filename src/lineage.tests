@@ -21,3 +21,9 @@ test "two nodes meet at their nearest common ancestor" (seed: u32) {
 }
 
 expect Lineage.of(3, [Link { from: 0, to: 1 }]) is none
+
+test "a node's count leaves out the node itself, and the paths that can be avoided" {
+  links =
+    [(0, 1), (1, 2), (1, 3), (2, 3)].map(((from, to)) => Link { from: u32(from), to: u32(to) })
+  expect Lineage.of(4, links)?.count_above([false, true, true, true]) == [0, 0, 1, 1]
+}

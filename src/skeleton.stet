@@ -3,6 +3,7 @@
 // Whatever an object retains is below it in any spanning tree. So a cluster's *weight*, which is
 // the bytes of its subtree, is a limit on what each of its objects retains. The heaviest clusters
 // are *opened*, and their objects are the skeleton's *nodes*. The root set is node 0.
+import parallel
 import ./frontier { has }
 import ./graph { Graph }
 import ./pages { Pages }
@@ -79,10 +80,8 @@ pub fn Skeleton.of(edit pages: Pages, graph: Graph, clusters: [Heavy]) -> Skelet
       opened.push(Opened { cluster, is_wide })
       if is_wide {
         var linked = Set<u32>()
-        for target in graph.targets_of(cluster) {
-          if has(is_opened, target) and linked.add(target) {
-            links.push(Link { from, to: heads[target] })
-          }
+        for target in parallel.filter(graph.targets_of(cluster), to => has(is_opened, to)) {
+          if linked.add(target) { links.push(Link { from, to: heads[target] }) }
         }
 
         from += 1
