@@ -19,6 +19,8 @@ pub data Grain {
   crowd: Int = 512,
   // About this many clusters pass on their keepers at once, which limits the letters in memory.
   round: Int = 1 << 19,
+  // Each different mark costs a little to set up, so a small graph gets only a few shades.
+  marks_per_cluster: Size = 1,
   // The clusters that are opened at first, beyond a few for each holder that's asked for.
   spare_clusters: Size = 24,
   // The references that are followed to guess where the biggest holders are.

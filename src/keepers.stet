@@ -42,9 +42,11 @@ pub type Keepers {
 
 pub fn Keepers.of(graph: Graph, skeleton: Skeleton) -> Keepers fails Declined {
   var links = copy skeleton.links
+  wanted = graph.size() * graph.grain.marks_per_cluster
+  shade_bits = marking.shade_bits_for(skeleton.objects.size, wanted)
   var keepers = Keepers {
     marks: List.filled(graph.size(), 0),
-    rules: Rules.of(Lineage.of(skeleton.objects.size, links) else fail Declined {}),
+    rules: Rules.of(Lineage.of(skeleton.objects.size, links) else fail Declined {}, shade_bits),
     waiting: List.filled(skeleton.is_opened.size, 0),
     work_left: max_passes * max(graph.size() + graph.targets.size, least_pass),
   }
@@ -95,7 +97,7 @@ fn Keepers.move_to(edit self, take lineage: Lineage) -> List<Bool> {
     }
   })
 
-  @rules = Rules.of(lineage)
+  @rules = Rules.of(lineage, shade_bits)
   has_news
 }
 

@@ -23,9 +23,13 @@ pub type Rules {
   outcomes: List<u8>,
 }
 
-pub fn Rules.of(take lineage: Lineage) -> Rules {
+// As many as fit beside a keeper, unless fewer give `wanted` different marks.
+pub fn shade_bits_for(node_count: Int, wanted: Int) -> ShadeBits {
+  min(min(16 - u64(node_count).bit_width(), u64(wanted / node_count).bit_width()), 8)
+}
+
+pub fn Rules.of(take lineage: Lineage, shade_bits: ShadeBits) -> Rules {
   count = u32(lineage.order.size)
-  shade_bits = min(16 - count.bit_width(), 8)
   if shade_bits < 8 { return Rules { lineage, shade_bits, outcomes: [] } }
 
   var outcomes = List.filled(1 << 16, u8(0))

@@ -24,6 +24,7 @@ pub fn small_grain(seed: u32) -> Grain {
     spare_clusters: rng.below(3),
     wide: rng.between(1, 12),
     round: 1 << rng.below(10),
+    marks_per_cluster: 1 << rng.below(16),
     scouted: 1 << rng.below(10),
   }
 }
