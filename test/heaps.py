@@ -31,11 +31,21 @@ def save_columns(path, names, types, sizes, starts, targets, labels):
         file.write(body + struct.pack("<I", zlib.crc32(body)))
 
 
-def report(*arguments):
-    """Returns each listed holder as (object, retained bytes, chain), where a chain's steps are
-    (index, object). A minute is ample, unless something has become quadratic."""
+def run(*arguments):
+    """A minute is ample, unless something has become quadratic."""
     command = [os.environ["PROGRAM"], "report", *arguments]
-    text = subprocess.run(command, check=True, capture_output=True, text=True, timeout=60).stdout
+    return subprocess.run(command, check=True, capture_output=True, text=True, timeout=60).stdout
+
+
+def report(path, *options):
+    """Returns each listed holder as (object, retained bytes, chain), where a chain's steps are
+    (index, object). A file goes the quick way and a pipe the plain way, and they have to agree."""
+    text = run(path, *options)
+    os.mkfifo("pipe")
+    with subprocess.Popen(["timeout", "60", "sh", "-c", 'exec cat "$0" > pipe', path]):
+        assert run("pipe", *options) == text, path
+    os.remove("pipe")
+
     table, chains = text.split("\nShortest chains from a root\n")
     rows = re.findall(r"^ *\d+\. +([\d,]+) .*? Node #(\d+)", table, re.M)
     chains = [re.findall(r"\[(\d+)\] +-> Node #(\d+)", chain) for chain in chains.split("\n\n")]
