@@ -15,6 +15,7 @@
 5. The growth of the types adds up to the growth of the live heap.
 6. A damaged snapshot is refused with a reason. It never crashes the command or gives a report.
 7. A heap of millions of objects takes seconds, whatever its shape.
+8. A report is the same from a file or a pipe, and on any number of cores.
 
 ## Other rules
 - Holders with equal retained sizes are listed by object number, and types with equal growth by name.

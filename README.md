@@ -65,30 +65,46 @@ The exit code is 1 for a damaged snapshot, 2 for a wrong option or a file that c
 for output that can't be written. The top of src/heap_file.stet describes the snapshot format.
 
 ## Speed
-These are the times of `report` on a virtual machine. It uses two cores.
+These are the times of `report LATER --since EARLIER` on a virtual machine with four cores, when the
+files are in the system's cache. The table gives LATER's size, and EARLIER is half of that.
 
 | Heap | Objects | File | Time | Memory |
 |-|-:|-:|-:|-:|
-| The shop after a million visits | 10 million | 250 MB | 0.9 s | 0.7 GB |
-| The shop after ten million, with `--since` the one above | 104 million | 2.5 GB | 15 s | 6.6 GB |
-| Three random references in each object, so nearly every step misses the cache | 10 million | 360 MB | 12 s | 0.9 GB |
+| The shop after three million visits | 31 million | 740 MB | 0.6 s | 115 MB |
+| A server's hash maps, from test/server_heap.py | 20 million | 490 MB | 0.75 s | 190 MB |
+| One linked list, numbered at random | 5 million | 100 MB | 3 s | 105 MB |
+| The same shop with `--fold`, which takes the plain way | 31 million | 740 MB | 4.5 s | 2 GB |
+| Three random references in each object, which does too | 5 million | 180 MB | 7 s | 470 MB |
+
+There are two ways to a report, and they print the same one.
+- **The quick way** (src/quick.stet) reads the file in pieces on all cores, and keeps only a smaller
+  graph, in which neighbors that have one way in are merged. It finds dominators just for the part
+  that looks heaviest, and then makes sure that nothing in the rest could get into the list.
+- **The plain way** loads the whole snapshot, and finds every object's dominator. It takes what the
+  quick way declines: a pipe, a damaged file, a very tangled heap, or one with tens of thousands of
+  candidates for the list, as a long linked list has under `--fold`.
 
 ## How sure it is
 **Proved**
-- No file can crash the decoder, short of running out of memory. In any snapshot that it accepts,
-  every reference points to an object, and every type and field has a name.
+- No file can crash the plain way's decoder, short of running out of memory. In any snapshot that it
+  accepts, every reference points to an object, and every type and field has a name. The quick way's
+  reader sees a file first, and is only tested.
 - Given two snapshots' totals by type, the comparison has exactly one row for each type that's in
   either, with that type's totals. Counting those totals and printing the rows are only tested.
 
 **Checked on every run**
 - Each step of a chain is a strong reference in the snapshot, the steps join up, and the chain starts
   at a root and ends at its holder. It's proved that no chain gets past that check. It doesn't cover
-  the steps that a shortened chain leaves out, or turning the steps into text.
+  the steps that a shortened chain leaves out, or turning the steps into text. The quick way runs it
+  on a copy of just the chains. It checks each step against the file as it copies it, but that code
+  is only tested.
 
 **Only tested**
 - Retained sizes, dominators, the ranking, that chains are the shortest, and that weak references
-  add nothing to a size or to growth. They're compared on generated heaps with a plain model, which
-  takes each object out and sees what's lost. A second model checks the built command's reports.
+  add nothing to a size or to growth. The plain way is compared on generated heaps with a model that
+  takes each object out and sees what's lost, and the quick way is compared with the plain way. A
+  second model checks the built command's reports.
 - A snapshot reads back as it was written, and one that's cut short or has a flipped bit is refused.
-- Heaps of millions of objects finish, including long lists and shapes that would be quadratic for
-  a simpler algorithm.
+  The quick way's reader accepts just the files that the decoder does.
+- Heaps of millions of objects finish either way, including long lists and shapes that would be
+  quadratic for a simpler algorithm.
