@@ -249,6 +249,7 @@ fn arrive(
   (first, size) = (block.first, u32(block.size))
   var arrival_count: Size = 0, exit_count: Size = 0
   for i, next in departures {
+    // This shows that both writes are in range, so they need no guards.
     invariant arrival_count <= i and exit_count <= i
 
     stops = tables.stops[min(target_of(next) -% first, size)]
