@@ -1,0 +1,140 @@
+// Why the breadth-first search finds just the live objects.
+part of reach
+
+// How the search got to an object. `from` is its holder's place in the queue.
+spec data Visit { object: Int, from: Int, reference: Int }
+
+// What the search has done. `places` has each object's place in `visits`, or -1 if it has none.
+spec data Trail { visits: List<Visit>, places: List<Int> }
+
+spec fn Trail.start(heap: Snapshot) -> Trail {
+  Trail {
+    visits: [Visit { object: 0, from: -1, reference: 0 }],
+    places: range_list(0, heap.size()).map(object => if object == 0 { 0 } else { -1 }),
+  }
+}
+
+spec fn Trail.adding(self, visit: Visit) -> Trail {
+  require 0 <= visit.object < @places.size
+
+  Trail { visits: @visits + [visit], places: @places.with_item_at(visit.object, @visits.size) }
+}
+
+spec fn Visit.is_before(self, from: Int, reference: Int) -> Bool {
+  @from < from or (@from == from and @reference < reference)
+}
+
+// `visits` and `places` agree, and the root set is first.
+spec fn Trail.is_numbering(self, heap: Snapshot) -> Bool {
+  @places.size == heap.size()
+    and @visits.size > 0
+    and @places[0] == 0
+    and (every place, visit in @visits {
+      0 <= visit.object < @places.size and @places[visit.object] == place
+    })
+    and every object, place in @places {
+      place < 0 or (place < @visits.size and @visits[place].object == object)
+    }
+}
+
+// The search has followed each reference before `next` of the object at `head`, and no other.
+spec fn Trail.is_at(self, heap: Snapshot, head: Int, next: Int) -> Bool {
+  opaque
+
+  @is_numbering(heap)
+    and (every place in 1..@visits.size {
+      visit = @visits[place]
+      0 <= visit.from < place
+        and visit.is_before(head, next)
+        and is_strong_reference(heap, @visits[visit.from].object, visit.reference, visit.object)
+    })
+    and every from in 0..@visits.size {
+      every reference in 0..heap.columns.targets.size {
+        object = heap.columns.targets[reference].bits
+        is_followed = from < head or (from == head and reference < next)
+        if is_followed and is_strong_reference(heap, @visits[from].object, reference, object) {
+          @places[object] > 0
+        }
+      }
+    }
+}
+
+spec fn has_bit(words: [u64], index: Int) -> Bool {
+  opaque
+
+  0 <= index < 64 * words.size and words[index / 64] & (u64(1) << (index % 64)) != 0
+}
+
+// The search's own variables say the same as the trail.
+spec fn Trail.matches(self, heap: Snapshot, queue: [u32], tail: Int, seen: [u64]) -> Bool {
+  @is_numbering(heap)
+    and tail == @visits.size
+    and tail <= queue.size
+    and (every place in 0..tail { queue[place] == @visits[place].object })
+    and every object in 0..heap.size() { has_bit(seen, object) == (@places[object] >= 0) }
+}
+
+proof fn setting_a_bit(before: [u64], after: [u64], index: Int, other: Int) {
+  require 0 <= index < 64 * before.size
+  require after == before.with_item_at(index / 64, before[index / 64] | (u64(1) <<% (index % 64)))
+  claim has_bit(after, other) == (has_bit(before, other) or other == index)
+
+  if other >= 0 { bit_in_word(before[index / 64], index % 64, other % 64) }
+}
+
+proof fn bit_in_word(word: u64, set: Int, other: Int) {
+  require 0 <= set < 64, 0 <= other < 64
+  claim ((word | (u64(1) << set)) & (u64(1) << other) != 0)
+    == (word & (u64(1) << other) != 0 or set == other)
+}
+
+proof fn passing_over(heap: Snapshot, trail: Trail, head: Int, next: Int) {
+  require trail.is_at(heap, head, next), 0 <= next < heap.columns.targets.size
+  require heap.columns.targets[next].is_weak() or trail.places[heap.columns.targets[next].bits] >= 0
+  claim trail.is_at(heap, head, next + 1)
+}
+
+proof fn following(heap: Snapshot, trail: Trail, visit: Visit) {
+  require trail.is_at(heap, visit.from, visit.reference), 0 <= visit.from < trail.visits.size
+  require is_strong_reference(heap, trail.visits[visit.from].object, visit.reference, visit.object)
+  require trail.places[visit.object] < 0
+  claim trail.adding(visit).is_numbering(heap)
+  claim trail.adding(visit).is_at(heap, visit.from, visit.reference + 1)
+}
+
+proof fn starting_holder(heap: Snapshot, trail: Trail, head: Int) {
+  require trail.is_at(heap, head, 0), 0 <= head < trail.visits.size
+  claim trail.is_at(heap, head, heap.columns.starts[trail.visits[head].object])
+}
+
+proof fn ending_holder(heap: Snapshot, trail: Trail, head: Int) {
+  require trail.is_numbering(heap), 0 <= head < trail.visits.size
+  require trail.is_at(heap, head, heap.columns.starts[trail.visits[head].object + 1])
+  claim trail.is_at(heap, head + 1, 0)
+}
+
+spec fn Trail.is_finished(self, heap: Snapshot) -> Bool { @is_at(heap, @visits.size, 0) }
+
+proof fn visited_is_alive(heap: Snapshot, trail: Trail, place: Int) {
+  require trail.is_finished(heap), 0 <= place < trail.visits.size
+  decreases place
+  claim is_alive(heap, trail.visits[place].object)
+
+  retention.root_set_survives(heap, nothing)
+  if place > 0 {
+    Visit { object, from, reference } = trail.visits[place]
+    visited_is_alive(heap, trail, from)
+    retention.reference_holds(heap, trail.visits[from].object, reference, object)
+    retention.held_survives(heap, nothing, trail.visits[from].object, object)
+  }
+}
+
+proof fn visited_just_the_live(heap: Snapshot, trail: Trail, object: Int) {
+  require trail.is_finished(heap), 0 <= object < trail.places.size
+  claim is_alive(heap, object) == (trail.places[object] >= 0)
+
+  if trail.places[object] >= 0 { visited_is_alive(heap, trail, trail.places[object]) }
+  if is_alive(heap, object) {
+    retention.survivor_is_marked(heap, nothing, trail.places.map(place => place >= 0), object)
+  }
+}

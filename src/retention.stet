@@ -1,0 +1,116 @@
+// What the spec's words mean, for claims to use. Nothing here is built, and none of it calls the
+// code that it judges.
+import ./snapshot { Snapshot, flag, root_set }
+
+// Whether `reference` is one of the holder's, points to the object, and isn't weak.
+pub spec fn is_strong_reference(heap: Snapshot, holder: Int, reference: Int, object: Int) -> Bool {
+  columns = heap.columns
+  0 <= holder < columns.sizes.size
+    and 0 < object < columns.sizes.size
+    and columns.starts[holder] <= reference < columns.starts[holder + 1]
+    and reference < columns.targets.size
+    and columns.targets[reference].bits < flag
+    and columns.targets[reference].bits == object
+}
+
+pub spec fn holds(heap: Snapshot, holder: Int, object: Int) -> Bool {
+  opaque
+
+  claim if result {
+    0 <= holder < heap.columns.sizes.size and 0 < object < heap.columns.sizes.size
+  }
+
+  any reference in 0..heap.columns.targets.size {
+    is_strong_reference(heap, holder, reference, object)
+  }
+}
+
+// Whether at most `steps` strong references lead from the root set to the object, once `removed` is
+// taken out of the heap.
+spec fn is_within(heap: Snapshot, removed: Int, object: Int, steps: Int) -> Bool {
+  decreases max(steps, 0)
+
+  if object == removed { return false }
+  if object == root_set { return true }
+  steps > 0 and any holder in 0..heap.columns.sizes.size {
+    holds(heap, holder, object) and is_within(heap, removed, holder, steps - 1)
+  }
+}
+
+// A number with no limit.
+spec data Steps { count: Int }
+
+pub spec fn survives(heap: Snapshot, removed: Int, object: Int) -> Bool {
+  opaque
+
+  any steps: Steps { is_within(heap, removed, object, steps.count) }
+}
+
+// No object has this number.
+pub const nothing = -1
+
+pub spec fn is_alive(heap: Snapshot, object: Int) -> Bool { survives(heap, nothing, object) }
+
+// The other proofs use `holds` and `survives` only through the lemmas below.
+
+pub proof fn reference_holds(heap: Snapshot, holder: Int, reference: Int, object: Int) {
+  require is_strong_reference(heap, holder, reference, object)
+  claim holds(heap, holder, object)
+}
+
+pub proof fn root_set_survives(heap: Snapshot, removed: Int) {
+  require removed != root_set
+  claim survives(heap, removed, root_set)
+
+  prove is_within(heap, removed, root_set, Steps { count: 0 }.count)
+}
+
+pub proof fn held_survives(heap: Snapshot, removed: Int, holder: Int, object: Int) {
+  require survives(heap, removed, holder), holds(heap, holder, object), object != removed
+  claim survives(heap, removed, object)
+
+  prove every steps: Steps {
+    if is_within(heap, removed, holder, steps.count) { survives(heap, removed, object) }
+  } by {
+    prove is_within(heap, removed, holder, max(steps.count, 0))
+    prove is_within(heap, removed, object, Steps { count: max(steps.count, 0) + 1 }.count)
+  }
+}
+
+// Whether the marked objects include the root set and all that they hold, apart from `removed`.
+pub spec fn is_closed(heap: Snapshot, removed: Int, marks: [Bool]) -> Bool {
+  marks.size == heap.columns.sizes.size
+    and (removed == root_set or marks[root_set])
+    and every holder in 0..marks.size {
+      every object in 0..marks.size {
+        if holds(heap, holder, object) and marks[holder] and object != removed { marks[object] }
+      }
+    }
+}
+
+pub proof fn survivor_is_marked(heap: Snapshot, removed: Int, marks: [Bool], object: Int) {
+  require is_closed(heap, removed, marks), survives(heap, removed, object)
+  claim 0 <= object < marks.size and marks[object] and object != removed
+
+  prove every steps: Steps {
+    if is_within(heap, removed, object, steps.count) {
+      0 <= object < marks.size and marks[object] and object != removed
+    }
+  } by {
+    marked_within(heap, removed, marks, object, steps.count)
+  }
+}
+
+proof fn marked_within(heap: Snapshot, removed: Int, marks: [Bool], object: Int, steps: Int) {
+  require is_closed(heap, removed, marks), is_within(heap, removed, object, steps)
+  decreases max(steps, 0)
+  claim 0 <= object < marks.size and marks[object] and object != removed
+
+  if steps > 0 {
+    prove every holder in 0..marks.size {
+      if is_within(heap, removed, holder, steps - 1) { marks[holder] }
+    } by {
+      marked_within(heap, removed, marks, holder, steps - 1)
+    }
+  }
+}
