@@ -1,40 +1,37 @@
 // The shortest chain of strong references from a root to each live object.
-import ./reach
+import ./reach { Arrival, steps_to }
+import ./retention { Step, is_alive, is_best_chain, is_strong_reference }
 import ./snapshot { Snapshot, root_set }
 
 // A chain may have millions of steps, so one that's shortened keeps only this many at each end.
-const end_size = 6
-
-// One reference, by its index in the snapshot, and the objects at its ends.
-pub data Step { holder: u32, reference: u32, object: u32 }
+const end_size = reach.anchor_depth
 
 // `skipped` steps are left out between `head` and `tail`. If none are, it's all in `head`.
 pub data Chain { head: List<Step>, skipped: Int = 0, tail: List<Step> = [] }
 
-// How the search got to an object. `anchor` is where its chain is after `end_size` steps, so that
-// shortening a chain doesn't mean walking it. An object that wasn't reached has a depth of 0.
-type Arrival { holder: u32 = 0, reference: u32 = 0, depth: u32 = 0, anchor: u32 = 0 }
+// Whether the chain is these steps, apart from those that it says it leaves out.
+pub spec fn Chain.shows(self, steps: [Step]) -> Bool {
+  @skipped >= 0
+    and @head.size + @skipped + @tail.size == steps.size
+    and @head == steps[..@head.size]
+    and @tail == steps[@head.size + @skipped..]
+    and if @skipped == 0 { @tail.is_empty() }
+}
 
 pub type Routes { arrivals: List<Arrival> }
 
-pub fn Routes.find(heap: Snapshot) -> Routes {
-  var arrivals = List.filled(heap.size(), Arrival {})
-  _ = reach.search(heap, (holder, reference, object) => {
-    depth = arrivals[holder].depth + 1
-    anchor = if depth <= end_size { object } else { arrivals[holder].anchor }
-    arrivals[object] = Arrival { holder, reference, depth, anchor }
-  })
-
-  Routes { arrivals }
+pub spec fn Routes.are_for(self, heap: Snapshot) -> Bool {
+  every object: u32 {
+    if is_alive(heap, object) { reach.has_best_route(heap, @arrivals, object) }
+  }
 }
 
-spec fn is_strong_reference(heap: Snapshot, step: Step) -> Bool {
-  columns = heap.columns
-  step.holder < columns.sizes.size
-    and columns.starts[step.holder] <= step.reference < columns.starts[step.holder + 1]
-    and step.reference < columns.targets.size
-    and columns.targets[step.reference].object() == step.object
-    and not columns.targets[step.reference].is_weak()
+pub spec fn Routes.all_steps(self, object: u32) -> [Step] { reach.route(@arrivals, object) }
+
+pub fn Routes.find(heap: Snapshot) -> Routes {
+  claim result.are_for(heap)
+
+  Routes { arrivals: reach.find_arrivals(heap) }
 }
 
 // Whether each step is a strong reference that leads to the next, up to `end`.
@@ -42,7 +39,9 @@ spec fn leads_to(heap: Snapshot, steps: [Step], end: u32) -> Bool {
   steps.size > 0
     and steps[steps.size - 1].object == end
     and every i in 1..steps.size { steps[i - 1].object == steps[i].holder }
-    and every step in steps { is_strong_reference(heap, step) }
+    and every step in steps {
+      is_strong_reference(heap, step.holder, step.reference, step.object)
+    }
 }
 
 // The object has to be alive. Unless `whole` is true, the middle of a long chain is left out.
@@ -56,6 +55,11 @@ pub fn Routes.chain(self, heap: Snapshot, object: u32, whole: Bool) -> Chain {
       and leads_to(heap, result.tail, object)
   }
 
+  // No chain is shorter, and of those that are as short, this one's references come first.
+  claim if @are_for(heap) and is_alive(heap, object) {
+    result.shows(@all_steps(object)) and is_best_chain(heap, @all_steps(object), object)
+  }
+
   Arrival { depth, anchor, .. } = @arrivals[object]
   skipped = Int(depth) - 2 * end_size
 
@@ -63,6 +67,8 @@ pub fn Routes.chain(self, heap: Snapshot, object: u32, whole: Bool) -> Chain {
   chain = if whole or skipped < 2 {
     Chain { head: @last_steps(heap, object, depth) }
   } else {
+    proof reach.steps_split(@arrivals, object, depth, end_size)
+    proof reach.steps_split(@arrivals, object, depth, depth - end_size)
     head = @last_steps(heap, anchor, end_size)
     Chain { head, skipped, tail: @last_steps(heap, object, end_size) }
   }
@@ -71,14 +77,16 @@ pub fn Routes.chain(self, heap: Snapshot, object: u32, whole: Bool) -> Chain {
   chain
 }
 
-// The search isn't proved, so each step that it recorded is checked against the snapshot.
+// Each step is checked, in case the routes are another snapshot's.
 fn Routes.last_steps(self, heap: Snapshot, end: u32, count: Int) -> List<Step> {
   require count > 0
-  claim leads_to(heap, result, end)
+  claim leads_to(heap, result, end) and result == steps_to(@arrivals, end, count)
 
   starts = heap.columns.starts
   var steps = List<Step>(), object = end
-  for _ in 0..count {
+  for done in 0..count {
+    invariant steps_to(@arrivals, object, count - done) + steps.reversed()
+      == steps_to(@arrivals, end, count)
     invariant if steps.is_empty() {
       object == end
     } else {

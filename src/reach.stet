@@ -1,20 +1,67 @@
 // Finds what's alive, by a breadth-first search along the strong references.
-part proofs/reach
+part proofs/reach, proofs/best_chains
 
 import bitset { BitSet }
-import ./retention { is_alive, is_strong_reference, nothing }
+import ./retention {
+  Step, is_alive, is_best_chain, is_chain, is_preferred, is_strong_reference, nothing,
+}
 import ./snapshot { Snapshot, root_set }
+
+// How the search got to an object. `anchor` is where its chain is after `anchor_depth` steps, so
+// that shortening a chain doesn't mean walking it. An object that wasn't reached has a depth of 0.
+pub data Arrival { holder: u32 = 0, reference: u32 = 0, depth: u32 = 0, anchor: u32 = 0 }
+
+pub const anchor_depth = 6
+
+// The last `count` steps of the way that the search got to `end`.
+pub spec fn steps_to(arrivals: [Arrival], end: u32, count: Int) -> [Step] {
+  decreases max(count, 0)
+  claim result.size == max(count, 0)
+
+  if count <= 0 { return [] }
+  Arrival { holder, reference, .. } = (arrivals.get(end) else Arrival {})
+  steps_to(arrivals, holder, count - 1) + [Step { holder, reference, object: end }]
+}
+
+pub spec fn route(arrivals: [Arrival], end: u32) -> [Step] {
+  steps_to(arrivals, end, arrivals.get(end)?.depth else 0)
+}
+
+pub spec fn has_best_route(heap: Snapshot, arrivals: [Arrival], end: u32) -> Bool {
+  steps = route(arrivals, end)
+  end < arrivals.size
+    and is_best_chain(heap, steps, end)
+    and if steps.size >= anchor_depth { arrivals[end].anchor == steps[anchor_depth - 1].object }
+}
 
 // Returns the objects that are alive, and the root set.
 pub fn live_objects(heap: Snapshot) -> BitSet {
   claim every object in 0..heap.size() { result.has(object) == is_alive(heap, object) }
 
-  search(heap, (_, _, _) => {})
+  var unused = List<Arrival>()
+  search(heap, false, edit unused)
 }
 
-// Like `live_objects`, and calls `found(holder, reference, object)` once for each live object, with
-// the last reference of a shortest chain to it. A holder is always found before what it holds.
-pub inline fn search(heap: Snapshot, found: fn(u32, u32, u32)) -> BitSet {
+// Returns an arrival for each object.
+pub fn find_arrivals(heap: Snapshot) -> List<Arrival> {
+  claim every object: u32 {
+    if is_alive(heap, object) { has_best_route(heap, result, object) }
+  }
+
+  var arrivals = List.filled(heap.size(), Arrival {})
+  _ = search(heap, true, edit arrivals)
+  arrivals
+}
+
+inline fn search(heap: Snapshot, records: Bool, edit arrivals: [Arrival]) -> BitSet {
+  proved require if records {
+    arrivals.size == heap.size() and arrivals[root_set].depth == 0
+  }
+
+  claim every object: u32 {
+    if records and is_alive(heap, object) { has_best_route(heap, arrivals, object) }
+  }
+
   claim every object in 0..heap.size() { result.has(object) == is_alive(heap, object) }
 
   starts = heap.columns.starts
@@ -27,6 +74,7 @@ pub inline fn search(heap: Snapshot, found: fn(u32, u32, u32)) -> BitSet {
   while head < tail {
     invariant trail.is_at(heap, head, 0) and 0 <= head <= tail
     invariant trail.matches(heap, queue, tail, seen)
+    invariant if records { trail.is_recorded_in(arrivals) }
 
     // The queue says which objects come next, so their cache misses can overlap.
     if head + 16 < tail {
@@ -40,6 +88,7 @@ pub inline fn search(heap: Snapshot, found: fn(u32, u32, u32)) -> BitSet {
     for reference in starts[holder]..starts[holder + 1] {
       invariant trail.is_at(heap, head - 1, reference) and trail.matches(heap, queue, tail, seen)
       invariant head <= tail and queue[head - 1] == holder
+      invariant if records { trail.is_recorded_in(arrivals) }
 
       target = targets[reference]
       proof if target.is_weak() or has_bit(seen, target.bits) {
@@ -65,7 +114,11 @@ pub inline fn search(heap: Snapshot, found: fn(u32, u32, u32)) -> BitSet {
       spec trail = trail.adding(visit)
       queue[tail] = object
       tail += 1
-      found(holder, u32(reference), object)
+      if records {
+        depth = arrivals[holder].depth + 1
+        anchor = if depth <= anchor_depth { object } else { arrivals[holder].anchor }
+        arrivals[object] = Arrival { holder, reference: u32(reference), depth, anchor }
+      }
     }
 
     proof ending_holder(heap, trail, head - 1)
@@ -73,6 +126,12 @@ pub inline fn search(heap: Snapshot, found: fn(u32, u32, u32)) -> BitSet {
 
   prove every object in 0..heap.size() { has_bit(seen, object) == is_alive(heap, object) } by {
     visited_just_the_live(heap, trail, object)
+  }
+
+  prove every object: u32 {
+    if records and is_alive(heap, object) { has_best_route(heap, arrivals, object) }
+  } by {
+    route_is_best(heap, trail, arrivals, object)
   }
 
   BitSet.of_words(seen)

@@ -3,10 +3,11 @@
 import parallel
 import printf
 import unicode
-import ./chains { Chain, Routes, Step }
+import ./chains { Chain, Routes }
 import ./excerpt { Excerpt }
 import ./growth { Change }
 import ./holders { Amount, Holder, Holders }
+import ./retention { Step }
 import ./snapshot { Snapshot, root_set }
 
 pub data Layout { top: Int, fold: Bool, whole_chains: Bool }

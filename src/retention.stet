@@ -1,5 +1,4 @@
-// What the spec's words mean, for claims to use. Nothing here is built, and none of it calls the
-// code that it judges.
+// What the spec's words mean, for claims to use. None of it calls the code that it judges.
 import ./snapshot { Snapshot, flag, root_set }
 
 // Whether `reference` is one of the holder's, points to the object, and isn't weak.
@@ -50,6 +49,36 @@ pub spec fn survives(heap: Snapshot, removed: Int, object: Int) -> Bool {
 pub const nothing = -1
 
 pub spec fn is_alive(heap: Snapshot, object: Int) -> Bool { survives(heap, nothing, object) }
+
+// One reference, by its index in the snapshot, and the objects at its ends.
+pub data Step { holder: u32, reference: u32, object: u32 }
+
+// Whether the steps are strong references that join up, and lead from the root set to `end`.
+pub spec fn is_chain(heap: Snapshot, steps: [Step], end: Int) -> Bool {
+  if steps.is_empty() { return end == root_set }
+  steps[0].holder == root_set
+    and steps[steps.size - 1].object == end
+    and every i in 1..steps.size { steps[i - 1].object == steps[i].holder }
+    and every step in steps {
+      is_strong_reference(heap, step.holder, step.reference, step.object)
+    }
+}
+
+// Whether `a` is shorter, or is as long and has the earlier reference where the two first differ.
+pub spec fn is_preferred(a: [Step], b: [Step]) -> Bool {
+  opaque
+
+  claim if result { a.size <= b.size }
+
+  if a.size != b.size { return a.size < b.size }
+  any i in 0..a.size { a[..i] == b[..i] and a[i].reference < b[i].reference }
+}
+
+pub spec fn is_best_chain(heap: Snapshot, steps: [Step], end: Int) -> Bool {
+  is_chain(heap, steps, end) and every other: List<Step> {
+    if is_chain(heap, other, end) { other == steps or is_preferred(steps, other) }
+  }
+}
 
 // The other proofs use `holds` and `survives` only through the lemmas below.
 

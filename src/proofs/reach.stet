@@ -37,7 +37,8 @@ spec fn Trail.is_numbering(self, heap: Snapshot) -> Bool {
     }
 }
 
-// The search has followed each reference before `next` of the object at `head`, and no other.
+// The search has followed each reference before `next` of the object at `head`, and no other. Each
+// visit is by the first of those that leads to its object, and the visits are in that order.
 spec fn Trail.is_at(self, heap: Snapshot, head: Int, next: Int) -> Bool {
   opaque
 
@@ -48,12 +49,17 @@ spec fn Trail.is_at(self, heap: Snapshot, head: Int, next: Int) -> Bool {
         and visit.is_before(head, next)
         and is_strong_reference(heap, @visits[visit.from].object, visit.reference, visit.object)
     })
+    and (every later in 1..@visits.size {
+      every place in 1..later {
+        @visits[place].is_before(@visits[later].from, @visits[later].reference)
+      }
+    })
     and every from in 0..@visits.size {
       every reference in 0..heap.columns.targets.size {
         object = heap.columns.targets[reference].bits
         is_followed = from < head or (from == head and reference < next)
         if is_followed and is_strong_reference(heap, @visits[from].object, reference, object) {
-          @places[object] > 0
+          @places[object] > 0 and @visits[@places[object]].is_before(from, reference + 1)
         }
       }
     }
