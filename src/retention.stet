@@ -50,6 +50,11 @@ pub const nothing = -1
 
 pub spec fn is_alive(heap: Snapshot, object: Int) -> Bool { survives(heap, nothing, object) }
 
+// Whether the object would become unreachable without the holder, which may be itself.
+pub spec fn retains(heap: Snapshot, holder: Int, object: Int) -> Bool {
+  is_alive(heap, object) and not survives(heap, holder, object)
+}
+
 // One reference, by its index in the snapshot, and the objects at its ends.
 pub data Step { holder: u32, reference: u32, object: u32 }
 
