@@ -4,6 +4,10 @@
 // also in an array. This one takes O(m log n) on any heap, and nothing in it recurses.
 //
 // A *node* is a live object's position in a depth-first search. The root set is node 0.
+part proofs/depth_first
+
+import ./retention { is_alive, is_strong_reference }
+import ./semidominators { Walk, is_numbering, is_under }
 import ./snapshot { Snapshot, Target, root_set }
 
 // On a large heap, most of the time goes in cache misses. Loads are started this many steps early.
@@ -17,7 +21,7 @@ pub type Tree {
 }
 
 pub fn Tree.of(heap: Snapshot) -> Tree {
-  Search { objects, nodes, forest, late } = search(heap)
+  Search { objects, nodes, forest, late, .. } = search(heap)
   holders = LateHolders.group(late, objects.size)
   Tree { objects, dominators: find_dominators(forest, holders), nodes }
 }
@@ -40,7 +44,13 @@ type Entry {
 // A reference to a node from a later one.
 type LateEdge { from: u32, to: u32 }
 
-type Search { objects: List<u32>, nodes: List<u32>, forest: List<Entry>, late: List<LateEdge> }
+type Search {
+  objects: List<u32>,
+  nodes: List<u32>,
+  forest: List<Entry>,
+  late: List<LateEdge>,
+  walk: ProofOnly<Walk>,
+}
 
 // A node on the search's path, and its references that are left.
 type Frame { node: u32, next: u32, end: u32 }
@@ -48,6 +58,11 @@ type Frame { node: u32, next: u32, end: u32 }
 // Numbers the live objects. A reference from an earlier node is itself a candidate for the
 // semidominator, so only the late ones are kept, and in most heaps those are the minority.
 fn search(heap: Snapshot) -> Search {
+  claim result.walk.heap == heap
+    and result.walk.objects == result.objects
+    and result.walk.nodes == result.nodes
+  claim result.walk.is_depth_first() and are_the_edges(result.walk, result.forest, result.late)
+
   starts = heap.columns.starts
   targets = heap.columns.targets
   var nodes = List.filled(heap.size(), u32(0))
@@ -57,8 +72,18 @@ fn search(heap: Snapshot) -> Search {
   objects.push(root_set)
   forest.push(Entry { semi: 0, ancestor: 0, least: 0, least_semi: 0 })
   path.push(Frame { node: 0, next: starts[0], end: starts[1] })
+  spec var parents: List<Int> = [0]
+  spec var cursors: List<Int> = [0]
 
   while path.pop() is some(resumed) {
+    invariant Progress {
+      walk: Walk { heap, objects, nodes, parents },
+      forest,
+      late,
+      frames: path,
+      cursors,
+    }.is_sound()
+
     // Start loading for the frames that will be resumed next.
     if path.size >= 2 * lead {
       targets.prefetch(path[path.size - 2 * lead].next)
@@ -67,13 +92,35 @@ fn search(heap: Snapshot) -> Search {
 
     var frame = resumed
     while frame.next < frame.end {
+      spec before = Progress {
+        walk: Walk { heap, objects, nodes, parents },
+        forest,
+        late,
+        frames: path + [frame],
+        cursors,
+      }
+
+      invariant before.is_sound()
+
+      spec path_before = path
+      spec frame_before = frame
+      prove frame.node < cursors.size by { prove before.frames[path.size] == frame }
       target = targets[frame.next]
       frame.next += 1
+      spec cursors = cursors.with_item_at(frame.node, frame.next)
       if frame.end - frame.next >= lead {
         prefetch_object(heap, nodes, targets[frame.next + lead - 1])
       }
 
-      if target.is_weak() { continue }
+      if target.is_weak() {
+        proof passing_over(
+          before,
+          Progress { ..before, frames: path + [frame], cursors },
+          path,
+          frame_before,
+        )
+        continue
+      }
 
       object = target.object()
       known = nodes[object]
@@ -85,15 +132,36 @@ fn search(heap: Snapshot) -> Search {
         if frame.next < frame.end { path.push(frame) }
         frame = Frame { node, next: starts[object], end: starts[object + 1] }
         prefetch_targets(heap, nodes, frame)
+        spec parents = parents + [frame_before.node]
+        spec cursors = cursors + [frame.next]
       } else if known < frame.node {
         late.push(LateEdge { from: frame.node, to: known })
       } else {
         forest[known].semi = min(forest[known].semi, frame.node)
       }
+
+      spec after = Progress {
+        walk: Walk { heap, objects, nodes, parents },
+        forest,
+        late,
+        frames: path + [frame],
+        cursors,
+      }
+
+      proof if known == 0 {
+        descending(before, after, path_before, frame_before, frame.node)
+      } else {
+        passing_over(before, after, path, frame_before)
+      }
     }
+
+    spec walk = Walk { heap, objects, nodes, parents }
+    proof returning(Progress { walk, forest, late, frames: path + [frame], cursors }, path, frame)
   }
 
-  Search { objects, nodes, forest, late }
+  spec walk = Walk { heap, objects, nodes, parents }
+  proof finishing(Progress { walk, forest, late, frames: path, cursors })
+  Search { objects, nodes, forest, late, walk: proof_only(walk) }
 }
 
 inline fn prefetch_targets(heap: Snapshot, nodes: [u32], frame: Frame) {
