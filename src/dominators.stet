@@ -4,7 +4,7 @@
 // also in an array. This one takes O(m log n) on any heap, and nothing in it recurses.
 //
 // A *node* is a live object's position in a depth-first search. The root set is node 0.
-part proofs/depth_first
+part proofs/depth_first, proofs/forest
 
 import ./retention { is_alive, is_strong_reference }
 import ./semidominators { Walk, is_numbering, is_under }
@@ -18,16 +18,24 @@ pub type Tree {
   // for each node but 0, its nearest dominator: an earlier node
   pub readonly dominators: List<u32>,
   nodes: List<u32>,  // for each object, its node, or 0 if it isn't alive
+  pub readonly walk: ProofOnly<Walk>,
 }
+  claim @walk.is_depth_first() and @objects == @walk.objects and @nodes == @walk.nodes
+  claim @walk.has_dominators(@dominators)
 
 pub fn Tree.of(heap: Snapshot) -> Tree {
-  Search { objects, nodes, forest, late, .. } = search(heap)
+  claim result.walk.heap == heap
+
+  Search { objects, nodes, forest, late, walk } = search(heap)
   holders = LateHolders.group(late, objects.size)
-  Tree { objects, dominators: find_dominators(forest, holders), nodes }
+  Tree { objects, dominators: find_dominators(forest, holders, walk), nodes, walk }
 }
 
 // Returns none for the root set, and for an object that isn't alive.
 pub fn Tree.node(self, object: u32) -> u32? {
+  claim object < @walk.nodes.size
+  claim result == if @walk.nodes[object] == 0 { none } else { @walk.nodes[object] }
+
   node = @nodes[object]
   if node == 0 { none } else { node }
 }
@@ -179,10 +187,60 @@ inline fn prefetch_object(heap: Snapshot, nodes: [u32], target: Target) {
 type LateHolders { starts: List<u32>, nodes: List<u32> }
 
 fn LateHolders.group(take edges: List<LateEdge>, node_count: Size) -> LateHolders {
+  proved require every edge in edges { edge.to < node_count }
+  claim result.starts.size == node_count + 1
+  claim every node in 0..node_count {
+    is_group(result.nodes, result.starts[node], result.starts[node + 1], old edges, node)
+  }
+
   var starts = List.filled(node_count + 1, u32(0)), nodes = List.filled(edges.size, u32(0))
-  for edge in edges { starts[edge.to] += 1 }
-  for node in 1..starts.size { starts[node] += starts[node - 1] }
-  for edge in edges {
+  for i, edge in edges {
+    invariant every node in 0..starts.size { starts[node] == count_to(edges[..i], node) }
+
+    starts[edge.to] += 1
+  }
+
+  prove every node in 0..starts.size {
+    count_below(edges, node + 1) == count_below(edges, node) + count_to(edges, node)
+  } by {
+    groups_are_apart(edges, node, node)
+  }
+
+  for node in 1..starts.size {
+    invariant every k in 0..starts.size {
+      starts[k] == if k < node { count_below(edges, k + 1) } else { count_to(edges, k) }
+    }
+
+    starts[node] += starts[node - 1]
+  }
+
+  for i, edge in edges {
+    invariant every node in 0..starts.size {
+      starts[node] == count_below(edges, node) + count_to(edges[i..], node)
+    }
+
+    invariant every node in 0..starts.size {
+      is_group(nodes, starts[node], count_below(edges, node + 1), edges[..i], node)
+    }
+
+    spec at = starts[edge.to] - 1
+    prove count_below(edges, edge.to) <= at < count_below(edges, edge.to + 1)
+    prove edges[..i + 1] == edges[..i] + [edge]
+    prove every node in 0..starts.size {
+      start = starts[node] - Int(edge.to == node)
+      is_group(
+        nodes.with_item_at(at, edge.from),
+        start,
+        count_below(edges, node + 1),
+        edges[..i + 1],
+        node,
+      )
+    } by {
+      groups_are_apart(edges, node, edge.to)
+      groups_are_apart(edges, edge.to, node)
+      placing(nodes, starts[node], count_below(edges, node + 1), edges[..i], node, edge, at)
+    }
+
     starts[edge.to] -= 1
     nodes[starts[edge.to]] = edge.from
   }
@@ -191,38 +249,96 @@ fn LateHolders.group(take edges: List<LateEdge>, node_count: Size) -> LateHolder
 }
 
 // Takes the nodes from last to first. Those after the current one count as linked to their parents.
-fn find_dominators(take forest: List<Entry>, take holders: LateHolders) -> List<u32> {
+fn find_dominators(
+  take forest: List<Entry>,
+  take holders: LateHolders,
+  walk: ProofOnly<Walk>,
+) -> List<u32> {
+  proved require walk.is_depth_first() and forest.size == walk.size()
+  proved require every node in 1..forest.size { holders.complete(walk, forest[node], node) }
+  claim result.size == walk.size()
+  claim every node in 1..result.size { walk.is_nearest(result[node], node) }
+
+  spec fresh = forest
+
   // `waiting` starts a list, for each node, of those whose semidominator it is. Until a node's turn
   // in that list comes, its place in `dominators` has the next one, or 0 at the end.
   var dominators = List.filled(forest.size, u32(0)), waiting = List.filled(forest.size, u32(0))
 
   for node in reverse u32(1)..u32(forest.size) {
+    invariant forest.size == walk.size() and are_linked(walk, forest, node - 1)
+    invariant every k in 0..Int(node) { forest[k] == fresh[k] }
+    invariant every k in 0..Int(node) { waiting[k] == next_waiter(walk, k, node) }
+    invariant every k in Int(node)..forest.size {
+      is_kept(walk, k, dominators[k], walk.semi(k) < node)
+    }
+
     var waiter = waiting[node]
     while waiter != 0 {
-      (least, least_semi) = least_above(edit forest, waiter, node)
+      invariant forest.size == walk.size() and are_linked(walk, forest, node)
+      invariant every k in 0..node + 1 { forest[k] == fresh[k] }
+      invariant waiter == 0
+        or (node < waiter < forest.size and has_to_wait(walk, waiter) and walk.semi(waiter) == node)
+      invariant every k in node + 1..forest.size {
+        is_waiting = walk.semi(k) < node or (walk.semi(k) == node and 0 < waiter <= k)
+        is_kept(walk, k, dominators[k], is_waiting)
+      }
+
+      (least, least_semi) = least_above(edit forest, waiter, node, walk)
+      proof answer_after_wait(walk, waiter, least)
       waiter = replace(edit dominators[waiter], if least_semi < node { least } else { node })
     }
 
+    proof semidominators.semi_is_best_offer(walk, node)
+    prove holders.complete(walk, fresh[node], node)
     var semi = forest[node].semi
     for at in reverse Int(holders.starts[node])..holders.starts[node + 1] {
+      invariant forest.size == walk.size() and are_linked(walk, forest, node)
+      invariant every k in 0..node + 1 { forest[k] == fresh[k] }
+      invariant walk.semi(node) <= semi <= fresh[node].semi
+      invariant every k in at..holders.starts[node + 1] {
+        semi <= walk.offer(node, holders.nodes[k])
+      }
+
       prefetch_paths(forest, holders.nodes[..at])
-      semi = min(semi, least_above(edit forest, holders.nodes[at], node).1)
+      prove node < holders.nodes[at] and walk.has_edge(holders.nodes[at], node)
+      (_least, least_semi) = least_above(edit forest, holders.nodes[at], node, walk)
+      proof least_is_offer(walk, node, holders.nodes[at], _least)
+      semi = min(semi, least_semi)
     }
 
+    prove semi == walk.semi(node)
     forest[node].semi = semi
     forest[node].least_semi = semi
+    proof linking(walk, forest[node], node)
 
     // Nothing can get around a parent or the root set, so most nodes don't have to wait.
     if semi == forest[node].ancestor or semi == 0 {
+      proof answer_at_once(walk, node)
       dominators[node] = semi
     } else {
       dominators[node] = replace(edit waiting[semi], node)
     }
   }
 
+  prove every node in 1..forest.size { walk.semi(node) >= 0 } by {
+    semidominators.semi_is_above(walk, node)
+  }
+
   // A node that didn't get its semidominator got an earlier node that has the same dominator.
   for node in 1..forest.size {
-    if dominators[node] != forest[node].semi { dominators[node] = dominators[dominators[node]] }
+    invariant every k in 1..node { walk.is_nearest(dominators[k], k) }
+    invariant every k in node..forest.size { is_answer(walk, k, dominators[k]) }
+
+    if dominators[node] != forest[node].semi {
+      proof semidominators.shares_nearest(
+        walk,
+        node,
+        dominators[node],
+        dominators[dominators[node]],
+      )
+      dominators[node] = dominators[dominators[node]]
+    }
   }
 
   dominators
@@ -241,12 +357,33 @@ inline fn prefetch_paths(forest: [Entry], upcoming: [u32]) {
 
 // Among `start` and its ancestors that come after `current`, returns the node that has the earliest
 // semidominator, and that semidominator. It halves the path on the way, to shorten later calls.
-inline fn least_above(edit forest: [Entry], start: u32, current: u32) -> (u32, u32) {
+inline fn least_above(
+  edit forest: [Entry],
+  start: u32,
+  current: u32,
+  walk: ProofOnly<Walk>,
+) -> (u32, u32) {
+  proved require are_linked(walk, forest, current) and current < start < forest.size
+  claim walk.is_least(result.0, start, current) and result.1 == walk.semi(result.0)
+  claim are_linked(walk, forest, current)
+  claim every k in 0..current + 1 { forest[k] == (old forest)[k] }
+
   var node = start, least = start, least_semi = u32.max_value()
   while node > current {
+    spec so_far = Entry { semi: 0, ancestor: node, least, least_semi }
+
+    invariant are_linked(walk, forest, current) and node <= start
+    invariant every k in 0..current + 1 { forest[k] == (old forest)[k] }
+    invariant if node == start {
+      least_semi == u32.max_value()
+    } else {
+      is_linked(walk, so_far, start) and current < least
+    }
+
     var entry = forest[node]
     if entry.ancestor > current {
       above = forest[entry.ancestor]
+      proof joining(walk, node, entry, above)
       entry.ancestor = above.ancestor
       if above.least_semi < entry.least_semi {
         (entry.least, entry.least_semi) = (above.least, above.least_semi)
@@ -255,6 +392,8 @@ inline fn least_above(edit forest: [Entry], start: u32, current: u32) -> (u32, u
       forest[node] = entry
     }
 
+    prove is_linked(walk, entry, node)
+    proof if node != start { joining(walk, start, so_far, entry) }
     if entry.least_semi < least_semi { (least, least_semi) = (entry.least, entry.least_semi) }
     node = entry.ancestor
   }

@@ -55,6 +55,19 @@ pub spec fn retains(heap: Snapshot, holder: Int, object: Int) -> Bool {
   is_alive(heap, object) and not survives(heap, holder, object)
 }
 
+// Whatever else retains the object is `dominator`, or retains that.
+pub spec fn is_nearest_dominator(heap: Snapshot, dominator: Int, object: Int) -> Bool {
+  opaque
+
+  dominator != object
+    and retains(heap, dominator, object)
+    and every other in 0..heap.columns.sizes.size {
+      if other != object and is_alive(heap, other) {
+        retains(heap, other, object) == retains(heap, other, dominator)
+      }
+    }
+}
+
 // One reference, by its index in the snapshot, and the objects at its ends.
 pub data Step { holder: u32, reference: u32, object: u32 }
 

@@ -389,3 +389,24 @@ pub proof fn shares_nearest(walk: Walk, node: Int, least: Int, nearest: Int) {
     walk.covers(top, node) == (top < least and walk.covers(top, least))
   }
 }
+
+pub spec fn Walk.has_dominators(self, dominators: [u32]) -> Bool {
+  dominators.size == @size() and every node in 1..@size() { @is_nearest(dominators[node], node) }
+}
+
+pub proof fn nearest_among_objects(walk: Walk, nearest: Int, node: Int) {
+  require walk.is_depth_first(), node < walk.size(), walk.is_nearest(nearest, node)
+  claim retention.is_nearest_dominator(walk.heap, walk.objects[nearest], walk.objects[node])
+
+  dominates_if_covers(walk, nearest, node)
+  prove every other in 0..walk.nodes.size {
+    if other != walk.objects[node] and is_alive(walk.heap, other) {
+      retention.retains(walk.heap, other, walk.objects[node])
+        == retention.retains(walk.heap, other, walk.objects[nearest])
+    }
+  } by {
+    nodes_are_the_live(walk, other)
+    dominates_if_covers(walk, walk.nodes[other], node)
+    dominates_if_covers(walk, walk.nodes[other], nearest)
+  }
+}
