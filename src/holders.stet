@@ -1,5 +1,9 @@
 // What each object keeps alive, and which objects keep the most.
+part proofs/subtrees
+
 import ./dominators { Tree }
+import ./retention { is_alive, is_nearest_dominator }
+import ./semidominators { Walk }
 import ./snapshot { Snapshot, root_set }
 
 pub data Amount { objects: Int = 0, bytes: Int = 0 }
@@ -13,27 +17,80 @@ pub fn Amount.add(edit self, more: Amount) {
 // root set if there's none.
 pub data Holder { object: u32, retained: Amount, dominator: u32 }
 
+pub spec fn Amount.is_retained_by(self, heap: Snapshot, holder: Int) -> Bool {
+  @bytes == retention.retained_bytes(heap, holder)
+    and @objects == retention.retained_objects(heap, holder)
+}
+
+pub spec fn Amount.is_all_alive(self, heap: Snapshot) -> Bool {
+  @bytes == retention.live_bytes(heap) and @objects == retention.live_objects(heap)
+}
+
+// It's a live object, with exactly what would become unreachable without it.
+pub spec fn Holder.is_true_of(self, heap: Snapshot) -> Bool {
+  0 < @object < heap.size()
+    and is_alive(heap, @object)
+    and @retained.is_retained_by(heap, @object)
+    and is_nearest_dominator(heap, @dominator, @object)
+}
+
 pub type Holders { tree: Tree, retained: List<Amount> }
+  claim @retained.size == @tree.objects.size
+  claim every node, amount in @retained {
+    amount.is_retained_by(@tree.walk.heap, @tree.objects[node])
+  }
+
+pub spec fn Holders.heap(self) -> Snapshot { @tree.walk.heap }
 
 // An object retains its subtree. A node comes after its dominator, so one pass backward adds up all
 // of the subtrees.
 pub fn Holders.of(heap: Snapshot) -> Holders {
+  claim result.heap() == heap
+
   tree = Tree.of(heap)
   var retained = tree.objects.map(object => {
     Amount { objects: Int(object != root_set), bytes: heap.columns.sizes[object] }
   })
 
-  for node in reverse 1..retained.size { retained[tree.dominators[node]].add(retained[node]) }
+  prove every k, amount in retained { has_collected(tree, amount, k, retained.size) } by {
+    at_first(tree, own_bytes(heap), k, heap.size())
+    at_first(tree, own_counts(heap), k, heap.size())
+  }
+
+  for node in reverse 1..retained.size {
+    invariant every k, amount in retained { has_collected(tree, amount, k, max(node, k + 1)) }
+
+    retained[tree.dominators[node]].add(retained[node])
+    prove every k in 0..node { has_collected(tree, retained[k], k, node) } by {
+      after_adding(tree, own_bytes(heap), k, node, heap.size())
+      after_adding(tree, own_counts(heap), k, node, heap.size())
+    }
+  }
+
+  prove every node, amount in retained { amount.is_retained_by(heap, tree.objects[node]) } by {
+    collected_is_retained(tree, amount, node)
+  }
+
   Holders { tree, retained }
 }
 
 // All that's alive.
-pub fn Holders.total(self) -> Amount { @retained[0] }
+pub fn Holders.total(self) -> Amount {
+  claim result.is_all_alive(@heap())
+
+  proof retention.root_set_retains_all(@heap())
+  @retained[0]
+}
 
 // Returns none if the object isn't alive.
 pub fn Holders.get(self, object: u32) -> Holder? { @at(try @tree.node(object)) }
 
 fn Holders.at(self, node: Int) -> Holder {
+  proved require 0 < node < @retained.size
+  claim result.is_true_of(@heap())
+
+  proof semidominators.nodes_are_the_live(@tree.walk, @tree.objects[node])
+  proof semidominators.nearest_among_objects(@tree.walk, @tree.dominators[node], node)
   dominator = @tree.objects[@tree.dominators[node]]
   Holder { object: @tree.objects[node], retained: @retained[node], dominator }
 }

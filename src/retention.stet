@@ -55,6 +55,33 @@ pub spec fn retains(heap: Snapshot, holder: Int, object: Int) -> Bool {
   is_alive(heap, object) and not survives(heap, holder, object)
 }
 
+pub spec fn retained_bytes(heap: Snapshot, holder: Int) -> Int {
+  opaque
+
+  claim result >= 0
+
+  sizes = heap.columns.sizes
+  range_list(0, sizes.size)
+    .sum(object => if retains(heap, holder, object) { Int(sizes[object]) } else { 0 })
+}
+
+pub spec fn retained_objects(heap: Snapshot, holder: Int) -> Int {
+  opaque
+
+  range_list(0, heap.size())
+    .sum(object => Int(object != root_set and retains(heap, holder, object)))
+}
+
+pub spec fn live_bytes(heap: Snapshot) -> Int {
+  sizes = heap.columns.sizes
+  range_list(0, sizes.size)
+    .sum(object => if is_alive(heap, object) { Int(sizes[object]) } else { 0 })
+}
+
+pub spec fn live_objects(heap: Snapshot) -> Int {
+  range_list(0, heap.size()).sum(object => Int(object != root_set and is_alive(heap, object)))
+}
+
 // Whatever else retains the object is `dominator`, or retains that.
 pub spec fn is_nearest_dominator(heap: Snapshot, dominator: Int, object: Int) -> Bool {
   opaque
@@ -158,6 +185,17 @@ proof fn marked_within(heap: Snapshot, removed: Int, marks: [Bool], object: Int,
       if is_within(heap, removed, holder, steps - 1) { marks[holder] }
     } by {
       marked_within(heap, removed, marks, holder, steps - 1)
+    }
+  }
+}
+
+pub proof fn root_set_retains_all(heap: Snapshot) {
+  claim retained_bytes(heap, root_set) == live_bytes(heap)
+  claim retained_objects(heap, root_set) == live_objects(heap)
+
+  prove every object in 0..heap.size() { not survives(heap, root_set, object) } by {
+    if survives(heap, root_set, object) {
+      survivor_is_marked(heap, root_set, heap.columns.sizes.map(_ => false), object)
     }
   }
 }
