@@ -1,5 +1,5 @@
 // What each object keeps alive, and which objects keep the most.
-part proofs/subtrees
+part proofs/subtrees, proofs/ranking
 
 import ./dominators { Tree }
 import ./retention { is_alive, is_nearest_dominator }
@@ -87,10 +87,8 @@ pub fn Holders.get(self, object: u32) -> Holder? { @at(try @tree.node(object)) }
 
 fn Holders.at(self, node: Int) -> Holder {
   proved require 0 < node < @retained.size
-  claim result.is_true_of(@heap())
+  claim result == @holder_at(node)
 
-  proof semidominators.nodes_are_the_live(@tree.walk, @tree.objects[node])
-  proof semidominators.nearest_among_objects(@tree.walk, @tree.dominators[node], node)
   dominator = @tree.objects[@tree.dominators[node]]
   Holder { object: @tree.objects[node], retained: @retained[node], dominator }
 }
@@ -107,23 +105,87 @@ pub fn Holder.is_inner_link(self, heap: Snapshot) -> Bool {
   @dominator != root_set and heap.type_name(@dominator) == heap.type_name(@object)
 }
 
+// The list has only true and wanted holders, with the most bytes first, and then by number. Another
+// is left out only if the list is full, and it would have come after them all.
+pub spec fn are_biggest(
+  heap: Snapshot,
+  listed: [Holder],
+  count: Int,
+  is_wanted: fn(Holder) -> Bool,
+) -> Bool {
+  listed.size <= count
+    and (every holder in listed { holder.is_true_of(heap) and is_wanted(holder) })
+    and (every i in 1..listed.size { listed[i - 1].comes_before(listed[i]) })
+    and every other: Holder {
+      if other.is_true_of(heap) and is_wanted(other) and not listed.has(other) {
+        listed.size == count and every holder in listed { holder.comes_before(other) }
+      }
+    }
+}
+
+spec fn Holder.comes_before(self, other: Holder) -> Bool {
+  if @retained.bytes == other.retained.bytes {
+    @object < other.object
+  } else {
+    @retained.bytes > other.retained.bytes
+  }
+}
+
+// Every live object has a true holder, so `are_biggest` overlooks none.
+pub proof fn none_is_overlooked(all: Holders, object: Int) {
+  require is_alive(all.heap(), object), object != root_set
+  claim any holder: Holder { holder.object == object and holder.is_true_of(all.heap()) }
+
+  semidominators.nodes_are_the_live(all.tree.walk, object)
+  node_is_true(all, all.tree.walk.nodes[object])
+}
+
 // Returns the `count` biggest of the wanted holders in order, or all of them if there are fewer.
 pub fn Holders.biggest(self, count: Int, is_wanted: fn(Holder) -> Bool) -> List<Holder> {
   require count > 0
+  claim are_biggest(@heap(), result, count, is_wanted)
 
   // The heap's first is the lowest of the best so far, and nearly every node is smaller than that.
   var best = Heap<Holder>(), bytes_needed = 0
   for node in 1..@retained.size {
+    invariant @has_best(best.items(), node, count, is_wanted) and is_heap(best.items(), ranks_below)
+    invariant bytes_needed == 0 or best.size == count
+    invariant every holder in best.items() { holder.retained.bytes >= bytes_needed }
+
+    prove @retained[node].bytes >= 0
     if @retained[node].bytes < bytes_needed { continue }
     holder = @at(node)
     if not is_wanted(holder) { continue }
+    spec grown = best.items() + [holder]
+    prove is_strict_weak_order(grown, ranks_below)
+    prove every item in grown {
+      @is_among(item, node + 1) and is_wanted(item) and grown.count_of(item) == 1
+    }
+
     best.push(holder, ranks_below)
+    prove is_strict_weak_order(best.items(), ranks_below)
     if best.size > count and best.pop(ranks_below) is some(lowest) {
+      prove is_permutation(best.items() + [lowest], grown)
+      prove every item in best.items() {
+        grown.has(item) and item != lowest and best.items().count_of(item) == 1
+      }
+
+      prove every item in grown { item == lowest or best.items().has(item) }
+      prove grown.has(lowest)
+      prove every item in best.items() { ranks_below(lowest, item) }
       bytes_needed = lowest.retained.bytes
     }
   }
 
   var ranked = best.into_list()
   ranked.sort_with((a, b) => ranks_below(b, a))
+  prove @has_best(ranked, @retained.size, count, is_wanted)
+  prove every i in 1..ranked.size { ranked[i - 1] != ranked[i] }
+  prove every holder: Holder {
+    holder.is_true_of(@heap()) == @is_among(holder, @retained.size)
+  } by {
+    true_if_among(self, holder)
+  }
+
   ranked
 }

@@ -6,8 +6,8 @@ import unicode
 import ./chains { Chain, Routes }
 import ./excerpt { Excerpt }
 import ./growth { Change }
-import ./holders { Amount, Holder, Holders }
-import ./retention { Step }
+import ./holders { Amount, Holder, Holders, are_biggest, none_is_overlooked }
+import ./retention { Step, is_alive, is_best_chain, retained_bytes }
 import ./snapshot { Snapshot, root_set }
 
 pub data Layout { top: Int, fold: Bool, whole_chains: Bool }
@@ -21,11 +21,40 @@ pub type Report {
   numbers: List<u32>? = none,  // if the heap is an excerpt, each object's number in the whole
   routes: Routes,
 }
+  claim @routes.are_for(@heap)
 
 // The plain way to a report, which finds every object's dominator.
 pub fn Report.of(take heap: Snapshot, layout: Layout) -> Report {
+  claim result.heap == old heap and result.numbers is none and result.layout == layout
+  claim result.alive.is_all_alive(old heap)
+  claim are_biggest(
+    old heap,
+    result.biggest,
+    layout.top,
+    holder => not (layout.fold and holder.is_inner_link(old heap)),
+  )
+
+  // Without folding, nothing that's left off the list retains more than something that's on it.
+  claim every object in 1..(old heap).size() {
+    if not layout.fold
+        and is_alive(old heap, object)
+        and not result.biggest.any(holder => holder.object == object) {
+      result.biggest.size == layout.top and every holder in result.biggest {
+        retained_bytes(old heap, object) <= holder.retained.bytes
+      }
+    }
+  }
+
   (holders, routes) = parallel.both_complete(() => Holders.of(heap), () => Routes.find(heap))
   biggest = holders.biggest(layout.top, holder => not (layout.fold and holder.is_inner_link(heap)))
+  prove every object in 1..heap.size() {
+    if is_alive(heap, object) {
+      any holder: Holder { holder.object == object and holder.is_true_of(heap) }
+    }
+  } by {
+    none_is_overlooked(holders, object)
+  }
+
   everything = Amount { objects: heap.size() - 1, bytes: heap.columns.sizes.sum(size => Int(size)) }
   Report { layout, everything, alive: holders.total(), biggest, heap, routes }
 }
@@ -59,8 +88,17 @@ pub fn Report.write<E>(self, add: fn([u8]) fails E) {
   for i, holder in @biggest {
     if i > 0 { add("\n") }
     add("{i + 1}. {printf.replace_control_chars(@describe(holder.object))}\n")
-    add(@chain_table(@routes.chain(@heap, holder.object, @layout.whole_chains)))
+    add(@chain_table(@chain_to(holder.object)))
   }
+}
+
+fn Report.chain_to(self, object: u32) -> Chain {
+  claim if is_alive(@heap, object) {
+    result.shows(@routes.all_steps(object))
+      and is_best_chain(@heap, @routes.all_steps(object), object)
+  }
+
+  @routes.chain(@heap, object, @layout.whole_chains)
 }
 
 fn Report.summary(self) -> Text {

@@ -86,7 +86,9 @@ pub spec fn live_objects(heap: Snapshot) -> Int {
 pub spec fn is_nearest_dominator(heap: Snapshot, dominator: Int, object: Int) -> Bool {
   opaque
 
-  dominator != object
+  0 <= dominator < heap.size()
+    and dominator != object
+    and is_alive(heap, dominator)
     and retains(heap, dominator, object)
     and every other in 0..heap.columns.sizes.size {
       if other != object and is_alive(heap, other) {

@@ -410,3 +410,14 @@ pub proof fn nearest_among_objects(walk: Walk, nearest: Int, node: Int) {
     dominates_if_covers(walk, walk.nodes[other], nearest)
   }
 }
+
+pub proof fn one_nearest(walk: Walk, object: Int, a: Int, b: Int) {
+  require walk.is_depth_first(), retention.is_nearest_dominator(walk.heap, a, object)
+  require retention.is_nearest_dominator(walk.heap, b, object)
+  claim a == b
+
+  nodes_are_the_live(walk, a)
+  nodes_are_the_live(walk, b)
+  dominates_if_covers(walk, walk.nodes[a], walk.nodes[b])
+  dominates_if_covers(walk, walk.nodes[b], walk.nodes[a])
+}
