@@ -1,26 +1,147 @@
 // How the live objects of each type changed between two snapshots.
 import ./holders { Amount }
 import ./reach
+import ./retention { is_alive }
 import ./snapshot { Snapshot }
 
 // The live objects and their own bytes, by the name of their type. Two snapshots may number their
 // names differently, so only the text can be compared.
 pub type Census = Map<Text, Amount>
 
+spec fn counted(types: Census, name: Text) -> Amount { types.get(name) else Amount {} }
+
+pub spec fn all_bytes(types: Census) -> Int { types.entry_list().sum(entry => entry.value.bytes) }
+
+pub spec fn all_objects(types: Census) -> Int {
+  types.entry_list().sum(entry => entry.value.objects)
+}
+
+spec fn is_live_one(heap: Snapshot, object: Int, name: Text) -> Bool {
+  0 < object < heap.size()
+    and is_alive(heap, object)
+    and heap.columns.names[heap.columns.types[object]] == name
+}
+
+// These two are of the live objects before `end` that have this type.
+spec fn bytes_of_type(heap: Snapshot, name: Text, end: Int) -> Int {
+  range_list(0, end).sum(object => if is_live_one(heap, object, name) {
+    Int(heap.columns.sizes[object])
+  } else {
+    0
+  })
+}
+
+spec fn objects_of_type(heap: Snapshot, name: Text, end: Int) -> Int {
+  range_list(0, end).sum(object => Int(is_live_one(heap, object, name)))
+}
+
+// These two add up the amounts before `end` that have this name.
+spec fn bytes_named(names: [Text], amounts: [Amount], name: Text, end: Int) -> Int {
+  require end <= names.size, end <= amounts.size
+  decreases max(end, 0)
+
+  if end <= 0 { return 0 }
+  bytes_named(names, amounts, name, end - 1)
+    + if names[end - 1] == name { amounts[end - 1].bytes } else { 0 }
+}
+
+spec fn objects_named(names: [Text], amounts: [Amount], name: Text, end: Int) -> Int {
+  require end <= names.size, end <= amounts.size
+  decreases max(end, 0)
+
+  if end <= 0 { return 0 }
+  objects_named(names, amounts, name, end - 1)
+    + if names[end - 1] == name { amounts[end - 1].objects } else { 0 }
+}
+
+proof fn changing_one(
+  names: [Text],
+  before: [Amount],
+  after: [Amount],
+  at: Int,
+  name: Text,
+  end: Int,
+) {
+  require 0 <= at < names.size, before.size == names.size, after.size == names.size
+  require after == before.with_item_at(at, after[at]), 0 <= end <= names.size
+  decreases end
+
+  spec counts = at < end and names[at] == name
+  claim bytes_named(names, after, name, end) - bytes_named(names, before, name, end)
+    == if counts { after[at].bytes - before[at].bytes } else { 0 }
+  claim objects_named(names, after, name, end) - objects_named(names, before, name, end)
+    == if counts { after[at].objects - before[at].objects } else { 0 }
+
+  if end > 0 { changing_one(names, before, after, at, name, end - 1) }
+}
+
 pub fn census(heap: Snapshot) -> Census {
+  claim all_bytes(result) == retention.live_bytes(heap)
+  claim all_objects(result) == retention.live_objects(heap)
+  claim every name: Text {
+    counted(result, name).bytes == bytes_of_type(heap, name, heap.size())
+      and counted(result, name).objects == objects_of_type(heap, name, heap.size())
+  }
+
   columns = heap.columns
   var amounts = List.filled(columns.names.size, Amount {})
-  reach.live_objects(heap).each_in(1, heap.size(), object => {
+  live = reach.live_objects(heap)
+  for object in 1..heap.size() {
+    invariant are_possible(amounts)
+    invariant amounts.sum(amount => amount.bytes)
+      == range_list(0, object).sum(k => if is_alive(heap, k) { Int(columns.sizes[k]) } else { 0 })
+    invariant amounts.sum(amount => amount.objects)
+      == range_list(0, object).sum(k => Int(k != 0 and is_alive(heap, k)))
+    invariant every name: Text {
+      bytes_named(columns.names, amounts, name, amounts.size) == bytes_of_type(heap, name, object)
+        and objects_named(columns.names, amounts, name, amounts.size)
+          == objects_of_type(heap, name, object)
+    }
+
+    if not live.has(object) { continue }
+    spec before = amounts
     amounts[columns.types[object]].add(Amount { objects: 1, bytes: columns.sizes[object] })
-  })
+    prove every name: Text {
+      bytes_named(columns.names, amounts, name, amounts.size)
+          == bytes_of_type(heap, name, object + 1)
+        and objects_named(columns.names, amounts, name, amounts.size)
+          == objects_of_type(heap, name, object + 1)
+    } by {
+      changing_one(columns.names, before, amounts, columns.types[object], name, amounts.size)
+    }
+  }
 
   by_name(columns.names, amounts)
 }
 
+// There are no bytes without objects.
+spec fn are_possible(amounts: [Amount]) -> Bool {
+  every amount in amounts { amount.objects > 0 or amount == Amount {} }
+}
+
 // `amounts` has the live objects of each type, by the number of its name.
 pub fn by_name(names: [Text], amounts: [Amount]) -> Census {
+  spec is_sound = are_possible(amounts) and amounts.size == names.size
+  claim if is_sound {
+    all_bytes(result) == amounts.sum(amount => amount.bytes)
+      and all_objects(result) == amounts.sum(amount => amount.objects)
+      and every name: Text {
+        counted(result, name).bytes == bytes_named(names, amounts, name, amounts.size)
+          and counted(result, name).objects == objects_named(names, amounts, name, amounts.size)
+      }
+  }
+
   var types = Census()
   for i, amount in amounts {
+    invariant if is_sound { all_bytes(types) == amounts[..i].sum(done => done.bytes) }
+    invariant if is_sound { all_objects(types) == amounts[..i].sum(done => done.objects) }
+    invariant every name: Text {
+      if is_sound {
+        counted(types, name).bytes == bytes_named(names, amounts, name, i)
+          and counted(types, name).objects == objects_named(names, amounts, name, i)
+      }
+    }
+
     if amount.objects > 0 { types.get_or_insert(names[i], Amount {}).add(amount) }
   }
 
@@ -29,7 +150,47 @@ pub fn by_name(names: [Text], amounts: [Amount]) -> Census {
 
 pub data Change { type_name: Text, before: Amount, after: Amount }
 
-spec fn counted(types: Census, name: Text) -> Amount { types.get(name) else Amount {} }
+// If each type has one row, adding up the rows is adding up the first `count` types.
+proof fn rows_add_up(rows: [Change], types: Census, count: Int, part: fn(Amount) -> Int) {
+  require 0 <= count <= types.size
+  require every entry in types.entry_list() { rows.count(row => row.type_name == entry.key) == 1 }
+  decreases count
+  claim rows.sum(row => if is_early(types, count, row.type_name) {
+    part(counted(types, row.type_name))
+  } else {
+    0
+  }) == types.entry_list()[..count].sum(entry => part(entry.value))
+
+  if count > 0 {
+    rows_add_up(rows, types, count - 1, part)
+    one_more_type(rows, types, count - 1, part)
+  }
+}
+
+spec fn is_early(types: Census, count: Int, name: Text) -> Bool {
+  any i in 0..min(count, types.size) { types.entry_list()[i].key == name }
+}
+
+proof fn one_more_type(rows: [Change], types: Census, at: Int, part: fn(Amount) -> Int) {
+  require 0 <= at < types.size
+  decreases rows.size
+
+  spec entry = types.entry_list()[at]
+  claim rows.sum(row => if is_early(types, at + 1, row.type_name) {
+    part(counted(types, row.type_name))
+  } else {
+    0
+  })
+    == rows.sum(row => if is_early(types, at, row.type_name) {
+      part(counted(types, row.type_name))
+    } else {
+      0
+    }) + rows.count(row => row.type_name == entry.key) * part(entry.value)
+
+  prove is_early(types, at + 1, entry.key) and not is_early(types, at, entry.key)
+  prove counted(types, entry.key) == entry.value
+  if rows.size > 0 { one_more_type(rows[..rows.size - 1], types, at, part) }
+}
 
 // Returns a row for each type that's in either census, with the most growth in bytes first.
 pub fn compare(before: Census, after: Census) -> List<Change> {
@@ -41,6 +202,12 @@ pub fn compare(before: Census, after: Census) -> List<Change> {
   claim every name: Text {
     result.count(row => row.type_name == name) == Int(before.has(name) or after.has(name))
   }
+
+  // The growth of the types adds up to the growth of all that was counted.
+  claim result.sum(row => row.before.bytes) == all_bytes(before)
+  claim result.sum(row => row.before.objects) == all_objects(before)
+  claim result.sum(row => row.after.bytes) == all_bytes(after)
+  claim result.sum(row => row.after.objects) == all_objects(after)
 
   var rows = List<Change>()
   for type_name, amount in after {
@@ -63,5 +230,18 @@ pub fn compare(before: Census, after: Census) -> List<Change> {
   }
 
   rows.sort_by(row => (row.before.bytes - row.after.bytes, row.type_name[..]))
+  prove every row in rows {
+    row.before == counted(before, row.type_name) and row.after == counted(after, row.type_name)
+  }
+
+  prove every name: Text {
+    is_early(before, before.size, name) == before.has(name)
+      and is_early(after, after.size, name) == after.has(name)
+  }
+
+  proof rows_add_up(rows, before, before.size, amount => amount.bytes)
+  proof rows_add_up(rows, before, before.size, amount => amount.objects)
+  proof rows_add_up(rows, after, after.size, amount => amount.bytes)
+  proof rows_add_up(rows, after, after.size, amount => amount.objects)
   rows
 }

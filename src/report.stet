@@ -168,20 +168,42 @@ fn Report.describe(self, object: u32) -> Text {
 
 // Lists up to `top` of the types that changed. One row has all the rest, so the columns add up.
 pub fn growth_table(changes: [Change], top: Int) -> Text {
-  (listed, others) = split_changes(changes, top)
+  (listed, total) = summarize(changes, top)
   var rows: List<List<Text>> = [["bytes", "objects", "bytes now", "objects now", "type"]]
   for change in listed { rows.push(growth_row(change)) }
-  if not others.is_empty() {
-    rows.push(growth_row(combined("({others.size.with_noun("other type")})", others)))
-  }
-
-  rows.push(growth_row(combined("(all types)", changes)))
+  rows.push(growth_row(total))
   "\nGrowth by type\n{unicode.format_table(rows, [:right; 4])}"
 }
 
+// The totals of the bytes and the objects, before and after.
+spec fn totals(changes: [Change]) -> (Int, Int, Int, Int) {
+  (
+    changes.sum(row => row.before.bytes),
+    changes.sum(row => row.before.objects),
+    changes.sum(row => row.after.bytes),
+    changes.sum(row => row.after.objects),
+  )
+}
+
+// Returns the table's rows, and the last one apart.
+fn summarize(changes: [Change], top: Int) -> (List<Change>, Change) {
+  claim totals(result.0) == totals(changes) and totals([result.1]) == totals(changes)
+
+  var (listed, others) = split_changes(changes, top)
+  if not others.is_empty() {
+    listed.push(combined("({others.size.with_noun("other type")})", others))
+  }
+
+  (listed, combined("(all types)", changes))
+}
+
 fn split_changes(changes: [Change], top: Int) -> (List<Change>, List<Change>) {
+  claim totals(result.0 + result.1) == totals(changes)
+
   var listed = List<Change>(), others = List<Change>()
-  for change in changes {
+  for i, change in changes {
+    invariant totals(listed + others) == totals(changes[..i])
+
     if listed.size < top and change.before != change.after {
       listed.push(change)
     } else {
@@ -193,8 +215,12 @@ fn split_changes(changes: [Change], top: Int) -> (List<Change>, List<Change>) {
 }
 
 fn combined(title: Str, changes: [Change]) -> Change {
+  claim totals([result]) == totals(changes)
+
   var total = Change { type_name: title, before: Amount {}, after: Amount {} }
-  for change in changes {
+  for i, change in changes {
+    invariant totals([total]) == totals(changes[..i])
+
     total.before.add(change.before)
     total.after.add(change.after)
   }
