@@ -54,3 +54,19 @@ test "every chain follows strong links, and is as short as the model's" (seed: u
     expect head == steps[..head.size] and tail == steps[head.size + skipped..]
   }
 }
+
+test "a tie goes by the first reference that differs, and not by the last or by object number" {
+  heap = sketch.of([8; 5], [(1, 3), (3, 5), (0, 2), (0, 1), (2, 4), (4, 5)])
+  expect objects(chain_to(heap, 5, true).head) == [2, 4, 5]
+}
+
+test "of the shortest chains, each is the model's choice" (seed: u32) {
+  heap = sketch.from_seed(seed)
+  taken = heap.snapshot()
+  routes = Routes.find(taken)
+  best = model.best_chains(heap)
+  for object in model.alive(heap) {
+    steps = routes.chain(taken, u32(object), true).head
+    expect best[object] == steps.map(step => sketch.link_number(taken, step.reference))
+  }
+}

@@ -1,7 +1,9 @@
 import system { FakeDisk }
 import ./chains { Routes }
 import ./holders { Holders }
+import ./model
 import ./samples
+import ./sketch
 
 with Fs, Disk, FileInfo, FileControl = FakeDisk.new()
 
@@ -17,8 +19,12 @@ fn chain_to(heap: Snapshot, object: u32, number_of: fn(u32) -> u32) -> List<(u32
   })
 }
 
-test "an excerpt has the same chains as the whole snapshot" (seed: u32, choices: [u16; 4]) {
-  heap = samples.large_sketch(seed).snapshot()
+test "an excerpt has the same chains as the whole snapshot and the model" (
+  seed: u32,
+  choices: [u16; 4],
+) {
+  drawn = samples.large_sketch(seed)
+  (heap, best) = (drawn.snapshot(), model.best_chains(drawn))
   plain = Holders.of(heap)
   var dominated = Map<u32, List<u32>>()
   for choice in choices {
@@ -36,5 +42,8 @@ test "an excerpt has the same chains as the whole snapshot" (seed: u32, choices:
     copied = u32(excerpt.numbers.find(object) else panic("an object is missing"))
     expect chain_to(excerpt.heap, copied, at => excerpt.numbers[at])
       == chain_to(heap, object, at => at)
+
+    steps = Routes.find(excerpt.heap).chain(excerpt.heap, copied, true).head
+    expect best[object] == steps.map(step => sketch.link_number(excerpt.heap, step.reference))
   }
 }

@@ -53,3 +53,23 @@ pub fn ranking(heap: Sketch) -> List<Int> {
 pub fn alive_of_kind(heap: Sketch, type_name: Str) -> List<Int> {
   alive(heap).filter(object => heap.things[object - 1].kind.text == type_name)
 }
+
+// For each object, the positions in `links` of the chain that should be shown. It keeps trying each
+// link until none gives a shorter chain, or one that's as short and has earlier links.
+pub fn best_chains(heap: Sketch) -> List<List<Int>?> {
+  var best = List<List<Int>?>.filled(heap.things.size + 1, none), is_settled = false
+  best[0] = List<Int>()
+  while not is_settled {
+    is_settled = true
+    for i, link in reverse heap.links {
+      if link.strength is :weak { continue }
+      start = best[link.from] else continue
+      chain = start + [i]
+      if best[link.to] is some(known) and (known.size, known) <= (chain.size, chain) { continue }
+      best[link.to] = chain
+      is_settled = false
+    }
+  }
+
+  best
+}

@@ -29,6 +29,13 @@ pub fn Sketch.snapshot(self) -> Snapshot {
   heap.snapshot()
 }
 
+// Which link a reference was made from, going by its label.
+pub fn link_number(heap: Snapshot, reference: u32) -> Int {
+  label = heap.columns.labels[reference]
+  if label.is_element() { return label.number() }
+  heap.columns.names[label.number()].trim_prefix("f").to_int() else panic("it isn't a link's field")
+}
+
 // Makes a Node of each size, and a link for each (from, to).
 pub fn of(sizes: [u32], strong: [(Int, Int)], weak: [(Int, Int)] = []) -> Sketch {
   Sketch {

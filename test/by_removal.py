@@ -18,6 +18,16 @@ def distances(references, without=None):
     return found
 
 
+def first_chains(references, depths):
+    """For each object, the least of its shortest chains, as a list of indexes."""
+    offers = {0: [[]]}
+    for holder in sorted(depths, key=lambda at: (depths[at], at)):
+        for index, target in enumerate(references[holder]):
+            if depths.get(target) == depths[holder] + 1:
+                offers.setdefault(target, []).append(min(offers[holder]) + [index])
+    return {at: min(chains) for at, chains in offers.items()}
+
+
 for seed in range(30):
     rng = random.Random(seed)
     sizes = [0] + [rng.randrange(1000) for _ in range(COUNT)]
@@ -44,9 +54,11 @@ for seed in range(30):
     save("heap", sizes, references.__getitem__)
     listed = report("heap", "--top", str(COUNT), "--whole-chains")
     assert [row[:2] for row in listed] == sorted(expected, key=lambda row: (-row[1], row[0])), seed
+    first = first_chains(references, alive)
     for holder, _, chain in listed:
         at = 0
         for index, target in chain:
             assert references[at][index] == target, (seed, holder)
             at = target
         assert at == holder and len(chain) == alive[holder], (seed, holder)
+        assert [index for index, _ in chain] == first[holder], (seed, holder)
