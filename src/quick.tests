@@ -3,6 +3,7 @@ import system { FakeDisk }
 import ./heap_file
 import ./samples
 import ./shop
+import ./sketch
 import ./snapshot { Snapshot }
 
 with Fs, Disk, FileInfo, FileControl = FakeDisk.new()
@@ -23,7 +24,7 @@ fn text_of(findings: Report) -> Text {
   text.utf8_lossy()
 }
 
-// A heap that fits in a skeleton is never declined.
+// This fails if the quick way declines.
 fn expect_plain_answers(heap: Snapshot, layout: Layout, grain: Grain) {
   (findings, types) = examine(samples.store(heap), layout, grain)
   expect text_of(findings) == text_of(Report.of(heap, layout))
@@ -40,6 +41,73 @@ test "the report is the plain way's" (seed: u32, top: u8, fold: Bool, whole_chai
 test "the shop's report is the plain way's" {
   layout = Layout { top: 10, fold: each(false, true), whole_chains: false }
   expect_plain_answers(shop.run(3000, 1), layout, Grain {})
+}
+
+fn list_of(count: Int) -> Snapshot {
+  sketch.of(List.filled(count, u32(8)), List.filled_by(count, i => (i, i + 1))).snapshot()
+}
+
+fn top_only(top: Int) -> Layout { Layout { top, fold: false, whole_chains: false } }
+
+// Every link of a folded list has to be looked at, and the root set takes one node.
+test "a heap that just fills a skeleton is answered, and one more object is declined" {
+  set_time_limit(120s)
+  folded = Layout { ..top_only(2), fold: true }
+  expect_plain_answers(list_of(max_nodes - 1), folded, Grain {})
+  expect examine(samples.store(list_of(max_nodes)), folded) fails Declined {}
+}
+
+test "a list of holders that's longer than any skeleton is declined" {
+  expect_plain_answers(list_of(3), top_only(max_nodes - 1), Grain {})
+  top = each(max_nodes, Int.max_value())
+  expect examine(samples.store(list_of(3)), top_only(top)) fails Declined {}
+}
+
+// A heavy list, with a rung from each link to a light list that's numbered backward. Each light
+// link hears from one heavy link after another, so its keeper changes once for each rung above it.
+fn ladder(rungs: Int) -> Snapshot {
+  var links = List.filled_by(rungs, i => (i, i + 1))
+  for heavy in 1..=rungs {
+    light = 2 * rungs + 1 - heavy
+    links.push((heavy, light))
+    if heavy < rungs { links.push((light, light - 1)) }
+  }
+
+  sketch.of(List.filled(rungs, u32.max_value()) + List.filled(rungs, u32(1 << 20)), links)
+    .snapshot()
+}
+
+test "keepers that would take too long to settle are declined" {
+  set_time_limit(120s)
+  expect_plain_answers(ladder(1000), top_only(999), Grain {})
+
+  heap = samples.store(ladder(1300))
+  graph = Graph.of(heap, Grain {}, has_amounts: true)
+  var pages = Pages.of(heap)
+  bones = Skeleton.of(edit pages, graph, scout.likely_heaviest(graph)[..1301])
+  expect Keepers.of(graph, bones) fails Declined {}
+  expect examine(heap, top_only(1299)) fails Declined {}
+}
+
+// A row of diamonds. The top of each also holds object 1, an array of 5,000 references, so the
+// search for the next top goes through all of that array again.
+fn diamonds(count: Int) -> Snapshot {
+  var links = List.filled(5000, (1, 1)) + [(0, 2)]
+  for top in 2..3 * count by 3 {
+    links.extend([(top, 1), (top, top + 1), (top, top + 2), (top + 1, top + 3), (top + 2, top + 3)])
+  }
+
+  sketch.of(List.filled(3 * count + 2, u32(8)), links).snapshot()
+}
+
+test "chains that would take too long to find are declined" {
+  set_time_limit(120s)
+  expect_plain_answers(diamonds(220), top_only(200), Grain {})
+
+  heap = samples.store(diamonds(220))
+  var pages = Pages.of(heap)
+  expect rank(edit pages, Graph.of(heap, Grain {}, has_amounts: true), top_only(210)) succeeds
+  expect examine(heap, top_only(210)) fails Declined {}
 }
 
 fn census_of_file(file: [u8], seed: u32) -> Census? {
