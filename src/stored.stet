@@ -6,7 +6,7 @@ import cursor
 import io
 import ./checksum { Checksum }
 import ./heap_file { magic }
-import ./snapshot { flag, max_objects }
+import ./snapshot { flag, max_objects, max_references }
 
 // The job can't be done in pieces, so it's left to the code that reads a snapshot whole. That code
 // also says what's wrong with a file that's damaged or unreadable.
@@ -23,23 +23,29 @@ pub type Stored {
   pub readonly object_count: Int,
   pub readonly reference_count: Int,
 }
+  claim 1 <= @object_count <= max_objects and 0 <= @reference_count <= max_references
+  claim @header.size >= counts_end and Size.of(@as_opened.size) is not none
+  claim @header.size + 4 * (3 * @object_count + 2 * @reference_count + 2) == @as_opened.size
 
 // The magic and the three counts.
 const counts_end = 20
 
 pub fn Stored.open(path: Path) -> Stored fails Declined {
+  claim never panics
+
   {
     // A pipe can be read only once, so it mustn't even be opened here.
     if io.stat(path)?.kind != :file { fail Declined {} }
     file = io.open(path)
-    as_opened = file.stat()
+    (as_opened, size) = (file.stat(), file.size())
+    if size != as_opened.size { fail Declined {} }
     counts = file.read_exact(0, counts_end) else fail Declined {}
     object_count = Int(counts.load_le32(12))
     reference_count = Int(counts.load_le32(16))
     if not counts.starts_with(magic) or not 1 <= object_count <= max_objects { fail Declined {} }
 
     // The names have to fill just what the columns and the checksum leave.
-    names_size = as_opened.size - counts_end - 4 * (3 * object_count + 2 * reference_count + 2)
+    names_size = size - counts_end - 4 * (3 * object_count + 2 * reference_count + 2)
     if names_size < 0 { fail Declined {} }
     name_bytes = file.read_exact(counts_end, names_size) else fail Declined {}
     var input = cursor.new(name_bytes), header = Checksum {}
@@ -80,6 +86,7 @@ pub inline fn number_at(bytes: [u8], index: Int) -> u32 { bytes.load_le32(4 * in
 // each piece of them has to begin with the last of the piece before.
 pub fn Stored.read(self, column: Column, from: Int, to: Int, edit piece: Piece) fails Declined {
   require 0 <= from <= to
+  claim never panics
 
   if to > @size_of(column) { fail Declined {} }
   piece.size = to - from
@@ -136,8 +143,14 @@ simd fn is_in_order(bytes: [u8]) -> Bool {
 // Takes each column's checksum, in order. It declines unless they make the file's own, and the file
 // is as it was when it was opened.
 pub fn Stored.confirm(self, columns: [Checksum]) fails Declined {
+  claim never panics
+
   var whole = @header
-  for column in columns { whole.join(column) }
+  for column in columns {
+    if not 0 <= column.size <= @as_opened.size - whole.size { fail Declined {} }
+    whole.join(column)
+  }
+
   is_intact = {
     whole.size == @as_opened.size - 4
       and @file.read_exact(whole.size, 4)?.le32(0) == whole.value
