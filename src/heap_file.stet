@@ -30,6 +30,46 @@ pub fn Damage.message(self) -> Str {
   }
 }
 
+// The format again, for claims about both of its readers.
+pub spec fn word_at(file: [u8], at: Int) -> Int {
+  opaque
+
+  if 0 <= at <= file.size - 4 { Int(file.load_le32(at)) } else { 0 }
+}
+
+pub spec fn objects_in(file: [u8]) -> Int { word_at(file, 12) }
+pub spec fn references_in(file: [u8]) -> Int { word_at(file, 16) }
+
+// The names vary in size, so this counts back from the checksum.
+pub spec fn column_start(file: [u8], column: Column) -> Int {
+  (objects, references) = (objects_in(file), references_in(file))
+  words = match column {
+    :types => 3 * objects + 1 + 2 * references
+    :sizes => 2 * objects + 1 + 2 * references
+    :starts => objects + 1 + 2 * references
+    :targets => 2 * references
+    :labels => references
+  }
+
+  file.size - 4 - 4 * words
+}
+
+pub spec fn number_in(file: [u8], column: Column, index: Int) -> Int {
+  opaque
+
+  word_at(file, column_start(file, column) + 4 * index)
+}
+
+pub spec fn stores(file: [u8], columns: Columns) -> Bool {
+  columns.sizes.size == objects_in(file)
+    and columns.targets.size == references_in(file)
+    and every i, name in columns.types { name == number_in(file, :types, i) }
+    and every i, size in columns.sizes { size == number_in(file, :sizes, i) }
+    and every i, start in columns.starts { start == number_in(file, :starts, i) }
+    and every i, target in columns.targets { target.bits == number_in(file, :targets, i) }
+    and every i, label in columns.labels { label.bits == number_in(file, :labels, i) }
+}
+
 pub fn encode(heap: Snapshot) -> List<u8> {
   columns = heap.columns
   var out = copy magic.bytes
@@ -52,6 +92,10 @@ pub fn encode(heap: Snapshot) -> List<u8> {
 
 pub fn decode(file: [u8]) -> Snapshot fails Damage {
   claim never panics
+  claim if succeeds { stores(file, result.columns) }
+  claim if succeeds {
+    file.starts_with(magic) and word_at(file, file.size - 4) == crc.crc32(0, file[..file.size - 4])
+  }
 
   if not file.starts_with(magic) { fail :not_a_snapshot }
   var input = cursor.new(file[magic.size..])
@@ -64,6 +108,22 @@ pub fn decode(file: [u8]) -> Snapshot fails Damage {
 
 // Nothing is allocated until its bytes are known to be there, so a false count costs no memory.
 fn read_columns(edit input: Cursor) -> Columns fails Damage {
+  claim if succeeds {
+    (whole, count) = (old input.rest, result.sizes.size)
+    labels = whole.size - input.rest.size - 4 * result.targets.size
+    targets = labels - 4 * result.targets.size
+    types = targets - 4 * (3 * count + 1)
+    count == word_at(whole, 4)
+      and result.targets.size == word_at(whole, 8)
+      and types >= 12
+      and input.rest == whole[whole.size - input.rest.size..]
+      and every i, name in result.types { name == word_at(whole, types + 4 * i) }
+      and every i, size in result.sizes { size == word_at(whole, types + 4 * (count + i)) }
+      and every i, start in result.starts { start == word_at(whole, types + 4 * (2 * count + i)) }
+      and every i, target in result.targets { target.bits == word_at(whole, targets + 4 * i) }
+      and every i, label in result.labels { label.bits == word_at(whole, labels + 4 * i) }
+  }
+
   name_count = Int(read_number(edit input))
   object_count = Int(read_number(edit input))
   reference_count = Int(read_number(edit input))
@@ -78,6 +138,9 @@ fn read_columns(edit input: Cursor) -> Columns fails Damage {
 }
 
 pub fn read_names(edit input: Cursor, count: Int) -> List<Text> fails Damage {
+  spec whole = old input.rest
+  claim input.rest.size <= whole.size and input.rest == whole[whole.size - input.rest.size..]
+
   var names = List<Text>()
   for _ in 0..count {
     size = read_number(edit input)
@@ -94,3 +157,6 @@ fn read_number(edit input: Cursor) -> u32 fails Damage {
 fn read_bytes(edit input: Cursor, size: Size) -> [u8] fails Damage {
   input.bytes(size) catch _ { fail :truncated }
 }
+
+// These are in the file's order.
+pub type Column = types | sizes | starts | targets | labels

@@ -1,5 +1,6 @@
 // Single numbers from a stored snapshot. Each page that's read is kept.
-import ./stored { Column, Declined, Piece, Stored }
+import ./stored { Declined, Piece, Stored }
+import ./heap_file { Column }
 
 const page_size = 4096
 

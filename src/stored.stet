@@ -5,15 +5,12 @@
 import cursor
 import io
 import ./checksum { Checksum }
-import ./heap_file { magic }
+import ./heap_file { Column, magic }
 import ./snapshot { flag, max_objects, max_references }
 
 // The job can't be done in pieces, so it's left to the code that reads a snapshot whole. That code
 // also says what's wrong with a file that's damaged or unreadable.
 pub data Declined {}
-
-// These are in the file's order.
-pub type Column = types | sizes | starts | targets | labels
 
 pub type Stored {
   file: io.File,
