@@ -27,8 +27,23 @@ pub type Stored {
 // The magic and the three counts.
 const counts_end = 20
 
+// Whether the size and the counts that were found on opening are those of `contents`.
+pub spec fn Stored.is_laid_out_as(self, contents: [u8]) -> Bool {
+  @as_opened.size == contents.size
+    and @object_count == heap_file.objects_in(contents)
+    and @reference_count == heap_file.references_in(contents)
+}
+
+pub spec fn Stored.name(self) -> Str { @file.name }
+
 pub fn Stored.open(path: Path) -> Stored fails Declined {
   claim never panics
+  claim never uses files except [files.read]
+  claim every contents: List<u8> {
+    if succeeds and io.holds(path.display(), contents) {
+      result.is_laid_out_as(contents) and result.name() == path.display()
+    }
+  }
 
   {
     // A pipe can be read only once, so it mustn't even be opened here.
@@ -67,6 +82,7 @@ pub fn Stored.size_of(self, column: Column) -> Int {
 
 // Some of a column's numbers. Its memory is reused by each read into it.
 pub type Piece { buffer: List<u8> = [], pub readonly size: Size = 0 }
+  claim 4 * @size <= @buffer.size
 
 pub fn Piece.new() -> Piece { Piece {} }
 pub fn Piece.bytes(self) -> [u8] { @buffer[..4 * @size] }
@@ -84,6 +100,18 @@ pub inline fn number_at(bytes: [u8], index: Int) -> u32 { bytes.load_le32(4 * in
 pub fn Stored.read(self, column: Column, from: Int, to: Int, edit piece: Piece) fails Declined {
   require 0 <= from <= to
   claim never panics
+  claim never uses files except [files.read]
+  claim if succeeds {
+    piece.size == to - from and @keeps_rules(column, from, piece.bytes())
+  }
+
+  claim every contents: List<u8> {
+    if succeeds and @is_laid_out_as(contents) and io.holds(@name(), contents) {
+      every i in 0..to - from {
+        piece.bytes().load_le32(4 * i) == heap_file.number_in(contents, column, from + i)
+      }
+    }
+  }
 
   if to > @size_of(column) { fail Declined {} }
   piece.size = to - from
@@ -96,7 +124,27 @@ pub fn Stored.read(self, column: Column, from: Int, to: Int, edit piece: Piece) 
   if got < 4 * piece.size or not @is_valid(column, from, piece.bytes()) { fail Declined {} }
 }
 
+// What `snapshot.is_well_formed` asks of each number in a piece that begins at `from`.
+pub spec fn Stored.keeps_rules(self, column: Column, from: Int, bytes: [u8]) -> Bool {
+  every i in 0..bytes.size / 4 {
+    number = bytes.load_le32(4 * i)
+    match column {
+      :types => number < @names.size
+      :sizes => from + i > 0 or number == 0
+      :starts => number <= @reference_count
+        and (from + i > 0 or number == 0)
+        and (from + i < @object_count or number == @reference_count)
+        and (i == 0 or bytes.load_le32(4 * (i - 1)) <= number)
+      :targets => 1 <= number % flag < @object_count
+      :labels => number >= flag or number < @names.size
+    }
+  }
+}
+
 fn Stored.is_valid(self, column: Column, from: Int, bytes: [u8]) -> Bool {
+  proved require bytes.size % 4 == 0 and 0 <= from <= @size_of(column) - bytes.size / 4
+  claim result == @keeps_rules(column, from, bytes)
+
   if bytes.is_empty() { return true }
   first = number_at(bytes, 0)
   last = number_at(bytes, bytes.size / 4 - 1)
@@ -117,9 +165,21 @@ fn Stored.is_valid(self, column: Column, from: Int, bytes: [u8]) -> Bool {
   }
 }
 
+spec fn are_extremes(bytes: [u8], count: Int, key: fn(u32) -> u32, least: u32, most: u32) -> Bool {
+  require count <= bytes.size / 4
+
+  (every i in 0..count { least <= key(bytes.load_le32(4 * i)) <= most })
+    and (least == u32.max_value() or any i in 0..count { key(bytes.load_le32(4 * i)) == least })
+    and (most == 0 or any i in 0..count { key(bytes.load_le32(4 * i)) == most })
+}
+
 simd fn extremes(bytes: [u8], key: fn(u32) -> u32) -> (u32, u32) {
+  claim are_extremes(bytes, bytes.size / 4, key, result.0, result.1)
+
   var least = u32.max_value(), most = u32(0)
   for i in 0..bytes.size / 4 {
+    invariant are_extremes(bytes, i, key, least, most)
+
     number = key(number_at(bytes, i))
     least = min(least, number)
     most = max(most, number)
@@ -129,8 +189,22 @@ simd fn extremes(bytes: [u8], key: fn(u32) -> u32) -> (u32, u32) {
 }
 
 simd fn is_in_order(bytes: [u8]) -> Bool {
+  claim result
+    == every i in 1..bytes.size / 4 { bytes.load_le32(4 * (i - 1)) <= bytes.load_le32(4 * i) }
+  claim if result {
+    every i in 0..bytes.size / 4 {
+      bytes.load_le32(4 * i) <= bytes.load_le32(4 * (bytes.size / 4 - 1))
+    }
+  }
+
   var any_drop = u32(0)
   for i in 1..bytes.size / 4 {
+    invariant (any_drop == 0)
+      == every k in 1..i { bytes.load_le32(4 * (k - 1)) <= bytes.load_le32(4 * k) }
+    invariant if any_drop == 0 {
+      every k in 0..i - 1 { bytes.load_le32(4 * k) <= bytes.load_le32(4 * (i - 1)) }
+    }
+
     any_drop |= if number_at(bytes, i - 1) > number_at(bytes, i) { u32(1) } else { 0 }
   }
 
