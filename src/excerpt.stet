@@ -2,18 +2,81 @@
 //
 // Every chain to an object passes through its dominator. So the first of its shortest chains is
 // the dominator's, and then the first of the shortest from there. That's usually a single step.
+import io
 import ./frontier { has }
+import ./heap_file { holds_in }
+import ./retention { is_strong_reference }
 import ./pages { Pages }
 import ./runtime
 import ./snapshot { Label, Snapshot, Target, root_set }
-import ./stored { Declined }
+import ./stored { Declined, Stored }
 
 // Loads are started this many steps early.
 const lead = 8
 
 pub data Excerpt {
   heap: Snapshot,
-  numbers: List<u32>,  // for each of its objects, the number that it has in the stored snapshot
+  numbers: List<u32>,     // for each of its objects, the number that it has in the stored snapshot
+  references: List<u32>,  // for each of its objects, the stored reference that leads to it
+}
+
+// Whether each of the copy's strong references is also in the file.
+pub spec fn is_copied_from(contents: [u8], heap: Snapshot, numbers: [u32]) -> Bool {
+  numbers.size == heap.size()
+    and numbers[root_set] == root_set
+    and every holder in 0..numbers.size {
+      is_copied_up_to(contents, heap, numbers, holder, heap.columns.starts[holder + 1])
+    }
+}
+
+spec fn is_copied_up_to(
+  contents: [u8],
+  heap: Snapshot,
+  numbers: [u32],
+  holder: Int,
+  end: Int,
+) -> Bool {
+  require numbers.size == heap.size()
+
+  every reference, target in heap.columns.targets {
+    if reference < end and is_strong_reference(heap, holder, reference, target.bits) {
+      holds_in(contents, numbers[holder], numbers[target.bits])
+    }
+  }
+}
+
+// Neither the search nor the copying is proved, so the finished copy is checked against the file.
+pub fn Excerpt.confirm(self, source: Stored) fails Declined {
+  claim every contents: List<u8> {
+    if succeeds and source.is_laid_out_as(contents) and io.holds(source.name(), contents) {
+      is_copied_from(contents, @heap, @numbers)
+    }
+  }
+
+  if @numbers.size != @heap.size() or @numbers[root_set] != root_set { fail Declined {} }
+  starts = @heap.columns.starts
+  var pages = Pages.of(source)
+  for holder in 0..@numbers.size {
+    invariant every contents: List<u8> {
+      if source.is_laid_out_as(contents) and io.holds(source.name(), contents) {
+        pages.agree_with(contents) and every done in 0..holder {
+          is_copied_up_to(contents, @heap, @numbers, done, starts[done + 1])
+        }
+      }
+    }
+
+    for reference in starts[holder]..starts[holder + 1] {
+      invariant every contents: List<u8> {
+        if source.is_laid_out_as(contents) and io.holds(source.name(), contents) {
+          pages.agree_with(contents)
+            and is_copied_up_to(contents, @heap, @numbers, holder, reference)
+        }
+      }
+
+      object = @heap.columns.targets[reference].object()
+      pages.confirm(@numbers[holder], @references[object], @numbers[object])
+    }
+  }
 }
 
 // How a search got to an object. `from` is its holder's place in the queue.
@@ -95,7 +158,6 @@ fn Search.keep_chain_to_last(edit self) {
   }
 }
 
-// The search isn't proved, so each step that it recorded is checked against the stored snapshot.
 fn copy_steps(edit pages: Pages, steps: Map<u32, Step>) -> Excerpt fails Declined {
   var heap = runtime.Heap.new(), copies = Map.of_pairs([(root_set, root_set)])
   for object, _ in steps {
@@ -103,12 +165,9 @@ fn copy_steps(edit pages: Pages, steps: Map<u32, Step>) -> Excerpt fails Decline
     copies[object] = heap.allocate(name, pages.get(:sizes, object))
   }
 
+  var references: List<u32> = [0]
   for object, Step { holder, reference } in steps {
-    (first, end) = pages.references(holder)
-    is_real = first <= reference < end
-      and pages.get(:targets, reference) == Target.new(object, :strong).bits
-    if not is_real { panic("a chain has a step that isn't a strong reference") }
-
+    references.push(reference)
     label = Label { bits: pages.get(:labels, reference) }
     if label.is_element() {
       heap.add_element(copies[holder], label.number(), copies[object])
@@ -117,5 +176,5 @@ fn copy_steps(edit pages: Pages, steps: Map<u32, Step>) -> Excerpt fails Decline
     }
   }
 
-  Excerpt { heap: heap.snapshot(), numbers: copies.keys() }
+  Excerpt { heap: heap.snapshot(), numbers: copies.keys(), references }
 }

@@ -38,6 +38,7 @@ test "an excerpt has the same chains as the whole snapshot and the model" (
   stored = samples.store(heap)
   var pages = Pages.of(stored)
   excerpt = Excerpt.of(edit pages, dominated)
+  expect excerpt.confirm(stored) succeeds
   for object in dominated.values().flatten() {
     copied = u32(excerpt.numbers.find(object) else panic("an object is missing"))
     expect chain_to(excerpt.heap, copied, at => excerpt.numbers[at])
@@ -46,4 +47,14 @@ test "an excerpt has the same chains as the whole snapshot and the model" (
     steps = Routes.find(excerpt.heap).chain(excerpt.heap, copied, true).head
     expect best[object] == steps.map(step => sketch.link_number(excerpt.heap, step.reference))
   }
+}
+
+test "a copy is declined if its step is weak in the file, or has another holder or target" {
+  stored = samples.store(sketch.of([8; 3], [(0, 1), (1, 3)], weak: [(0, 2)]).snapshot())
+  heap = sketch.of([8], [(0, 1)]).snapshot()
+  expect Excerpt { heap, numbers: [0, 1], references: [0, 1] }.confirm(stored) succeeds
+
+  (object, reference) = each((2, 0), (3, 2), (3, 1))
+  wrong = Excerpt { heap, numbers: [0, u32(object)], references: [0, u32(reference)] }
+  expect wrong.confirm(stored) fails Declined {}
 }

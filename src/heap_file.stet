@@ -13,6 +13,7 @@
 // The arrays are laid out as they are in memory, so reading one is a copy.
 import crc
 import cursor { Cursor }
+import ./retention
 import ./snapshot { Columns, Flaw, Label, Snapshot, Target }
 
 pub const magic = "HEAPSNP1"
@@ -58,6 +59,21 @@ pub spec fn number_in(file: [u8], column: Column, index: Int) -> Int {
   opaque
 
   word_at(file, column_start(file, column) + 4 * index)
+}
+
+// Whether the file gives the holder a strong reference to the object.
+pub spec fn holds_in(file: [u8], holder: Int, object: Int) -> Bool {
+  0 <= holder < objects_in(file)
+    and object < snapshot.flag
+    and any reference in number_in(file, :starts, holder)..number_in(file, :starts, holder + 1) {
+      number_in(file, :targets, reference) == object
+    }
+}
+
+// That means the same as it does in the snapshot that the decoder makes of the file.
+pub proof fn holds_in_both(file: [u8], heap: Snapshot, holder: Int, object: Int) {
+  require stores(file, heap.columns)
+  claim holds_in(file, holder, object) == retention.holds(heap, holder, object)
 }
 
 pub spec fn stores(file: [u8], columns: Columns) -> Bool {

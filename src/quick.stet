@@ -1,6 +1,7 @@
 // The quick way to a report, which works on a snapshot where it's stored. It builds only the top of
 // the dominator tree, and as much of that as it takes to be sure that no bigger holder is below.
 // Whatever it declines is left to the plain way, which reads the snapshot whole.
+import io
 import ./excerpt { Excerpt }
 import ./grain { Grain, max_block }
 import ./graph { Graph }
@@ -23,11 +24,20 @@ pub fn census(heap: Stored, grain: Grain = Grain {}) -> Census fails Declined {
 
 pub fn examine(heap: Stored, layout: Layout, grain: Grain = Grain {}) -> (Report, Census)
     fails Declined {
+  claim never uses files except [files.read]
+  claim every contents: List<u8> {
+    if succeeds and heap.is_laid_out_as(contents) and io.holds(heap.name(), contents) {
+      result.0.is_excerpt_of(contents)
+    }
+  }
+
   if layout.top >= max_nodes { fail Declined {} }
   graph = Graph.of(heap, grain, has_amounts: true)
   var pages = Pages.of(heap)
   Ranking { alive, live_clusters, biggest, dominators, .. } = rank(edit pages, graph, layout)
   excerpt = Excerpt.of(edit pages, ways_to(biggest, dominators))
+  _ = take pages  // The check reads pages of its own, so these are freed first.
+  excerpt.confirm(heap)
 
   // This comes last, since it confirms that the file was intact and hasn't changed.
   tally = Tally.of(heap, graph, live_clusters)

@@ -4,7 +4,8 @@ import parallel
 import printf
 import unicode
 import ./chains { Chain, Routes }
-import ./excerpt { Excerpt }
+import ./excerpt { Excerpt, is_copied_from }
+import ./heap_file { holds_in }
 import ./growth { Change }
 import ./holders { Amount, Holder, Holders, are_biggest, none_is_overlooked }
 import ./retention { Step, is_alive, is_best_chain, retained_bytes }
@@ -67,7 +68,9 @@ pub fn Report.of_excerpt(
   alive: Amount,
   holders: [Holder],
 ) -> Report {
-  Excerpt { heap, numbers } = take excerpt
+  claim result.heap == (old excerpt).heap and result.numbers == (old excerpt).numbers
+
+  Excerpt { heap, numbers, .. } = take excerpt
   var copies = Map<u32, u32>()
   for copied, object in numbers { copies[object] = u32(copied) }
   biggest = holders.map(holder => {
@@ -76,6 +79,10 @@ pub fn Report.of_excerpt(
 
   routes = Routes.find(heap)
   Report { layout, everything, alive, biggest, heap, numbers, routes }
+}
+
+pub spec fn Report.is_excerpt_of(self, contents: [u8]) -> Bool {
+  @numbers is some(numbers) and is_copied_from(contents, @heap, numbers)
 }
 
 // Passes the text to `add` a piece at a time, since it may be longer than the snapshot.
@@ -96,6 +103,15 @@ fn Report.chain_to(self, object: u32) -> Chain {
   claim if is_alive(@heap, object) {
     result.shows(@routes.all_steps(object))
       and is_best_chain(@heap, @routes.all_steps(object), object)
+  }
+
+  // The steps of a copy are references in the user's file, by the numbers that are printed.
+  claim every contents: List<u8> {
+    if @is_excerpt_of(contents) and @numbers is some(numbers) {
+      every step in result.head + result.tail {
+        holds_in(contents, numbers[step.holder], numbers[step.object])
+      }
+    }
   }
 
   @routes.chain(@heap, object, @layout.whole_chains)
