@@ -85,26 +85,50 @@ There are two ways to a report, and they print the same one.
   candidates for the list, as a long linked list has under `--fold`.
 
 ## How sure it is
-**Proved**
-- No file can crash the plain way's decoder, short of running out of memory. In any snapshot that it
-  accepts, every reference points to an object, and every type and field has a name. The quick way's
-  reader sees a file first, and is only tested.
-- Given two snapshots' totals by type, the comparison has exactly one row for each type that's in
-  either, with that type's totals. Counting those totals and printing the rows are only tested.
+src/retention.stet says what *alive*, *retained* and *shortest* mean, in terms of strong references
+alone. An ordinary run takes the quick way, of which less is proved. To get the plain way, give the
+snapshots as pipes, as in `holders report <(cat tuesday.heap)`.
 
-**Checked on every run**
-- Each step of a chain is a strong reference in the snapshot, the steps join up, and the chain starts
-  at a root and ends at its holder. It's proved that no chain gets past that check. It doesn't cover
-  the steps that a shortened chain leaves out, or turning the steps into text. The quick way runs it
-  on a copy of just the chains. It checks each step against the file as it copies it, but that code
-  is only tested.
+**Proved of the plain way**
+- An object's retained bytes and objects are exactly those that would become unreachable without
+  it, its dominator is the nearest one, and the live total is exactly what's reachable.
+- The list has the biggest holders in order, with ties by number, and none is missing. With `--fold`
+  that's among those that aren't left out, and which ones those are is only tested.
+- A chain follows strong references from a root, and no shorter one exists. Of those that are as
+  short, its references come first. A shortened chain is the two ends of that one, and gives the
+  right number of steps between them.
+- Each type's total is that of its live objects, and the totals add up to the live heap. So a weak
+  reference adds nothing to a size, a chain or growth.
+- No file can crash the decoder. If it accepts one, the checksum matches, the columns have the
+  file's own numbers, every reference points to an object, and every type and field has a name.
+  Reading the names' text is only tested.
+
+**Proved of the quick way**
+- No file can crash its reader, src/stored.stet. A piece that it accepts has the file's own numbers,
+  and each keeps the format's rules. That the code which uses the pieces doesn't crash, and that it
+  reads and sums all of the file, are only tested.
+
+**Proved of both**
+- Given two snapshots' totals by type, the comparison has one row for each type that's in either,
+  with that type's totals. The table's rows add up to its last row, and that has the sums of those
+  totals.
+
+**Checked on every run of the quick way**
+- Each step of a chain is a strong reference in your file. It's proved that no printed step gets
+  past that check, and that the steps join up from a root. If the check fails, the plain way
+  takes over.
+
+The proofs stop before numbers are turned into text, and don't cover main.stet, which hands each
+part's answer to the next. Those about a file suppose that it doesn't change during the run. Apart
+from the two readers' they don't rule out a crash, and none says anything of time or memory.
 
 **Only tested**
-- Retained sizes, dominators, the ranking, that chains are the shortest, and that weak references
-  add nothing to a size or to growth. The plain way is compared on generated heaps with a model that
-  takes each object out and sees what's lost, and the quick way is compared with the plain way. A
-  second model checks the built command's reports.
+- The quick way's retained sizes, dominators, ranking and totals by type, and that its chains are
+  the first of the shortest. It's compared with the plain way on generated heaps, and on both sides
+  of each limit at which it declines. The plain way is also compared with a model that takes each
+  object out and sees what's lost, and a second model checks the built command's reports.
 - A snapshot reads back as it was written, and one that's cut short or has a flipped bit is refused.
   The quick way's reader accepts just the files that the decoder does.
+- The report's text and the order of its types, and that it's the same on one core.
 - Heaps of millions of objects finish either way, including long lists and shapes that would be
-  quadratic for a simpler algorithm.
+  quadratic for a simpler algorithm, whether they're numbered in order or at random.
