@@ -148,6 +148,14 @@ pub fn by_name(names: [Text], amounts: [Amount]) -> Census {
   types
 }
 
+pub fn total(types: Census) -> Amount {
+  claim result.bytes == all_bytes(types) and result.objects == all_objects(types)
+
+  var sum = Amount {}
+  for _, amount in types { sum.add(amount) }
+  sum
+}
+
 pub data Change { type_name: Text, before: Amount, after: Amount }
 
 // If each type has one row, adding up the rows is adding up the first `count` types.
@@ -244,4 +252,12 @@ pub fn compare(before: Census, after: Census) -> List<Change> {
   proof rows_add_up(rows, after, after.size, amount => amount.bytes)
   proof rows_add_up(rows, after, after.size, amount => amount.objects)
   rows
+}
+
+// The growth of the types adds up to the growth of the live heap.
+pub proof fn growth_adds_up(earlier: Snapshot, later: Snapshot) {
+  claim if compare(census(earlier), census(later)) returns rows {
+    rows.sum(row => row.after.bytes - row.before.bytes)
+      == retention.live_bytes(later) - retention.live_bytes(earlier)
+  }
 }

@@ -31,6 +31,11 @@ pub fn examine(heap: Stored, layout: Layout, grain: Grain = Grain {}) -> (Report
     }
   }
 
+  claim if succeeds {
+    result.0.alive.bytes == growth.all_bytes(result.1)
+      and result.0.alive.objects == growth.all_objects(result.1)
+  }
+
   if layout.top >= max_nodes { fail Declined {} }
   graph = Graph.of(heap, grain, has_amounts: true)
   var pages = Pages.of(heap)
@@ -42,10 +47,11 @@ pub fn examine(heap: Stored, layout: Layout, grain: Grain = Grain {}) -> (Report
   // This comes last, since it confirms that the file was intact and hasn't changed.
   tally = Tally.of(heap, graph, live_clusters)
   everything = Amount { objects: heap.object_count - 1, bytes: tally.all_bytes }
-  (
-    Report.of_excerpt(excerpt, layout, everything, alive, biggest),
-    growth.by_name(heap.names, tally.by_type),
-  )
+  types = growth.by_name(heap.names, tally.by_type)
+
+  // These come from different passes: one adds up the dominator tree, and the other single objects.
+  if alive != growth.total(types) { fail Declined {} }
+  (Report.of_excerpt(excerpt, layout, everything, alive, biggest), types)
 }
 
 // The biggest holders among the nodes of a skeleton.

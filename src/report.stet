@@ -16,7 +16,7 @@ pub data Layout { top: Int, fold: Bool, whole_chains: Bool }
 pub type Report {
   layout: Layout,
   everything: Amount,  // alive or not
-  alive: Amount,
+  pub readonly alive: Amount,
   biggest: List<Holder>,
   heap: Snapshot,              // it has at least the chains to the biggest holders
   numbers: List<u32>? = none,  // if the heap is an excerpt, each object's number in the whole

@@ -86,6 +86,8 @@ pub spec fn live_objects(heap: Snapshot) -> Int {
 pub spec fn is_nearest_dominator(heap: Snapshot, dominator: Int, object: Int) -> Bool {
   opaque
 
+  claim if result { 0 <= dominator < heap.size() }
+
   0 <= dominator < heap.size()
     and dominator != object
     and is_alive(heap, dominator)
