@@ -187,6 +187,26 @@ test "each way to fail has its message and exit code" with scenarios {
   })
 }
 
+test "a damaged file gives its reason and no report, whichever of the two it is" with scenarios {
+  with_tool(() => {
+    intact = heap_file.encode(browser().snapshot())
+    var flipped = copy intact, garbled = copy intact
+    flipped[flipped.size - 8] ^= 1
+    garbled[24] = 0xff
+    write_file("now", intact)
+    for (file, reason) in [
+      (flipped, "its checksum doesn't match"),
+      (garbled, "a name in it isn't UTF-8"),
+      (intact + [0], "it goes on after its checksum"),
+    ] {
+      write_file("bad", file)
+      refusal = CommandResult { exit_code: 1, stderr: "holders: \"bad\": {reason}\n" }
+      expect run_command("report bad --since now") == refusal
+      expect run_command("report now --since bad") == refusal
+    }
+  })
+}
+
 test "a reader that goes away ends the tool with 141" with scenarios {
   with_tool(() => {
     save("now", browser().snapshot())

@@ -37,7 +37,10 @@ pub fn examine(heap: Stored, layout: Layout, grain: Grain = Grain {}) -> (Report
   }
 
   if layout.top >= max_nodes { fail Declined {} }
-  graph = Graph.of(heap, grain, has_amounts: true)
+  examine_graph(heap, Graph.of(heap, grain, has_amounts: true), layout)
+}
+
+fn examine_graph(heap: Stored, graph: Graph, layout: Layout) -> (Report, Census) fails Declined {
   var pages = Pages.of(heap)
   Ranking { alive, live_clusters, biggest, dominators, .. } = rank(edit pages, graph, layout)
   excerpt = Excerpt.of(edit pages, ways_to(biggest, dominators))

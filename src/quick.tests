@@ -1,10 +1,12 @@
 import crc
+import random
 import system { FakeDisk }
+import tasks
 import ./heap_file
 import ./samples
 import ./shop
 import ./sketch
-import ./snapshot { Snapshot }
+import ./snapshot { Snapshot, flag }
 
 with Fs, Disk, FileInfo, FileControl = FakeDisk.new()
 
@@ -129,4 +131,45 @@ test "a file with a changed byte is declined, unless it's resealed and the decod
   file.store_le32(file.size - 4, crc.crc32(0, file[..file.size - 4]))
   plain = some(growth.census(heap_file.decode(file))) catch _ { none }
   expect census_of_file(file, seed) == plain
+}
+
+// Changes one number in the columns, most often to another that could be right.
+fn change_a_number(edit file: [u8], heap: Snapshot, edit rng: random.Rng) {
+  count = 3 * heap.size() + 1 + 2 * heap.columns.targets.size
+  at = file.size - 4 - 4 * rng.between(1, count)
+  was = file.load_le32(at)
+  choices = [was +% 1, was -% 1, was ^ flag, u32(rng.below(heap.size() + 1)), ~was]
+  file.store_le32(at, choices[rng.below(choices.size)])
+}
+
+fn report_on_file(file: [u8], layout: Layout, grain: Grain) -> Text? {
+  Fs.files["heap"] = copy file
+  some(text_of(examine(Stored.open("heap"), layout, grain).0)) catch _ { none }
+}
+
+test "a changed number gives no report, or the plain way's if it's resealed" (seed: u32) {
+  heap = samples.large_sketch(seed).snapshot()
+  (intact, layout, grain) = (heap_file.encode(heap), top_only(3), samples.small_grain(seed))
+  var rng = random.new(seed)
+  for _ in 0..4 {
+    var file = copy intact
+    change_a_number(edit file, heap, edit rng)
+    expect (report_on_file(file, layout, grain) is none) == (file != intact)
+
+    file.store_le32(file.size - 4, crc.crc32(0, file[..file.size - 4]))
+    plain = some(text_of(Report.of(heap_file.decode(file), layout))) catch _ { none }
+    expect report_on_file(file, layout, grain) == plain
+  }
+}
+
+test "a file that's rewritten once its graph is made is declined" (seed: u32, changes: u8) {
+  heap = samples.large_sketch(seed).snapshot()
+  stored = samples.store(heap)
+  graph = Graph.of(stored, samples.small_grain(seed), has_amounts: true)
+
+  var file = heap_file.encode(heap), rng = random.new(seed)
+  for _ in 0..=Int(changes) { change_a_number(edit file, heap, edit rng) }
+  _ = tasks.sleep(1s)
+  io.open_to_write("heap").write_at(0, file)
+  expect examine_graph(stored, graph, top_only(10)) fails Declined {}
 }
