@@ -5,8 +5,8 @@
 import io
 import ./frontier { has }
 import ./heap_file { holds_in }
-import ./retention { is_strong_reference }
 import ./pages { Pages }
+import ./retention { is_strong_reference }
 import ./runtime
 import ./snapshot { Label, Snapshot, Target, root_set }
 import ./stored { Declined, Stored }

@@ -18,6 +18,9 @@ import ./snapshot { Columns, Flaw, Label, Snapshot, Target }
 
 pub const magic = "HEAPSNP1"
 
+// These are in the file's order.
+pub type Column = types | sizes | starts | targets | labels
+
 pub type Damage = not_a_snapshot | truncated | trailing_bytes | bad_checksum | bad_name | flaw(Flaw)
 
 pub fn Damage.message(self) -> Str {
@@ -173,6 +176,3 @@ fn read_number(edit input: Cursor) -> u32 fails Damage {
 fn read_bytes(edit input: Cursor, size: Size) -> [u8] fails Damage {
   input.bytes(size) catch _ { fail :truncated }
 }
-
-// These are in the file's order.
-pub type Column = types | sizes | starts | targets | labels

@@ -5,8 +5,8 @@ import printf
 import unicode
 import ./chains { Chain, Routes }
 import ./excerpt { Excerpt, is_copied_from }
-import ./heap_file { holds_in }
 import ./growth { Change }
+import ./heap_file { holds_in }
 import ./holders { Amount, Holder, Holders, are_biggest, none_is_overlooked }
 import ./retention { Step, is_alive, is_best_chain, retained_bytes }
 import ./snapshot { Snapshot, root_set }
