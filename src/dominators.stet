@@ -202,8 +202,6 @@ fn LateHolders.group(take edges: List<LateEdge>, node_count: Size) -> LateHolder
 
   prove every node in 0..starts.size {
     count_below(edges, node + 1) == count_below(edges, node) + count_to(edges, node)
-  } by {
-    groups_are_apart(edges, node, node)
   }
 
   for node in 1..starts.size {
@@ -225,7 +223,6 @@ fn LateHolders.group(take edges: List<LateEdge>, node_count: Size) -> LateHolder
 
     spec at = starts[edge.to] - 1
     prove count_below(edges, edge.to) <= at < count_below(edges, edge.to + 1)
-    prove edges[..i + 1] == edges[..i] + [edge]
     prove every node in 0..starts.size {
       start = starts[node] - Int(edge.to == node)
       is_group(
@@ -275,7 +272,6 @@ fn find_dominators(
 
     var waiter = waiting[node]
     while waiter != 0 {
-      invariant forest.size == walk.size() and are_linked(walk, forest, node)
       invariant every k in 0..node + 1 { forest[k] == fresh[k] }
       invariant waiter == 0
         or (node < waiter < forest.size and has_to_wait(walk, waiter) and walk.semi(waiter) == node)
@@ -294,19 +290,18 @@ fn find_dominators(
     var semi = forest[node].semi
     for at in reverse Int(holders.starts[node])..holders.starts[node + 1] {
       invariant forest.size == walk.size() and are_linked(walk, forest, node)
-      invariant every k in 0..node + 1 { forest[k] == fresh[k] }
       invariant walk.semi(node) <= semi <= fresh[node].semi
       invariant every k in at..holders.starts[node + 1] {
         semi <= walk.offer(node, holders.nodes[k])
       }
 
       prefetch_paths(forest, holders.nodes[..at])
-      prove node < holders.nodes[at] and walk.has_edge(holders.nodes[at], node)
       (_least, least_semi) = least_above(edit forest, holders.nodes[at], node, walk)
       proof least_is_offer(walk, node, holders.nodes[at], _least)
       semi = min(semi, least_semi)
     }
 
+    // Every edge has now made its offer.
     prove semi == walk.semi(node)
     forest[node].semi = semi
     forest[node].least_semi = semi
@@ -319,10 +314,6 @@ fn find_dominators(
     } else {
       dominators[node] = replace(edit waiting[semi], node)
     }
-  }
-
-  prove every node in 1..forest.size { walk.semi(node) >= 0 } by {
-    semidominators.semi_is_above(walk, node)
   }
 
   // A node that didn't get its semidominator got an earlier node that has the same dominator.
@@ -373,7 +364,6 @@ inline fn least_above(
     spec so_far = Entry { semi: 0, ancestor: node, least, least_semi }
 
     invariant are_linked(walk, forest, current) and node <= start
-    invariant every k in 0..current + 1 { forest[k] == (old forest)[k] }
     invariant if node == start {
       least_semi == u32.max_value()
     } else {
@@ -392,7 +382,6 @@ inline fn least_above(
       forest[node] = entry
     }
 
-    prove is_linked(walk, entry, node)
     proof if node != start { joining(walk, start, so_far, entry) }
     if entry.least_semi < least_semi { (least, least_semi) = (entry.least, entry.least_semi) }
     node = entry.ancestor

@@ -63,6 +63,8 @@ pub fn Holders.of(heap: Snapshot) -> Holders {
     retained[tree.dominators[node]].add(retained[node])
     prove every k in 0..node { has_collected(tree, retained[k], k, node) } by {
       after_adding(tree, own_bytes(heap), k, node, heap.size())
+
+      // Objects are counted by the same argument, with a weight of 1 for each.
       after_adding(tree, own_counts(heap), k, node, heap.size())
     }
   }

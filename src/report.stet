@@ -234,9 +234,7 @@ fn combined(title: Str, changes: [Change]) -> Change {
   claim totals([result]) == totals(changes)
 
   var total = Change { type_name: title, before: Amount {}, after: Amount {} }
-  for i, change in changes {
-    invariant totals([total]) == totals(changes[..i])
-
+  for change in changes {
     total.before.add(change.before)
     total.after.add(change.after)
   }

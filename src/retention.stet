@@ -129,7 +129,7 @@ pub spec fn is_best_chain(heap: Snapshot, steps: [Step], end: Int) -> Bool {
   }
 }
 
-// The other proofs use `holds` and `survives` only through the lemmas below.
+// The rest are lemmas. The survivors are the least set that has the root set and all that it holds.
 
 pub proof fn reference_holds(heap: Snapshot, holder: Int, reference: Int, object: Int) {
   require is_strong_reference(heap, holder, reference, object)
@@ -139,8 +139,6 @@ pub proof fn reference_holds(heap: Snapshot, holder: Int, reference: Int, object
 pub proof fn root_set_survives(heap: Snapshot, removed: Int) {
   require removed != root_set
   claim survives(heap, removed, root_set)
-
-  prove is_within(heap, removed, root_set, Steps { count: 0 }.count)
 }
 
 pub proof fn held_survives(heap: Snapshot, removed: Int, holder: Int, object: Int) {
@@ -150,7 +148,6 @@ pub proof fn held_survives(heap: Snapshot, removed: Int, holder: Int, object: In
   prove every steps: Steps {
     if is_within(heap, removed, holder, steps.count) { survives(heap, removed, object) }
   } by {
-    prove is_within(heap, removed, holder, max(steps.count, 0))
     prove is_within(heap, removed, object, Steps { count: max(steps.count, 0) + 1 }.count)
   }
 }

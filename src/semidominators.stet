@@ -80,13 +80,6 @@ pub proof fn same_ancestors(walk: Walk, node: Int, middle: Int) {
   claim every top in 0..middle + 1 { walk.is_under(node, top) == walk.is_under(middle, top) }
 }
 
-proof fn under_in_between(walk: Walk, node: Int, between: Int) {
-  require between <= node
-  claim every top in 0..between + 1 {
-    if walk.is_under(node, top) { walk.is_under(between, top) }
-  }
-}
-
 // The semidominator, by the recurrence that the code follows.
 pub spec fn Walk.semi(self, node: Int) -> Int { @best_offer(node, @size()) }
 
@@ -142,8 +135,6 @@ pub proof fn semi_is_best_offer(walk: Walk, node: Int) {
   claim walk.semi(node) <= walk.parents[node]
 
   best_of_offers(walk, node, walk.size())
-  parent_facts(walk, node)
-  prove walk.offer(node, walk.parents[node]) == walk.parents[node]
 }
 
 // No semidominator is before `least`, from `node` up to just below `top`.
@@ -161,15 +152,9 @@ pub proof fn late_offer(walk: Walk, node: Int, from: Int) {
     walk.is_under(from, between) and walk.semi(between) == walk.offer(node, from)
   }
 
-  parent_facts(walk, from)
   parent = walk.parents[from]
   prove walk.semi(from) <= parent by { semi_is_best_offer(walk, from) }
-  prove walk.offer(node, from) == min(walk.semi(from), walk.offer(node, parent))
-  if parent > node {
-    late_offer(walk, node, parent)
-  } else {
-    prove walk.offer(node, parent) == parent
-  }
+  if parent > node { late_offer(walk, node, parent) }
 }
 
 pub proof fn semi_is_above(walk: Walk, node: Int) {
@@ -177,13 +162,11 @@ pub proof fn semi_is_above(walk: Walk, node: Int) {
   decreases walk.size() - node
   claim walk.semi(node) <= walk.parents[node] < node and walk.is_under(node, walk.semi(node))
 
-  parent_facts(walk, node)
   semi_is_best_offer(walk, node)
   prove every later in node + 1..walk.size() {
     if walk.semi(later) == walk.semi(node) { walk.is_under(node, walk.semi(node)) }
   } by {
     semi_is_above(walk, later)
-    under_in_between(walk, later, node)
   }
 
   prove every from in 0..walk.size() {
@@ -216,10 +199,7 @@ proof fn earlier_escapes(walk: Walk, cut: Int, node: Int) {
   decreases node
   claim walk.escapes(cut, node)
 
-  if node == 0 {
-    retention.root_set_survives(walk.heap, if cut < 0 { nothing } else { Int(walk.objects[cut]) })
-  } else {
-    parent_facts(walk, node)
+  if node > 0 {
     earlier_escapes(walk, cut, walk.parents[node])
     escapes_by_edge(walk, cut, walk.parents[node], node)
   }
@@ -231,7 +211,6 @@ proof fn subtree_escapes(walk: Walk, cut: Int, top: Int, node: Int) {
   claim walk.escapes(cut, node)
 
   if node > top {
-    parent_facts(walk, node)
     subtree_escapes(walk, cut, top, walk.parents[node])
     escapes_by_edge(walk, cut, walk.parents[node], node)
   }
@@ -281,16 +260,9 @@ proof fn holder_is_covered(walk: Walk, top: Int, from: Int, to: Int) {
   require walk.is_depth_first(), walk.has_edge(from, to), 0 <= top < to, walk.covers(top, to)
   claim walk.covers(top, from)
 
-  prove top <= walk.semi(to) by { parent_facts(walk, to) }
   prove top <= walk.offer(to, from) by { semi_is_best_offer(walk, to) }
 
-  if from > to {
-    late_offer(walk, to, from)
-    under_in_between(walk, from, to)
-  } else {
-    prove walk.offer(to, from) == from
-    same_ancestors(walk, to, from)
-  }
+  if from > to { late_offer(walk, to, from) } else { same_ancestors(walk, to, from) }
 }
 
 pub spec fn Walk.has_node(self, object: Int) -> Bool {
@@ -371,10 +343,7 @@ pub proof fn semi_is_nearest(walk: Walk, node: Int) {
   require walk.is_floor(walk.semi(node), node, walk.semi(node))
   claim walk.is_nearest(walk.semi(node), node)
 
-  prove walk.is_under(node, node)
-
   semi_is_above(walk, node)
-  same_ancestors(walk, node, walk.semi(node))
 }
 
 pub proof fn shares_nearest(walk: Walk, node: Int, least: Int, nearest: Int) {
@@ -382,9 +351,9 @@ pub proof fn shares_nearest(walk: Walk, node: Int, least: Int, nearest: Int) {
   require walk.is_least(least, node, walk.semi(node)), walk.is_nearest(nearest, least)
   claim walk.is_nearest(nearest, node)
 
-  prove walk.is_under(node, node)
-
   same_ancestors(walk, node, least)
+
+  // The two have the same dominators, apart from themselves.
   prove every top in 0..node {
     walk.covers(top, node) == (top < least and walk.covers(top, least))
   }
@@ -398,7 +367,6 @@ pub proof fn nearest_among_objects(walk: Walk, nearest: Int, node: Int) {
   require walk.is_depth_first(), node < walk.size(), walk.is_nearest(nearest, node)
   claim retention.is_nearest_dominator(walk.heap, walk.objects[nearest], walk.objects[node])
 
-  dominates_if_covers(walk, nearest, node)
   prove every other in 0..walk.nodes.size {
     if other != walk.objects[node] and is_alive(walk.heap, other) {
       retention.retains(walk.heap, other, walk.objects[node])
@@ -407,7 +375,6 @@ pub proof fn nearest_among_objects(walk: Walk, nearest: Int, node: Int) {
   } by {
     nodes_are_the_live(walk, other)
     dominates_if_covers(walk, walk.nodes[other], node)
-    dominates_if_covers(walk, walk.nodes[other], nearest)
   }
 }
 

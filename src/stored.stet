@@ -178,8 +178,6 @@ simd fn extremes(bytes: [u8], key: fn(u32) -> u32) -> (u32, u32) {
 
   var least = u32.max_value(), most = u32(0)
   for i in 0..bytes.size / 4 {
-    invariant are_extremes(bytes, i, key, least, most)
-
     number = key(number_at(bytes, i))
     least = min(least, number)
     most = max(most, number)
@@ -199,12 +197,6 @@ simd fn is_in_order(bytes: [u8]) -> Bool {
 
   var any_drop = u32(0)
   for i in 1..bytes.size / 4 {
-    invariant (any_drop == 0)
-      == every k in 1..i { bytes.load_le32(4 * (k - 1)) <= bytes.load_le32(4 * k) }
-    invariant if any_drop == 0 {
-      every k in 0..i - 1 { bytes.load_le32(4 * k) <= bytes.load_le32(4 * (i - 1)) }
-    }
-
     any_drop |= if number_at(bytes, i - 1) > number_at(bytes, i) { u32(1) } else { 0 }
   }
 

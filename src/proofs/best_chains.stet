@@ -78,14 +78,6 @@ proof fn route_is_chain(heap: Snapshot, trail: Trail, arrivals: [Arrival], objec
 proof fn preferred_with_steps(a: [Step], b: [Step], after_a: Step, after_b: Step) {
   require is_preferred(a, b) or (a == b and after_a.reference < after_b.reference)
   claim is_preferred(a + [after_a], b + [after_b])
-
-  if a.size == b.size {
-    prove every i in 0..a.size + 1 {
-      (a + [after_a])[..i] == a[..i] and (b + [after_b])[..i] == b[..i]
-    }
-
-    prove (a + [after_a])[a.size] == after_a and (b + [after_b])[a.size] == after_b
-  }
 }
 
 spec fn step_into(arrivals: [Arrival], object: u32) -> Step {
@@ -100,21 +92,11 @@ proof fn earlier_is_preferred(heap: Snapshot, trail: Trail, arrivals: [Arrival],
   decreases trail.places[a]
   claim is_preferred(route(arrivals, a), route(arrivals, b))
 
-  last_step(heap, trail, arrivals, b)
   if a != root_set {
-    last_step(heap, trail, arrivals, a)
     (into_a, into_b) = (step_into(arrivals, a), step_into(arrivals, b))
-    prove trail.visits[trail.places[a]].is_before(trail.places[into_b.holder], into_b.reference)
     if into_a.holder != into_b.holder {
       earlier_is_preferred(heap, trail, arrivals, into_a.holder, into_b.holder)
     }
-
-    preferred_with_steps(
-      route(arrivals, into_a.holder),
-      route(arrivals, into_b.holder),
-      into_a,
-      into_b,
-    )
   }
 }
 
@@ -143,10 +125,8 @@ proof fn no_chain_is_better(
 
   if other.size > 0 {
     (rest, last) = (other[..other.size - 1], other[other.size - 1])
-    prove other == rest + [last]
     no_chain_is_better(heap, trail, arrivals, rest, last.holder)
     no_step_is_earlier(heap, trail, last)
-    last_step(heap, trail, arrivals, end)
     ours = step_into(arrivals, end)
     if ours.holder != last.holder {
       earlier_is_preferred(heap, trail, arrivals, ours.holder, last.holder)

@@ -141,17 +141,7 @@ proof fn passing_over(before: Progress, after: Progress, path: [Frame], frame: F
     and before.has_tree()
     and before.has_path()
     and before.has_notes()
-  if not target.is_weak() {
-    retention.reference_holds(
-      before.walk.heap,
-      before.walk.objects[frame.node],
-      frame.next,
-      target.bits,
-    )
-  }
 
-  prove after.has_tree()
-  prove after.has_path()
   prove after.has_notes()
 }
 
@@ -186,17 +176,12 @@ proof fn descending(before: Progress, after: Progress, path: [Frame], frame: Fra
     and before.has_tree()
     and before.has_path()
     and before.has_notes()
-  retention.reference_holds(heap, before.walk.objects[frame.node], frame.next, object)
-  prove after.has_tree()
   prove after.has_path()
-  prove after.has_notes()
 }
 
 proof fn returning(before: Progress, path: [Frame], frame: Frame) {
   require before.is_sound(), before.frames == path + [frame], frame.next >= frame.end
   claim Progress { ..before, frames: path }.is_sound()
-
-  prove before.frames[path.size] == frame
 }
 
 proof fn finishing(done: Progress) {

@@ -38,8 +38,6 @@ proof fn placing(
 
   spec placed = nodes.with_item_at(at, edge.from)
   claim is_group(placed, start - Int(edge.to == node), end, edges + [edge], node)
-
-  prove placed[at] == edge.from and (edges + [edge])[edges.size] == edge
 }
 
 // The node's first candidate and its late holders stand for all the edges that lead to it.
@@ -106,8 +104,6 @@ spec fn joined(below: Entry, above: Entry) -> Entry {
 proof fn joining(walk: Walk, node: Int, below: Entry, above: Entry) {
   require is_linked(walk, below, node), is_linked(walk, above, below.ancestor)
   claim is_linked(walk, joined(below, above), node)
-
-  semidominators.same_ancestors(walk, node, below.ancestor)
 }
 
 proof fn linking(walk: Walk, entry: Entry, node: Int) {
@@ -116,8 +112,6 @@ proof fn linking(walk: Walk, entry: Entry, node: Int) {
     entry.least == node,
     entry.least_semi == walk.semi(node)
   claim is_linked(walk, entry, node)
-
-  semidominators.parent_facts(walk, node)
 }
 
 spec fn has_to_wait(walk: Walk, node: Int) -> Bool {
@@ -181,6 +175,4 @@ proof fn answer_at_once(walk: Walk, node: Int) {
   prove every other in 1..walk.size() { walk.semi(other) >= 0 } by {
     semidominators.semi_is_above(walk, other)
   }
-
-  semidominators.semi_is_nearest(walk, node)
 }

@@ -24,7 +24,6 @@ proof fn node_is_true(all: Holders, node: Int) {
   require 0 < node < all.retained.size
   claim all.holder_at(node).is_true_of(all.heap())
 
-  semidominators.nodes_are_the_live(all.tree.walk, all.tree.objects[node])
   semidominators.nearest_among_objects(all.tree.walk, all.tree.dominators[node], node)
 }
 
@@ -36,7 +35,6 @@ proof fn true_if_among(all: Holders, holder: Holder) {
   if all.is_among(holder, all.retained.size) { node_is_true(all, walk.nodes[holder.object]) }
   if holder.is_true_of(all.heap()) {
     semidominators.nodes_are_the_live(walk, holder.object)
-    node_is_true(all, walk.nodes[holder.object])
     ours = all.holder_at(walk.nodes[holder.object]).dominator
     semidominators.one_nearest(walk, holder.object, holder.dominator, ours)
   }

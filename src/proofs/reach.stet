@@ -84,14 +84,6 @@ proof fn setting_a_bit(before: [u64], after: [u64], index: Int, other: Int) {
   require 0 <= index < 64 * before.size
   require after == before.with_item_at(index / 64, before[index / 64] | (u64(1) <<% (index % 64)))
   claim has_bit(after, other) == (has_bit(before, other) or other == index)
-
-  if other >= 0 { bit_in_word(before[index / 64], index % 64, other % 64) }
-}
-
-proof fn bit_in_word(word: u64, set: Int, other: Int) {
-  require 0 <= set < 64, 0 <= other < 64
-  claim ((word | (u64(1) << set)) & (u64(1) << other) != 0)
-    == (word & (u64(1) << other) != 0 or set == other)
 }
 
 proof fn passing_over(heap: Snapshot, trail: Trail, head: Int, next: Int) {
@@ -126,11 +118,9 @@ proof fn visited_is_alive(heap: Snapshot, trail: Trail, place: Int) {
   decreases place
   claim is_alive(heap, trail.visits[place].object)
 
-  retention.root_set_survives(heap, nothing)
   if place > 0 {
     Visit { object, from, reference } = trail.visits[place]
     visited_is_alive(heap, trail, from)
-    retention.reference_holds(heap, trail.visits[from].object, reference, object)
     retention.held_survives(heap, nothing, trail.visits[from].object, object)
   }
 }

@@ -20,7 +20,6 @@ proof fn collector_moves(walk: Walk, dominators: [u32], node: Int, next: Int) {
     collector(dominators, node, next) == if before == next { Int(dominators[next]) } else { before }
   }
 
-  if node > 0 { prove walk.is_nearest(dominators[node], node) }
   if node > next { collector_moves(walk, dominators, dominators[node], next) }
 }
 

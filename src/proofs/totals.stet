@@ -78,7 +78,5 @@ proof fn one_more_type(rows: [Change], types: Census, at: Int, part: fn(Amount) 
       0
     }) + rows.count(row => row.type_name == entry.key) * part(entry.value)
 
-  prove is_early(types, at + 1, entry.key) and not is_early(types, at, entry.key)
-  prove counted(types, entry.key) == entry.value
   if rows.size > 0 { one_more_type(rows[..rows.size - 1], types, at, part) }
 }
