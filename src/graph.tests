@@ -1,5 +1,7 @@
 import system { FakeDisk }
+import ./heap_file
 import ./samples
+import ./sketch
 
 with Fs, Disk, FileInfo, FileControl = FakeDisk.new()
 
@@ -48,4 +50,12 @@ test "references that change between the two passes are declined" {
   gates = Gates.find(heap, Grain {})
   Fs.files["heap"][Fs.files["heap"].size - 8 - 4 * heap.reference_count + 3] ^= 0x80
   expect Graph.behind(gates, heap, Grain {}, true) fails Declined {}
+}
+
+test "a reference that moves to another block between the two passes is declined" {
+  heap = samples.store(sketch.of([8; 64], [(63, 1)]).snapshot())
+  grain = Grain { block: 64 }
+  gates = Gates.find(heap, grain)
+  Fs.files["heap"] = heap_file.encode(sketch.of([8; 64], [(64, 1)]).snapshot())
+  expect Graph.behind(gates, heap, grain, true) fails Declined {}
 }

@@ -104,6 +104,13 @@ pub fn ranks_below(a: Holder, b: Holder) -> Bool {
 // Each link of a list retains all the links after it, so one long list can fill the whole ranking.
 // An inner link is an object whose dominator has the same type.
 pub fn Holder.is_inner_link(self, heap: Snapshot) -> Bool {
+  spec columns = heap.columns
+  claim if @object < heap.size() and @dominator < heap.size() {
+    result
+      == (@dominator != root_set
+        and columns.names[columns.types[@dominator]] == columns.names[columns.types[@object]])
+  }
+
   @dominator != root_set and heap.type_name(@dominator) == heap.type_name(@object)
 }
 

@@ -2,11 +2,12 @@ import crc
 import random
 import system { FakeDisk }
 import tasks
+import ./gates { Gates }
 import ./heap_file
 import ./samples
 import ./shop
 import ./sketch
-import ./snapshot { Snapshot, flag }
+import ./snapshot { Columns, Snapshot, flag }
 
 with Fs, Disk, FileInfo, FileControl = FakeDisk.new()
 
@@ -50,6 +51,20 @@ fn list_of(count: Int) -> Snapshot {
 }
 
 fn top_only(top: Int) -> Layout { Layout { top, fold: false, whole_chains: false } }
+
+test "folding goes by a type's name, and the root set's type doesn't count" {
+  columns = list_of(2).columns
+  heap = Snapshot.of(Columns { ..columns, names: ["Node", "Node", "Node"], types: [1, 1, 2] })
+  folded = Layout { ..top_only(2), fold: true }
+  expect text_of(Report.of(heap, folded)).ends_with("\n1. Node #1\n  root Node  -> Node #1\n")
+  expect_plain_answers(heap, folded, Grain {})
+}
+
+test "a block can have just under 4 GiB, or just that" {
+  (count, size) = (2 * max_block, each(u32(1 << 20) - 1, u32(1 << 20)))
+  heap = sketch.of(List.filled(count, size), List.filled_by(count, i => (i, i + 1)))
+  expect_plain_answers(heap.snapshot(), top_only(1), Grain { spare_clusters: 0 })
+}
 
 // Every link of a folded list has to be looked at, and the root set takes one node.
 test "a heap that just fills a skeleton is answered, and one more object is declined" {
@@ -160,6 +175,22 @@ test "a changed number gives no report, or the plain way's if it's resealed" (se
     plain = some(text_of(Report.of(heap_file.decode(file), layout))) catch _ { none }
     expect report_on_file(file, layout, grain) == plain
   }
+}
+
+test "blocks whose references aren't in order are declined, though the checksum is good" {
+  var file = heap_file.encode(list_of(200))
+  starts = file.size - 4 - 4 * (202 + 2 * 200)
+  file.store_le32(starts + 4 * each(128, 192), 0)
+  file.store_le32(file.size - 4, crc.crc32(0, file[..file.size - 4]))
+  Fs.files["heap"] = file
+  expect Gates.find(Stored.open("heap"), Grain { block: 64, batch: 1 }) fails Declined {}
+}
+
+test "sizes that change between the passes are declined, though the file's time is the same" {
+  stored = samples.store(sketch.of([8, 8], [(0, 1)]).snapshot())
+  graph = Graph.of(stored, Grain {}, has_amounts: true)
+  Fs.files["heap"] = heap_file.encode(sketch.of([8, 9], [(0, 1)]).snapshot())
+  expect examine_graph(stored, graph, top_only(1)) fails Declined {}
 }
 
 test "a file that's rewritten once its graph is made is declined" (seed: u32, changes: u8) {
