@@ -93,7 +93,7 @@ snapshots as pipes, as in `holders report <(cat tuesday.heap)`.
 - An object's retained bytes and objects are exactly those that would become unreachable without
   it, its dominator is the nearest one, and the live total is exactly what's reachable.
 - The list has the biggest holders in order, with ties by number, and none is missing. With `--fold`
-  that's among those that aren't left out, and which ones those are is only tested.
+  that's among the objects whose dominator doesn't have a type of the same name.
 - A chain follows strong references from a root, and no shorter one exists. Of those that are as
   short, its references come first. A shortened chain is the two ends of that one, and gives the
   right number of steps between them.
@@ -115,8 +115,10 @@ snapshots as pipes, as in `holders report <(cat tuesday.heap)`.
 
 **Checked on every run of the quick way**
 - Each step of a chain is a strong reference in your file. It's proved that no printed step gets
-  past that check, and that the steps join up from a root. If the check fails, the plain way
-  takes over.
+  past that check, and that the steps join up from a root, apart from those that are left out. If
+  the check fails, the plain way takes over. The names and sizes along a chain are only tested.
+- The later snapshot's types add up to its live total, or else the plain way takes over. It's proved
+  that no report skips this. The earlier snapshot's types have no such check.
 
 The proofs stop before numbers are turned into text, and don't cover main.stet, which hands each
 part's answer to the next. Those about a file suppose that it doesn't change during the run. Apart
@@ -128,7 +130,8 @@ from the two readers' they don't rule out a crash, and none says anything of tim
   of each limit at which it declines. The plain way is also compared with a model that takes each
   object out and sees what's lost, and a second model checks the built command's reports.
 - A snapshot reads back as it was written, and one that's cut short or has a flipped bit is refused.
-  The quick way's reader accepts just the files that the decoder does.
+  The quick way's reader accepts just the files that the decoder does, and the quick way declines one
+  that changes during the run.
 - The report's text and the order of its types, and that it's the same on one core.
 - Heaps of millions of objects finish either way, including long lists and shapes that would be
   quadratic for a simpler algorithm, whether they're numbered in order or at random.
