@@ -114,15 +114,15 @@ snapshots as pipes, as in `holders report <(cat tuesday.heap)`.
   totals.
 
 **Checked on every run of the quick way**
-- Each step of a chain is a strong reference in your file. It's proved that no printed step gets
+- Each step of a chain is a strong reference in your file. It's proved that no chain's step gets
   past that check, and that the steps join up from a root, apart from those that are left out. If
   the check fails, the plain way takes over. The names and sizes along a chain are only tested.
 - The later snapshot's types add up to its live total, or else the plain way takes over. It's proved
   that no report skips this. The earlier snapshot's types have no such check.
 
-The proofs stop before numbers are turned into text, and don't cover main.stet, which hands each
-part's answer to the next. Those about a file suppose that it doesn't change during the run. Apart
-from the two readers' they don't rule out a crash, and none says anything of time or memory.
+The proofs stop at the report's rows and chains. They don't cover the code that prints those, or
+main.stet, which hands each part's answer to the next. Those about a file suppose that it doesn't
+change during the run. Only the two readers' rule out a crash, and none limits time or memory.
 
 **Only tested**
 - The quick way's retained sizes, dominators, ranking and totals by type, and that its chains are
@@ -130,8 +130,8 @@ from the two readers' they don't rule out a crash, and none says anything of tim
   of each limit at which it declines. The plain way is also compared with a model that takes each
   object out and sees what's lost, and a second model checks the built command's reports.
 - A snapshot reads back as it was written, and one that's cut short or has a flipped bit is refused.
-  The quick way's reader accepts just the files that the decoder does, and the quick way declines one
-  that changes during the run.
-- The report's text and the order of its types, and that it's the same on one core.
+  The quick way's reader accepts just the files that the decoder does, and the quick way declines
+  one that changes during the run.
+- The report's text, its total of garbage, the order of its types, and that one core gives the same.
 - Heaps of millions of objects finish either way, including long lists and shapes that would be
   quadratic for a simpler algorithm, whether they're numbered in order or at random.
