@@ -41,24 +41,22 @@ const exit_damaged = 1
 const exit_unreadable = 2
 const exit_unwritable = 3
 
-fn load(file: cli.File) -> Snapshot {
-  bytes = io.read(file.path()) catch e {
-    fail Failure { exit_code: exit_unreadable, message: "{e}" }
-  }
+fn load(path: Path) -> Snapshot {
+  bytes = io.read(path) catch e { fail Failure { exit_code: exit_unreadable, message: "{e}" } }
 
   heap_file.decode(bytes) catch damage {
-    fail Failure { exit_code: exit_damaged, message: "\"{file.text()}\": {damage.message()}" }
+    fail Failure { exit_code: exit_damaged, message: "\"{path.display()}\": {damage.message()}" }
   }
 }
 
 fn census(file: cli.File) -> Census {
-  quick.census(Stored.open(file.path())) catch _ { growth.census(load(file)) }
+  quick.census(Stored.open(file.path())) catch _ { growth.census(load(file.path())) }
 }
 
 // Also returns the census, unless that isn't wanted and would take extra work.
 fn examine(file: cli.File, layout: Layout, wants_census: Bool) -> (Report, Census) {
   quick.examine(Stored.open(file.path()), layout) catch _ {
-    heap = load(file)
+    heap = load(file.path())
     types = if wants_census { growth.census(heap) } else { Census() }
     (Report.of(heap, layout), types)
   }
