@@ -26,6 +26,9 @@
   change, or don't fit in `--top`, share one row.
 - A share is rounded down. Sizes are never rounded.
 - A control character in a name is printed as U+FFFD.
+- A damaged file is refused without being loaded whole. A pipe is held in memory to be checked,
+  unless its first eight bytes show that it isn't a snapshot.
+- A file that's still being written may be refused as damaged.
 - The format holds fewer than 2^31 objects and 2^32 references, and an object is under 4 GiB.
   `--visits` stops at 100 million so that the shop always fits.
 - `simulate` replaces its output file all at once. With the same `--seed`, fewer visits give an

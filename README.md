@@ -81,8 +81,9 @@ There are two ways to a report, and they print the same one.
   graph, in which neighbors that have one way in are merged. It finds dominators just for the part
   that looks heaviest, and then makes sure that nothing in the rest could get into the list.
 - **The plain way** loads the whole snapshot, and finds every object's dominator. It takes what the
-  quick way declines: a pipe, a damaged file, a very tangled heap, or one with tens of thousands of
-  candidates for the list, as a long linked list has under `--fold`.
+  quick way declines: a pipe, a very tangled heap, or one with tens of thousands of candidates for
+  the list, as a long linked list has under `--fold`. A file is first checked in pieces, so a
+  damaged one is refused without being loaded.
 
 ## How sure it is
 src/retention.stet says what *alive*, *retained* and *shortest* mean, in terms of strong references
@@ -131,7 +132,7 @@ change during the run. Only the two readers' rule out a crash, and none limits t
   object out and sees what's lost, and a second model checks the built command's reports.
 - A snapshot reads back as it was written, and one that's cut short or has a flipped bit is refused.
   The quick way's reader accepts just the files that the decoder does, and the quick way declines
-  one that changes during the run.
+  one that changes during the run. The check in pieces gives the decoder's reasons, in little memory.
 - The report's text, its total of garbage, the order of its types, and that one core gives the same.
 - Heaps of millions of objects finish either way, including long lists and shapes that would be
   quadratic for a simpler algorithm, whether they're numbered in order or at random.

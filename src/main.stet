@@ -2,8 +2,9 @@
 import cli
 import io
 import system
+import ./framing
 import ./growth { Census }
-import ./heap_file
+import ./heap_file { Damage }
 import ./quick
 import ./report { Layout, Report }
 import ./shop
@@ -41,11 +42,29 @@ const exit_damaged = 1
 const exit_unreadable = 2
 const exit_unwritable = 3
 
-fn load(path: Path) -> Snapshot {
-  bytes = io.read(path) catch e { fail Failure { exit_code: exit_unreadable, message: "{e}" } }
+// What isn't a sound snapshot may not fit in memory, so a file is checked before it's read whole.
+// A pipe can be read only once, so just its first bytes are.
+fn read_checked(path: Path) -> List<u8> {
+  if io.stat(path)?.kind != :file {
+    var input = io.reader(path)
+    framing.check_magic(edit input)
+    return input.read_all()
+  }
 
-  heap_file.decode(bytes) catch damage {
-    fail Failure { exit_code: exit_damaged, message: "\"{path.display()}\": {damage.message()}" }
+  // `io.read` copes with a file that's being rewritten.
+  Stored.of(io.open(path)).check() catch io.Error { reason: :changed, .. } {}
+  io.read(path)
+}
+
+fn load(path: Path) -> Snapshot {
+  heap_file.decode(read_checked(path)) catch e {
+    fail match e {
+      io.Error(error) => Failure { exit_code: exit_unreadable, message: "{error}" }
+      Damage(damage) => Failure {
+        exit_code: exit_damaged,
+        message: "\"{path.display()}\": {damage.message()}",
+      }
+    }
   }
 }
 

@@ -2,14 +2,16 @@
 //
 // Every piece is checked as it's read, by the rules of `snapshot.is_well_formed`. Its readers add
 // up the checksums, and nothing that they find may be shown until `confirm` has accepted those.
+import crc
 import cursor
 import io
 import ./checksum { Checksum }
-import ./heap_file { Column, magic }
-import ./snapshot { flag, max_objects, max_references }
+import ./framing
+import ./heap_file { Column, Damage, magic }
+import ./snapshot { Flaw, flag, max_objects, max_references }
 
-// The job can't be done in pieces, so it's left to the code that reads a snapshot whole. That code
-// also says what's wrong with a file that's damaged or unreadable.
+// The job can't be done in pieces, so it's left to the code that reads a snapshot whole. If the file
+// is damaged or unreadable, `Stored.of` or `check` says why.
 pub data Declined {}
 
 pub type Stored {
@@ -48,28 +50,34 @@ pub fn Stored.open(path: Path) -> Stored fails Declined {
   {
     // A pipe can be read only once, so it mustn't even be opened here.
     if io.stat(path)?.kind != :file { fail Declined {} }
-    file = io.open(path)
-    (as_opened, size) = (file.stat(), file.size())
-    if size != as_opened.size { fail Declined {} }
-    counts = file.read_exact(0, counts_end) else fail Declined {}
-    object_count = Int(counts.load_le32(12))
-    reference_count = Int(counts.load_le32(16))
-    if not counts.starts_with(magic) or not 1 <= object_count <= max_objects { fail Declined {} }
-
-    // The names have to fill just what the columns and the checksum leave.
-    names_size = size - counts_end - 4 * (3 * object_count + 2 * reference_count + 2)
-    if names_size < 0 { fail Declined {} }
-    name_bytes = file.read_exact(counts_end, names_size) else fail Declined {}
-    var input = cursor.new(name_bytes), header = Checksum {}
-    names = heap_file.read_names(edit input, counts.load_le32(8))
-    if not input.is_at_end() { fail Declined {} }
-
-    header.add(counts)
-    header.add(name_bytes)
-    Stored { file, as_opened, header, names, object_count, reference_count }
+    Stored.of(io.open(path))
   } catch _ {
     fail Declined {}
   }
+}
+
+pub fn Stored.of(take file: io.File) -> Stored fails Damage | io.Error {
+  (as_opened, size) = (file.stat(), file.size())
+  if size != as_opened.size { fail file.error(:changed) }
+  framing.check(file, size)
+
+  counts = file.read_exact(0, counts_end) else fail file.error(:changed)
+  if not counts.starts_with(magic) { fail file.error(:changed) }
+  object_count = Int(counts.load_le32(12))
+  reference_count = Int(counts.load_le32(16))
+  if not 1 <= object_count <= max_objects { fail Damage.flaw(:bad_counts) }
+
+  // The names fill just what the columns and the checksum leave.
+  names_size = size - counts_end - 4 * (3 * object_count + 2 * reference_count + 2)
+  if names_size < 0 { fail file.error(:changed) }
+  name_bytes = file.read_exact(counts_end, names_size) else fail file.error(:changed)
+  var input = cursor.new(name_bytes), header = Checksum {}
+  names = heap_file.read_names(edit input, counts.load_le32(8))
+  if not input.is_at_end() { fail file.error(:changed) }
+
+  header.add(counts)
+  header.add(name_bytes)
+  Stored { file, as_opened, header, names, object_count, reference_count }
 }
 
 pub fn Stored.size_of(self, column: Column) -> Int {
@@ -114,14 +122,19 @@ pub fn Stored.read(self, column: Column, from: Int, to: Int, edit piece: Piece) 
   }
 
   if to > @size_of(column) { fail Declined {} }
+  @read_unchecked(column, from, to, edit piece) catch _ { fail Declined {} }
+  if not @is_valid(column, from, piece.bytes()) { fail Declined {} }
+}
+
+fn Stored.read_unchecked(self, column: Column, from: Int, to: Int, edit piece: Piece)
+    fails io.Error {
+  proved require 0 <= from <= to <= @size_of(column)
+
   piece.size = to - from
   piece.buffer.grow_to(4 * (piece.size + padding), 0)
   before = Column.all[..Int(column)].sum(earlier => @size_of(earlier)) + from
-  got = @file.read_at(@header.size + 4 * before, edit piece.buffer[..4 * (to - from)]) catch _ {
-    fail Declined {}
-  }
-
-  if got < 4 * piece.size or not @is_valid(column, from, piece.bytes()) { fail Declined {} }
+  got = @file.read_at(@header.size + 4 * before, edit piece.buffer[..4 * (to - from)])
+  if got < 4 * piece.size { fail @file.error(:changed) }
 }
 
 // What `snapshot.is_well_formed` asks of each number in a piece that begins at `from`.
@@ -223,4 +236,38 @@ pub fn Stored.confirm(self, columns: [Checksum]) fails Declined {
   }
 
   if not is_intact { fail Declined {} }
+}
+
+// The numbers that `check` reads at once.
+const check_size = 32_768
+
+// What it means if a column isn't valid, in the order that the decoder looks.
+const flaws: List<(Column, Flaw)> = [
+  (:sizes, :bad_root_set),
+  (:starts, :bad_starts),
+  (:types, :bad_type),
+  (:targets, :bad_target),
+  (:labels, :bad_label),
+]
+
+// Reads all of the columns and keeps none. Gives the reasons that `heap_file.decode` does.
+pub fn Stored.check(self) fails Damage | io.Error {
+  claim never panics
+
+  var sum = @header.value, piece = Piece.new(), invalid = Set<Column>()
+  for column in Column.all {
+    for first in 0..@size_of(column) by check_size {
+      from = max(first - 1, 0)  // The pieces overlap, as those of starts have to.
+      @read_unchecked(column, from, min(first + check_size, @size_of(column)), edit piece)
+      sum = crc.crc32(sum, piece.bytes()[4 * (first - from)..])
+      if not @is_valid(column, from, piece.bytes()) { invalid.add(column) }
+    }
+  }
+
+  checksum = @file.read_exact(@as_opened.size - 4, 4)?.le32(0)
+  if @file.stat() != @as_opened { fail @file.error(:changed) }
+  if checksum != sum { fail Damage.bad_checksum }
+  for (column, flaw) in flaws {
+    if invalid.has(column) { fail Damage.flaw(flaw) }
+  }
 }

@@ -1,5 +1,6 @@
 import crc
 import system { FakeDisk }
+import ./runtime
 import ./sketch
 
 with Fs, Disk, FileInfo, FileControl = FakeDisk.new()
@@ -59,4 +60,66 @@ test "with a good checksum, it accepts just what the decoder does" {
       expect is_read == is_decoded
     }
   }
+}
+
+fn expect_decoders_verdict(file: [u8]) {
+  Fs.files["heap"] = copy file
+  _ = heap_file.decode(file) catch expected {
+    Stored.of(io.open("heap")).check() catch Damage(found) {
+      expect found == expected
+      return
+    }
+
+    panic("the check missed that {expected.message()}")
+  }
+
+  expect Stored.of(io.open("heap")).check() succeeds
+}
+
+fn reseal(edit file: [u8]) {
+  file.store_le32(file.size - 4, crc.crc32(0, file[..file.size - 4]))
+}
+
+test "the check gives the decoder's verdict, wherever a small file is cut or changed" {
+  for at in 0..small_file().size {
+    var file = small_file()
+    expect_decoders_verdict(file[..at])
+    for byte in [u8(0), 1, 2, 3, 4, 5, 0x80, 0xff] {
+      file[at] = byte
+      expect_decoders_verdict(file)
+      reseal(edit file)
+      expect_decoders_verdict(file)
+    }
+  }
+}
+
+test "of two flaws, the check names the one that the decoder does" {
+  number_count = 3 * 3 + 1 + 2 * 4
+  for first in 1..=number_count {
+    for second in 1..first {
+      var file = small_file()
+      for back in [first, second] { file.store_le32(file.size - 4 - 4 * back, 99) }
+      reseal(edit file)
+      expect_decoders_verdict(file)
+    }
+  }
+}
+
+test "the check sees starts that are out of order just where two pieces meet" {
+  count = check_size + 2
+  var file = heap_file.encode(sketch.of(List.filled(count, u32(8)), [(0, 1)]).snapshot())
+  starts = file.size - 4 - 4 * (count + 2 + 2)
+  file.store_le32(starts + 4 * (check_size + each(-1, 0, 1)), 0)
+  reseal(edit file)
+  expect heap_file.decode(file) fails :flaw(:bad_starts)
+  expect_decoders_verdict(file)
+}
+
+test "a name may be longer than a read, wherever that ends in a character" {
+  var heap = runtime.Heap.new()
+  _ = heap.allocate("x".repeat(each(0..4)) + "\u{1f418}".repeat(50_000), 8)
+  var file = heap_file.encode(heap.snapshot())
+  expect_decoders_verdict(file)
+  file[150_000] = 0xff
+  expect_decoders_verdict(file)
 }
