@@ -1,8 +1,9 @@
 #!/usr/bin/env python3
 # A name is stored once, however many objects have it, and so it may only cost time once.
 from array import array
+from itertools import product
 
-from heaps import report, save_columns
+from heaps import report, run, save_columns
 
 LONG = 16 << 20
 
@@ -29,8 +30,28 @@ def two_lists(at, count):
     return [min(at + 2, count)] if at > 0 else [1, 2]
 
 
+def one_array(at, count):
+    return [at + 1] if at < 21 else range(22, count + 1) if at == 21 else []
+
+
+def diamonds(at, count):
+    return [at + 1, min(at + 2, count)]
+
+
 save(1_000_000, one_list, ["x" * LONG] * 2)
 assert report("heap", "--top", "1", "--fold")[0][:2] == (1, 1 << 31)
 
 save(32_000, two_lists, ["x" * LONG] * 2)
 assert report("heap", "--top", "1")[0][:2] == (32_000, 1 << 31)
+
+# In any shape, on either way and with any options, names that aren't printed make no difference.
+# The smaller count fits in a skeleton. Names that differ only at the end are slowest to tell apart.
+for shape, count, endings in product(
+    [two_lists, one_list, one_array, diamonds], [32_000, 300_000], ["aa", "ab"]
+):
+    reports = []
+    for length in [0, LONG]:
+        save(count, shape, ["x" * length + ending for ending in endings])
+        holders = [report("heap", "--top", "1", *more) for more in [[], ["--fold"]]]
+        reports.append((holders, run("heap", "--top", "1", "--since", "heap")))
+    assert reports[0] == reports[1], (shape, count, endings)
