@@ -8,7 +8,7 @@ import ./heap_file { holds_in }
 import ./pages { Pages }
 import ./retention { is_strong_reference }
 import ./runtime
-import ./snapshot { Label, Snapshot, Target, root_set }
+import ./snapshot { Label, Number, Snapshot, Target, root_set }
 import ./stored { Declined, Stored }
 
 // Loads are started this many steps early.
@@ -160,20 +160,23 @@ fn Search.keep_chain_to_last(edit self) {
 
 fn copy_steps(edit pages: Pages, steps: Map<u32, Step>) -> Excerpt fails Declined {
   var heap = runtime.Heap.new(), copies = Map.of_pairs([(root_set, root_set)])
+  var names = Map<u32, Number>()  // the copies of names, so that each text is read only once
   for object, _ in steps {
-    name = pages.type_name(object)
-    copies[object] = heap.allocate(name, pages.get(:sizes, object))
+    name = pages.get(:types, object)
+    copied = names.get_or_insert_by(name, () => heap.name(pages.heap.names[name]))
+    copies[object] = heap.allocate_typed(copied, pages.get(:sizes, object))
   }
 
   var references: List<u32> = [0]
   for object, Step { holder, reference } in steps {
     references.push(reference)
-    label = Label { bits: pages.get(:labels, reference) }
-    if label.is_element() {
-      heap.add_element(copies[holder], label.number(), copies[object])
-    } else {
-      heap.add_field(copies[holder], pages.heap.names[label.number()], copies[object])
+    var label = Label { bits: pages.get(:labels, reference) }
+    if not label.is_element() {
+      name = label.number()
+      label = Label.field(names.get_or_insert_by(name, () => heap.name(pages.heap.names[name])))
     }
+
+    heap.add(copies[holder], label, Target.new(copies[object], :strong))
   }
 
   Excerpt { heap: heap.snapshot(), numbers: copies.keys(), references }

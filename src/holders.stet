@@ -5,6 +5,7 @@ import ./dominators { Tree }
 import ./retention { is_alive, is_nearest_dominator }
 import ./semidominators { Walk }
 import ./snapshot { Snapshot, root_set }
+import ./spellings
 
 pub data Amount { objects: Int = 0, bytes: Int = 0 }
 
@@ -103,15 +104,19 @@ pub fn ranks_below(a: Holder, b: Holder) -> Bool {
 
 // Each link of a list retains all the links after it, so one long list can fill the whole ranking.
 // An inner link is an object whose dominator has the same type.
-pub fn Holder.is_inner_link(self, heap: Snapshot) -> Bool {
-  spec columns = heap.columns
-  claim if @object < heap.size() and @dominator < heap.size() {
-    result
-      == (@dominator != root_set
-        and columns.names[columns.types[@dominator]] == columns.names[columns.types[@object]])
-  }
+pub spec fn Holder.is_inner_link(self, heap: Snapshot) -> Bool {
+  columns = heap.columns
+  @object < heap.size()
+    and root_set < @dominator < heap.size()
+    and columns.names[columns.types[@dominator]] == columns.names[columns.types[@object]]
+}
 
-  @dominator != root_set and heap.type_name(@dominator) == heap.type_name(@object)
+// `spelled` has the spelling of each of the heap's names.
+pub fn Holder.is_folded(self, heap: Snapshot, spelled: [Int]) -> Bool {
+  claim if spellings.are_for(heap.columns.names, spelled) { result == @is_inner_link(heap) }
+
+  types = heap.columns.types
+  @dominator != root_set and spelled[types[@dominator]] == spelled[types[@object]]
 }
 
 // The list has only true and wanted holders, with the most bytes first, and then by number. Another

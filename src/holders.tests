@@ -57,7 +57,8 @@ test "folding leaves out just the objects whose dominator has their type" (seed:
     dominator == 0 or heap.things[dominator - 1].kind != heap.things[object - 1].kind
   })
 
-  folded = Holders.of(taken).biggest(5, holder => not holder.is_inner_link(taken))
+  spelled = spellings.of(taken.columns.names)
+  folded = Holders.of(taken).biggest(5, holder => not holder.is_folded(taken, spelled))
   expect folded.map(holder => Int(holder.object)) == expected.first_items(5)
 }
 

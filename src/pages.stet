@@ -67,11 +67,6 @@ fn Pages.load(edit self, column: Column, page: Int) fails Declined {
   @slots[Int(column)][page] = u32(@pages.size)
 }
 
-pub fn Pages.type_name(edit self, object: u32) -> Text fails Declined {
-  name = @get(:types, object)
-  @heap.names[name]
-}
-
 // The object's first reference, and the one after its last.
 pub inline fn Pages.references(edit self, object: u32) -> (Int, Int) fails Declined {
   (@get(:starts, object), @get(:starts, Int(object) + 1))

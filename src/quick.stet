@@ -14,6 +14,7 @@ import ./scout
 import ./skeleton { Heavy, Skeleton, max_nodes }
 import ./snapshot { root_set }
 import ./spanning { Spanning }
+import ./spellings
 import ./stored { Declined, Stored }
 import ./tally { Tally }
 
@@ -109,13 +110,14 @@ fn rank_within(edit pages: Pages, graph: Graph, opened: [Heavy], layout: Layout)
   (retained, ceiling) =
     keepers.retained(graph, bones.objects.map(object => pages.get(:sizes, object)))
 
+  spelled = if layout.fold { spellings.of(pages.heap.names) } else { List<Int>() }
   var biggest = List<Holder>(), dominators = Map<u32, u32>()
   for node in 1..bones.objects.size {
     (object, dominator) = (bones.objects[node], bones.objects[keepers.dominator_of(node)])
     dominators[object] = dominator
     is_folded = layout.fold
       and dominator != root_set
-      and pages.type_name(dominator) == pages.type_name(object)
+      and spelled[pages.get(:types, dominator)] == spelled[pages.get(:types, object)]
     if not is_folded {
       biggest.push(Holder { object, retained: retained[node], dominator })
     }

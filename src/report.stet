@@ -10,6 +10,7 @@ import ./heap_file { holds_in }
 import ./holders { Amount, Holder, Holders, are_biggest, none_is_overlooked }
 import ./retention { Step, is_alive, is_best_chain, retained_bytes }
 import ./snapshot { Snapshot, root_set }
+import ./spellings
 
 pub data Layout { top: Int, fold: Bool, whole_chains: Bool }
 
@@ -47,7 +48,9 @@ pub fn Report.of(take heap: Snapshot, layout: Layout) -> Report {
   }
 
   (holders, routes) = parallel.both_complete(() => Holders.of(heap), () => Routes.find(heap))
-  biggest = holders.biggest(layout.top, holder => not (layout.fold and holder.is_inner_link(heap)))
+  spelled = if layout.fold { spellings.of(heap.columns.names) } else { List<Int>() }
+  biggest =
+    holders.biggest(layout.top, holder => not (layout.fold and holder.is_folded(heap, spelled)))
   prove every object in 1..heap.size() {
     if is_alive(heap, object) {
       any holder: Holder { holder.object == object and holder.is_true_of(heap) }

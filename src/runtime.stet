@@ -21,13 +21,19 @@ pub fn Heap.new() -> Heap {
   heap
 }
 
-fn Heap.name(edit self, text: Str) -> Number {
+// Returns the number of the name, and adds it if it's new.
+pub fn Heap.name(edit self, text: Str) -> Number {
   unused = u32(@names.size)
   @names.get_or_insert(text, unused)
 }
 
 pub fn Heap.allocate(edit self, type_name: Str, size: u32) -> Number {
-  @types.push(@name(type_name))
+  @allocate_typed(@name(type_name), size)
+}
+
+// The type is given by the number of its name.
+pub fn Heap.allocate_typed(edit self, type_name: Number, size: u32) -> Number {
+  @types.push(type_name)
   @sizes.push(size)
   u32(@sizes.size - 1)
 }
@@ -43,7 +49,7 @@ pub fn Heap.add_field(
   strength: Strength = :strong,
 ) -> ignorable Slot {
   label = Label.field(@name(field))
-  @add(Reference { holder, label, target: Target.new(object, strength) })
+  @add(holder, label, Target.new(object, strength))
 }
 
 pub fn Heap.add_element(
@@ -53,12 +59,11 @@ pub fn Heap.add_element(
   object: Number,
   strength: Strength = :strong,
 ) -> ignorable Slot {
-  label = Label.element(index)
-  @add(Reference { holder: array, label, target: Target.new(object, strength) })
+  @add(array, Label.element(index), Target.new(object, strength))
 }
 
-fn Heap.add(edit self, reference: Reference) -> Slot {
-  @references.push(reference)
+pub fn Heap.add(edit self, holder: Number, label: Label, target: Target) -> ignorable Slot {
+  @references.push(Reference { holder, label, target })
   Slot(@references.size - 1)
 }
 

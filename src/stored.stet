@@ -10,8 +10,8 @@ import ./framing
 import ./heap_file { Column, Damage, magic }
 import ./snapshot { Flaw, flag, max_objects, max_references }
 
-// The job can't be done in pieces, so it's left to the code that reads a snapshot whole. If the file
-// is damaged or unreadable, `Stored.of` or `check` says why.
+// The job can't be done in pieces, so it's left to the code that reads a snapshot whole. If the
+// file is damaged or unreadable, `Stored.of` or `check` says why.
 pub data Declined {}
 
 pub type Stored {
