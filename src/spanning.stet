@@ -37,13 +37,14 @@ pub fn Spanning.of(graph: Graph) -> Spanning {
 
   // This leaves room in a u32 for the rounding.
   shift = u64(graph.bytes / ((1 << 32) - 1 - graph.size())).bit_width()
-  var weights = List.filled(graph.size(), u32(0)), left = stages else List<Stage>()
+  var weights = List.filled(graph.size(), u32(0))
   weights.parallel_chunks(graph.grain.stripe(), (first, edit part) => {
     for i, cluster in graph.clusters[first..first + part.size] {
       part[i] = u32((Int(cluster.bytes) >> shift) + 1)
     }
   })
 
+  var left = stages else panic("the search was asked to keep its tree")
   while left.pop() is some(stage) {
     match take stage {
       :queued(edges) => for edge in reverse edges {
