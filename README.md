@@ -100,9 +100,8 @@ snapshots as pipes, as in `holders report <(cat tuesday.heap)`.
   right number of steps between them.
 - Each type's total is that of its live objects, and the totals add up to the live heap. So a weak
   reference adds nothing to a size, a chain or growth.
-- No file can crash the decoder. If it accepts one, the checksum matches, the columns have the
-  file's own numbers, every reference points to an object, and every type and field has a name.
-  Reading the names' text is only tested.
+- No file can crash the decoder. If it accepts one, the checksum matches, the numbers and names
+  are the file's own, every reference points to an object, and every type and field has a name.
 
 **Proved of the quick way**
 - No file can crash its reader, src/stored.stet. A piece that it accepts has the file's own numbers,

@@ -64,6 +64,22 @@ pub spec fn number_in(file: [u8], column: Column, index: Int) -> Int {
   word_at(file, column_start(file, column) + 4 * index)
 }
 
+// Where a name's size is, in bytes that begin with the first name's.
+spec fn name_start(bytes: [u8], index: Int) -> Int {
+  decreases max(index, 0)
+
+  if index <= 0 { return 0 }
+  previous = name_start(bytes, index - 1)
+  previous + 4 + word_at(bytes, previous)
+}
+
+spec fn begins_with_names(bytes: [u8], names: [Text]) -> Bool {
+  every i, name in names {
+    (start, end) = (name_start(bytes, i) + 4, name_start(bytes, i + 1))
+    0 <= start <= end <= bytes.size and name.bytes == bytes[start..end]
+  }
+}
+
 // Whether the file gives the holder a strong reference to the object.
 pub spec fn holds_in(file: [u8], holder: Int, object: Int) -> Bool {
   0 <= holder < objects_in(file)
@@ -113,6 +129,11 @@ pub fn decode(file: [u8]) -> Snapshot fails Damage {
   claim never panics
   claim if succeeds { stores(file, result.columns) }
   claim if succeeds {
+    names = result.columns.names
+    file.size >= 20 and names.size == word_at(file, 8) and begins_with_names(file[20..], names)
+  }
+
+  claim if succeeds {
     file.starts_with(magic) and word_at(file, file.size - 4) == crc.crc32(0, file[..file.size - 4])
   }
 
@@ -143,6 +164,13 @@ fn read_columns(edit input: Cursor) -> Columns fails Damage {
       and every i, label in result.labels { label.bits == word_at(whole, labels + 4 * i) }
   }
 
+  claim if succeeds {
+    whole = old input.rest
+    whole.size >= 12
+      and result.names.size == word_at(whole, 0)
+      and begins_with_names(whole[12..], result.names)
+  }
+
   name_count = Int(read_number(edit input))
   object_count = Int(read_number(edit input))
   reference_count = Int(read_number(edit input))
@@ -159,9 +187,15 @@ fn read_columns(edit input: Cursor) -> Columns fails Damage {
 pub fn read_names(edit input: Cursor, count: Int) -> List<Text> fails Damage {
   spec whole = old input.rest
   claim input.rest.size <= whole.size and input.rest == whole[whole.size - input.rest.size..]
+  claim if succeeds {
+    result.size == max(count, 0) and begins_with_names(whole, result)
+  }
 
   var names = List<Text>()
-  for _ in 0..count {
+  for i in 0..count {
+    invariant names.size == i and begins_with_names(whole, names)
+    invariant name_start(whole, i) == whole.size - input.rest.size
+
     size = read_number(edit input)
     names.push(read_bytes(edit input, size).utf8() else fail :bad_name)
   }
