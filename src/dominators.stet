@@ -264,6 +264,9 @@ fn find_dominators(
 
   for node in reverse u32(1)..u32(forest.size) {
     invariant forest.size == walk.size() and are_linked(walk, forest, node - 1)
+
+    // The earlier nodes are as the search left them, and each later one is waiting or has an
+    // answer.
     invariant every k in 0..Int(node) { forest[k] == fresh[k] }
     invariant every k in 0..Int(node) { waiting[k] == next_waiter(walk, k, node) }
     invariant every k in Int(node)..forest.size {
@@ -373,7 +376,7 @@ inline fn least_above(
     var entry = forest[node]
     if entry.ancestor > current {
       above = forest[entry.ancestor]
-      proof joining(walk, node, entry, above)
+      proof joining(walk, node, entry, above)  // The two stretches of the path make one.
       entry.ancestor = above.ancestor
       if above.least_semi < entry.least_semi {
         (entry.least, entry.least_semi) = (above.least, above.least_semi)

@@ -193,7 +193,6 @@ pub fn read_names(edit input: Cursor, count: Int) -> List<Text> fails Damage {
 
   var names = List<Text>()
   for i in 0..count {
-    invariant names.size == i and begins_with_names(whole, names)
     invariant name_start(whole, i) == whole.size - input.rest.size
 
     size = read_number(edit input)

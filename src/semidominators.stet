@@ -351,6 +351,7 @@ pub proof fn shares_nearest(walk: Walk, node: Int, least: Int, nearest: Int) {
   require walk.is_least(least, node, walk.semi(node)), walk.is_nearest(nearest, least)
   claim walk.is_nearest(nearest, node)
 
+  // `least` is on the tree's path to the node, so they share the ancestors above it.
   same_ancestors(walk, node, least)
 
   // The two have the same dominators, apart from themselves.
