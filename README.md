@@ -58,7 +58,7 @@ memory than either, but only weak references lead to them, so they count as garb
 |-|-|
 | `--since FILE` | Adds growth by type since that snapshot |
 | `-n`, `--top N` | Lists N holders and N types, in place of 10 |
-| `--fold` | Leaves out an object whose dominator has the same type, so a linked list or a tree is listed once |
+| `--fold` | Leaves out an object whose dominator has the same type. So a list or a tree is listed once, if it has one way in and its links hold each other directly |
 | `--whole-chains` | Prints every step. Otherwise a chain of 14 steps or more shows six at each end |
 
 The exit code is 1 for a damaged snapshot, 2 for a wrong option or a file that can't be read, and 3
@@ -122,7 +122,8 @@ snapshots as pipes, as in `holders report <(cat tuesday.heap)`.
 
 The proofs stop at the report's rows and chains. They don't cover the code that prints those, or
 main.stet, which hands each part's answer to the next. Those about a file suppose that it doesn't
-change during the run. Only the two readers' rule out a crash, and none limits time or memory.
+change during the run. Only the two readers' rule out a crash, and that doesn't include running out
+of memory. None limits time or memory.
 
 **Only tested**
 - The quick way's retained sizes, dominators, ranking and totals by type, and that its chains are
@@ -132,6 +133,8 @@ change during the run. Only the two readers' rule out a crash, and none limits t
 - A snapshot reads back as it was written, and one that's cut short or has a flipped bit is refused.
   The quick way's reader accepts just the files that the decoder does, and the quick way declines
   one that changes during the run. The check in pieces gives the decoder's reasons, in little memory.
-- The report's text, its total of garbage, the order of its types, and that one core gives the same.
+- The report's text, its total of garbage, which types get a row and in what order, and that one
+  core gives the same.
 - Heaps of millions of objects finish either way, including long lists and shapes that would be
-  quadratic for a simpler algorithm, whether they're numbered in order or at random.
+  quadratic for a simpler algorithm, whether they're numbered in order or at random. Long names that
+  aren't printed don't hold up a report.
