@@ -25,8 +25,12 @@
 4. No bigger holder is missing from the list.
 5. The growth of the types adds up to the growth of the live heap.
 6. A damaged snapshot is refused with a reason. It never crashes the command or gives a report.
-7. A heap of millions of objects takes seconds, whatever its shape.
-8. A report is the same from a file or a pipe, and on any number of cores.
+7. A heap of millions of objects takes seconds, whatever its shape, even with millions of groups.
+8. A report or a table of owners is the same from a file or a pipe, and on any number of cores.
+9. `owners` counts every live object in exactly one row, whatever `--top` and `--depth` are. `own`
+   and `members` add up to the report's live totals, or to that type's under `--type`, and the top
+   row's `+bytes` is the report's growth.
+10. Weak references and garbage never change the table of owners.
 
 ## Other rules
 - Holders with equal retained sizes are listed by object number, and types with equal growth by name.
@@ -44,3 +48,21 @@
   `--visits` stops at 100 million so that the shop always fits.
 - `simulate` replaces its output file all at once. With the same `--seed`, fewer visits give an
   earlier moment of the same run.
+
+## Other rules of `owners`
+- An object starts from its dominator's group, or from `(all alive)`, which has no type or members.
+  It joins that group if it has the object's type, or else the group directly above if that does, or
+  else the group directly below that's named `LABEL -> Type`.
+- LABEL is the dominator's first strong reference to the object, or the first strong root if there's
+  no dominator. It's `(shared)` if there's no such reference.
+- Labels and types match by their text, so a root that's named `[]` shares `root []` with the
+  indexed roots. `--since` matches groups by their whole path, and one that's missing is zero.
+- Under `--type`, a group exists only if either snapshot has an object of that type in or below it,
+  even one of 0 bytes. The top row is always printed.
+- Groups under one parent go by most bytes, or with `--since` by most growth. Ties go by label and
+  then by type, in the byte order of the snapshot's own text, before control characters are replaced.
+- A group's weight is its bytes, or with `--since` the largest change in bytes, up or down, of it or
+  any group below it, even past `--depth`. The `--top` heaviest that weigh more than 0 and are within
+  `--depth` get rows. Of equal weights, those that would be printed first win.
+- A printed group's direct subgroups without rows share a last row, which counts all that's in and
+  below them. It can be one level deeper than `--depth`, and doesn't count toward `--top`.
