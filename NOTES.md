@@ -1,22 +1,5 @@
 # Notes
 
-## Open questions
-- Should "the biggest holders" include an object that's inside a bigger holder? Here it does, so the
-  list is exactly the largest retained sizes, and those sizes can overlap.
-- Should growth by type count garbage that hasn't been collected yet? Here it doesn't, since nothing
-  is holding that memory.
-- Should an ordinary run take the way whose sizes are proved? Here it takes the quick way. On the
-  shop, the plain way takes about 8 times as long and 17 times the memory. But on a doubly linked
-  list of millions it's two or three times as fast.
-- Should `--fold` also fold a tree whose nodes hold their children in arrays, or a list that's held
-  at both ends? Here it doesn't, so their links can fill the list.
-- Should a very long name be shortened? Here it's printed whole, and its column is that wide in every
-  row. One name of 20 KB among 10,000 holders makes a report of 200 MB.
-- Should `simulate --out` accept any pipe? Here it writes to /dev/stdout, but refuses a named pipe
-  and `>(gzip)`.
-- Should `--visits` have a lower limit? The shop is built in memory, at about 500 bytes a visit, so
-  the most that's allowed would need some 50 GB.
-
 ## Rules that must always hold
 1. An object's retained size is exactly the bytes that would become unreachable without it,
    including its own.

@@ -64,6 +64,21 @@ memory than either, but only weak references lead to them, so they count as garb
 The exit code is 1 for a damaged snapshot, 2 for a wrong option or a file that can't be read, and 3
 for output that can't be written. The top of src/heap_file.stet describes the snapshot format.
 
+## Limits
+- The biggest holders are exactly the largest retained sizes, so the list includes objects that are
+  inside bigger holders, and its sizes can't be added up.
+- Growth leaves out garbage that hasn't been collected yet, since nothing is holding that memory.
+- An ordinary `report` takes the quick way, whose sizes aren't proved (see below). On the shop, the
+  plain way takes about 8 times as long and 17 times the memory. But on a doubly linked list of
+  millions it's two or three times as fast.
+- `--fold` doesn't fold a tree whose nodes hold their children in arrays, or a list that's held at
+  both ends, so their links can fill the list.
+- A very long name is printed whole, and in `report` its column is that wide in every row. One name
+  of 20 KB among 10,000 holders makes a report of 200 MB.
+- `simulate --out` writes to /dev/stdout, but refuses a named pipe and `>(gzip)`.
+- The shop is built in memory, at about 500 bytes a visit, so the most that `--visits` allows, 100
+  million, would need some 50 GB.
+
 ## Speed
 These are the times of `report LATER --since EARLIER` on a virtual machine with four cores, when the
 files are in the system's cache. The table gives LATER's size, and EARLIER is half of that.
