@@ -33,6 +33,23 @@ pub fn Groups.name(self, group: Int) -> Text {
   "{@texts.key_at(label)} -> {@texts.key_at(type_name)}"
 }
 
+// Sorts by label and then by type. Many groups may share a long text, so the texts are ranked
+// first.
+pub fn Groups.sort_by_name(self, edit listed: [u32]) {
+  var is_used = List.filled(@texts.size, false), used = List<u32>()
+  for group in listed {
+    for text in [@at(group).label, @at(group).type_name] {
+      if not replace(edit is_used[text], true) { used.push(text) }
+    }
+  }
+
+  used.sort_by(text => @texts.key_at(text)[..])
+  var ranks = List.filled(@texts.size, u32(0))
+  for rank, text in used { ranks[text] = u32(rank) }
+  listed.sort_by_int(group => ranks[@at(group).type_name])
+  listed.sort_by_int(group => ranks[@at(group).label])
+}
+
 // Adds the groups that the heap needs. Returns the members of each group that's now known, counting
 // only those of `only_type` if it's given.
 pub fn Groups.count(edit self, heap: Snapshot, only_type: Text?) -> List<Amount> {

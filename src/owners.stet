@@ -1,0 +1,164 @@
+// Which groups get rows in the table of owners, in what order, and what each row counts.
+//
+// With no earlier snapshot, every group was empty. Its growth is then its bytes, and so is its
+// weight, so the same code does for both kinds of table.
+import ./groups { Groups }
+import ./holders { Amount }
+
+// The same thing, counted in the earlier snapshot and in the later one.
+pub data Counts { before: Amount = Amount {}, after: Amount = Amount {} }
+
+pub fn Counts.growth(self) -> Int { @after.bytes - @before.bytes }
+
+fn Counts.add(edit self, more: Counts) {
+  @before.add(more.before)
+  @after.add(more.after)
+}
+
+pub data Limits { top: Int, depth: Int } where top >= 1 and depth >= 1
+
+// A row is for one group, or for some of its subgroups that have no rows of their own.
+pub type Subject = group(u32) | others(parent: u32, count: u32)
+
+pub data Row {
+  subject: Subject,
+  depth: Int,
+  own: Counts = Counts {},    // what's counted in this row and in no other
+  total: Counts = Counts {},  // that, and what's in the rows below it
+}
+
+pub fn Row.name(self, known: Groups) -> Text {
+  match @subject {
+    :group(group) => known.name(group)
+    :others(_, count) => "({Int(count).with_noun("other group")})"
+  }
+}
+
+// `earlier` and `later` have each group's members. `earlier` lacks the groups that came after it.
+pub fn rows(known: Groups, earlier: [Amount], later: [Amount], limits: Limits) -> List<Row> {
+  require earlier.size <= later.size, later.size == known.size()
+
+  members = List.filled_by(later.size, group => {
+    Counts { before: earlier.get(group) else Amount {}, after: later[group] }
+  })
+
+  totals = subtree_totals(known, members)
+  var listed = outline(known, totals, limits)
+  for group, row in counting_rows(known, listed) { listed[row].own.add(members[group]) }
+  for edit row in listed {
+    row.total = if row.subject is :group(group) { totals[group] } else { row.own }
+  }
+
+  listed
+}
+
+fn subtree_totals(known: Groups, members: [Counts]) -> List<Counts> {
+  var totals = copy members
+  for group in reverse 1..totals.size { totals[known.at(group).parent].add(totals[group]) }
+  totals
+}
+
+// A group that can't compete for a row has a weight of 0. That's the top, and those too far down.
+fn weigh(known: Groups, totals: [Counts], max_depth: Int) -> List<Int> {
+  var weights = totals.map(total => total.growth().abs())
+  for group in reverse 1..weights.size {
+    parent = known.at(group).parent
+    weights[parent] = max(weights[parent], weights[group])
+  }
+
+  var depths = List.filled(weights.size, u32(0))
+  for group in 1..weights.size {
+    depths[group] = depths[known.at(group).parent] + 1
+    if depths[group] > max_depth { weights[group] = 0 }
+  }
+
+  weights[groups.top] = 0
+  weights
+}
+
+// Returns the least weight that can get a row, and how many rows are left for groups of just that.
+fn cutoff(weights: [Int], top: Int) -> (Int, Int) {
+  var heaviest = weights.filter(weight => weight > 0)
+  heaviest.sort_by_int(weight => -weight)
+  least = heaviest.get(top - 1) else 1
+  (least, top - heaviest.count(weight => weight > least))
+}
+
+// The groups of at least this weight, by their parents, and under each in the table's order.
+fn contenders(known: Groups, totals: [Counts], weights: [Int], least: Int) -> List<u32> {
+  var found = List<u32>()
+  for group, weight in weights {
+    if weight >= least { found.push(u32(group)) }
+  }
+
+  known.sort_by_name(edit found)
+  found.sort_by_int(group => -totals[group].growth())
+  found.sort_by_int(group => known.at(group).parent)
+  found
+}
+
+// Under `--type`, a group doesn't exist unless something is counted in or below it.
+fn subgroup_counts(known: Groups, totals: [Counts]) -> List<u32> {
+  var counts = List.filled(totals.size, u32(0))
+  for group in 1..totals.size {
+    if totals[group] != Counts {} { counts[known.at(group).parent] += 1 }
+  }
+
+  counts
+}
+
+type Visit = enter(group: u32, depth: Int) | leave(group: u32, depth: Int)
+
+// The rows in order, with nothing counted yet. No group outweighs its parent, so the walk reaches
+// every group that should have a row, and it meets those that tie in the order that breaks the tie.
+fn outline(known: Groups, totals: [Counts], limits: Limits) -> List<Row> {
+  weights = weigh(known, totals, limits.depth)
+  var (least, ties_left) = cutoff(weights, limits.top)
+  heavy = contenders(known, totals, weights, least)
+  var unlisted = subgroup_counts(known, totals), listed = List<Row>()
+  var visits: List<Visit> = [:enter(groups.top, 0)]
+  while visits.pop() is some(visit) {
+    match visit {
+      :enter(group, depth) => {
+        if weights[group] == least {
+          if ties_left == 0 { continue }
+          ties_left -= 1
+        }
+
+        listed.push(Row { subject: :group(group), depth })
+        if group != groups.top { unlisted[known.at(group).parent] -= 1 }
+        visits.push(:leave(group, depth))
+        for child in reverse under(known, heavy, group) { visits.push(:enter(child, depth + 1)) }
+      }
+      :leave(group, depth) => if unlisted[group] > 0 {
+        listed.push(Row { subject: :others(group, unlisted[group]), depth: depth + 1 })
+      }
+    }
+  }
+
+  listed
+}
+
+// `sorted` is in the order of its parents.
+fn under(known: Groups, sorted: [u32], parent: u32) -> [u32] {
+  rest = sorted[sorted.partition_point(group => known.at(group).parent < parent)..]
+  rest[..rest.find_where(group => known.at(group).parent != parent) else rest.size]
+}
+
+// For each group, the one row that counts its members.
+fn counting_rows(known: Groups, listed: [Row]) -> List<Int> {
+  // `spills` has the row for whatever is below a group and has no row of its own.
+  var own_rows = List<Int?>.filled(known.size(), none), spills = List.filled(known.size(), 0)
+  for at, row in listed {
+    match row.subject {
+      :group(group) => own_rows[group] = at
+      :others(parent, _) => spills[parent] = at
+    }
+  }
+
+  for group in 1..known.size() {
+    if own_rows[group] is none { spills[group] = spills[known.at(group).parent] }
+  }
+
+  List.filled_by(known.size(), group => own_rows[group] else spills[group])
+}
