@@ -3,8 +3,11 @@ import cli
 import io
 import system
 import ./framing
+import ./groups { Groups }
 import ./growth { Census }
 import ./heap_file { Damage }
+import ./owners { Limits }
+import ./owners_text
 import ./quick
 import ./report { Layout, Report }
 import ./shop
@@ -14,6 +17,7 @@ import ./stored { Stored }
 // Shows which objects in a heap snapshot keep the most memory alive.
 type Command =
   | report(snapshot: cli.File, ReportOptions)  // list the biggest holders, and a chain to each
+  | owners(snapshot: cli.File, OwnersOptions)  // show who owns the memory, as a tree of groups
   | simulate(SimulateOptions)  // run a web shop that leaks, and save a snapshot of its heap
 
 data ReportOptions {
@@ -23,6 +27,13 @@ data ReportOptions {
   whole_chains: Bool,  // don't leave out the middle of a long chain
 }
 
+data OwnersOptions {
+  since: cli.File?,   // an earlier snapshot, to show whose part grew
+  only_type: Text?,   // count only the objects of this type
+  top: Top = 20,      // how many groups to list
+  depth: Depth = 12,  // how many levels of groups to list
+}
+
 data SimulateOptions {
   out: cli.File,                  // where to save the snapshot
   visits: shop.Visits = 100_000,  // how many visitors to serve first
@@ -30,9 +41,11 @@ data SimulateOptions {
 }
 
 type Top = Int where it >= 1
+type Depth = Int where it >= 1
 
 Command is cli.Cli
 ReportOptions is cli.Cli { top as "-n --top" }
+OwnersOptions is cli.Cli { only_type as "--type NAME", top as "-n --top" }
 SimulateOptions is cli.Cli { out as "-o --out" }
 
 // Ends the run with this exit code and message.
@@ -92,8 +105,26 @@ fn print_report(file: cli.File, options: ReportOptions) {
     findings.write(add)
     if changes is some(by_type) { add(report.growth_table(by_type, options.top)) }
   }) catch e {
-    fail Failure { exit_code: exit_unwritable, message: "the report is incomplete: {e.text()}" }
+    fail lost_output(e)
   }
+}
+
+fn print_owners(file: cli.File, options: OwnersOptions) {
+  // Each snapshot is reduced to its groups' members, so only one heap is in memory at a time.
+  var known = Groups.new()
+  earlier = options.since.map(since => known.count(load(since.path()), options.only_type)) else []
+  later = known.count(load(file.path()), options.only_type)
+  rows = owners.rows(known, earlier, later, Limits { top: options.top, depth: options.depth })
+
+  io.with_stdout(
+    add => owners_text.write(known, rows, has_growth: options.since is not none, add)
+  ) catch e {
+    fail lost_output(e)
+  }
+}
+
+fn lost_output(error: io.Error) -> Failure {
+  Failure { exit_code: exit_unwritable, message: "the report is incomplete: {error.text()}" }
 }
 
 fn simulate_shop(options: SimulateOptions) {
@@ -105,6 +136,7 @@ fn simulate_shop(options: SimulateOptions) {
 fn run(command: Command) {
   match command {
     :report(file, options) => print_report(file, options)
+    :owners(file, options) => print_owners(file, options)
     :simulate(options) => simulate_shop(options)
   }
 }

@@ -151,7 +151,7 @@ fn Report.holder_table(self) -> Text {
 }
 
 // Rounds down, so that 100.0% means all of it.
-fn percentage(part: Int, whole: Int) -> Text {
+pub fn percentage(part: Int, whole: Int) -> Text {
   tenths = part.mul_div(1000, whole, :floor) else return "-"
   "{tenths / 10}.{tenths % 10}%"
 }
@@ -256,6 +256,6 @@ fn growth_row(change: Change) -> List<Text> {
   ]
 }
 
-fn signed(number: Int) -> Text {
+pub fn signed(number: Int) -> Text {
   if number > 0 { "+{number.with_commas()}" } else { number.with_commas() }
 }
