@@ -1,6 +1,9 @@
 // Sorts live objects into a tree of groups, by their types and by how their dominators hold them.
 import ./dominators { Tree }
+import ./growth
 import ./holders { Amount }
+import ./retention { is_alive }
+import ./semidominators
 import ./snapshot { Label, Snapshot, root_set }
 
 // The group of all that's alive, which has no label, type or members.
@@ -14,6 +17,11 @@ pub data Group { parent: u32, label: u32, type_name: u32 }
 pub type Groups {
   known: Map<Group, ()>,
   texts: Map<Text, ()>,  // the labels and the types
+}
+  claim @is_tree()
+
+pub spec fn Groups.is_tree(self) -> Bool {
+  @known.size > 0 and every group in 1..@known.size { @known.key_at(group).parent < group }
 }
 
 pub fn Groups.new() -> Groups {
@@ -50,18 +58,52 @@ pub fn Groups.sort_by_name(self, edit listed: [u32]) {
   listed.sort_by_int(group => ranks[@at(group).label])
 }
 
+spec fn is_counted(heap: Snapshot, only_type: Text?, object: Int) -> Bool {
+  0 < object < heap.size()
+    and is_alive(heap, object)
+    and if only_type is some(name) { heap.columns.names[heap.columns.types[object]] == name }
+}
+
+// These two are of the objects before `end`.
+spec fn counted_bytes(heap: Snapshot, only_type: Text?, end: Int) -> Int {
+  range_list(0, end).sum(object => if is_counted(heap, only_type, object) {
+    Int(heap.columns.sizes[object])
+  } else {
+    0
+  })
+}
+
+spec fn counted_objects(heap: Snapshot, only_type: Text?, end: Int) -> Int {
+  range_list(0, end).sum(object => Int(is_counted(heap, only_type, object)))
+}
+
 // Adds the groups that the heap needs. Returns the members of each group that's now known, counting
 // only those of `only_type` if it's given.
 pub fn Groups.count(edit self, heap: Snapshot, only_type: Text?) -> List<Amount> {
+  // The members add up to what a report gives for the live heap, or for that type.
+  claim result.sum(amount => amount.bytes) == match only_type {
+    none => retention.live_bytes(heap)
+    some(name) => growth.bytes_of_type(heap, name, heap.size())
+  }
+
+  claim result.sum(amount => amount.objects) == match only_type {
+    none => retention.live_objects(heap)
+    some(name) => growth.objects_of_type(heap, name, heap.size())
+  }
+
   columns = heap.columns
   tree = Tree.of(heap)
   places = @place(heap, tree)
-  is_counted = columns.names.map(name => only_type is none or only_type == name)
+  is_wanted = columns.names.map(name => only_type is none or only_type == name)
 
   var members = List.filled(@size(), Amount {})
   for object in 1..heap.size() {
+    invariant members.sum(amount => amount.bytes) == counted_bytes(heap, only_type, object)
+    invariant members.sum(amount => amount.objects) == counted_objects(heap, only_type, object)
+
+    proof semidominators.nodes_are_the_live(tree.walk, object)
     node = tree.node(u32(object)) else continue
-    if is_counted[columns.types[object]] {
+    if is_wanted[columns.types[object]] {
       members[places[node]].add(Amount { objects: 1, bytes: columns.sizes[object] })
     }
   }
@@ -75,6 +117,8 @@ fn Groups.place(edit self, heap: Snapshot, tree: Tree) -> List<u32> {
   var seen = List.filled(heap.columns.names.size, Uses {})
   var places = List.filled(tree.objects.size, top)
   for node in 1..places.size {
+    invariant @is_tree() and every group in places { group < @known.size }
+
     dominator = tree.dominators[node]
     start = places[dominator]
     above = @at(start).parent
