@@ -34,17 +34,44 @@ pub fn Row.name(self, known: Groups) -> Text {
   }
 }
 
+// The bytes and the objects, before and after.
+spec fn sum_of(all: [Counts]) -> (Int, Int, Int, Int) {
+  (
+    all.sum(counts => counts.before.bytes),
+    all.sum(counts => counts.before.objects),
+    all.sum(counts => counts.after.bytes),
+    all.sum(counts => counts.after.objects),
+  )
+}
+
 // `earlier` and `later` have each group's members. `earlier` lacks the groups that came after it.
 pub fn rows(known: Groups, earlier: [Amount], later: [Amount], limits: Limits) -> List<Row> {
   require earlier.size <= later.size, later.size == known.size()
+
+  spec everything = (
+    earlier.sum(amount => amount.bytes),
+    earlier.sum(amount => amount.objects),
+    later.sum(amount => amount.bytes),
+    later.sum(amount => amount.objects),
+  )
+
+  // Whatever the limits are, nothing is lost or counted twice, and the first row has it all.
+  claim sum_of(result.map(row => row.own)) == everything
+  claim result.size > 0 and sum_of([result[0].total]) == everything
 
   members = List.filled_by(later.size, group => {
     Counts { before: earlier.get(group) else Amount {}, after: later[group] }
   })
 
+  prove sum_of(members) == everything
   totals = subtree_totals(known, members)
   var listed = outline(known, totals, limits)
-  for group, row in counting_rows(known, listed) { listed[row].own.add(members[group]) }
+  for group, row in counting_rows(known, listed) {
+    invariant sum_of(listed.map(each => each.own)) == sum_of(members[..group])
+
+    listed[row].own.add(members[group])
+  }
+
   for edit row in listed {
     row.total = if row.subject is :group(group) { totals[group] } else { row.own }
   }
@@ -53,8 +80,16 @@ pub fn rows(known: Groups, earlier: [Amount], later: [Amount], limits: Limits) -
 }
 
 fn subtree_totals(known: Groups, members: [Counts]) -> List<Counts> {
+  proved require members.size == known.size()
+  claim result.size == members.size and sum_of([result[groups.top]]) == sum_of(members)
+
   var totals = copy members
-  for group in reverse 1..totals.size { totals[known.at(group).parent].add(totals[group]) }
+  for group in reverse 1..totals.size {
+    invariant sum_of(totals[..group]) == sum_of(members)
+
+    totals[known.at(group).parent].add(totals[group])
+  }
+
   totals
 }
 
@@ -112,12 +147,22 @@ type Visit = enter(group: u32, depth: Int) | leave(group: u32, depth: Int)
 // The rows in order, with nothing counted yet. No group outweighs its parent, so the walk reaches
 // every group that should have a row, and it meets those that tie in the order that breaks the tie.
 fn outline(known: Groups, totals: [Counts], limits: Limits) -> List<Row> {
+  claim result.size > 0 and result[0].subject == :group(groups.top)
+  claim every row in result { row.own == Counts {} }
+
   weights = weigh(known, totals, limits.depth)
   var (least, ties_left) = cutoff(weights, limits.top)
   heavy = contenders(known, totals, weights, least)
   var unlisted = subgroup_counts(known, totals), listed = List<Row>()
   var visits: List<Visit> = [:enter(groups.top, 0)]
   while visits.pop() is some(visit) {
+    invariant every row in listed { row.own == Counts {} }
+    invariant if listed.is_empty() {
+      visits == [:enter(groups.top, 0)]
+    } else {
+      listed[0].subject == :group(groups.top)
+    }
+
     match visit {
       :enter(group, depth) => {
         if weights[group] == least {
