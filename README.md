@@ -2,7 +2,8 @@
 
 `holders` reads a heap snapshot from an invented runtime, and shows what's keeping its memory alive:
 the biggest holders, the shortest chain from a root to each, and growth by type since an earlier
-snapshot. It comes with a simulated web shop that leaks, to take snapshots of.
+snapshot. It also shows who owns the memory, and whose part grew. It comes with a simulated web shop
+that leaks, to take snapshots of.
 
     stet build -o tmp/holders
     tmp/holders simulate --out tmp/monday.heap --visits 50000
@@ -64,6 +65,76 @@ memory than either, but only weak references lead to them, so they count as garb
 The exit code is 1 for a damaged snapshot, 2 for a wrong option or a file that can't be read, and 3
 for output that can't be written. The top of src/heap_file.stet describes the snapshot format.
 
+## Finding a leak with `owners`
+The report says that String grew most, but not who holds the new strings. `owners` sorts the live
+objects into a tree of groups, by who holds them and how:
+
+    tmp/holders owners tmp/tuesday.heap --since tmp/monday.heap --type String --top 8
+
+```text
+    +bytes  +members       bytes   share        own  members  group
++5,286,736         0  11,476,544  100.0%          0        0  (all alive)
++3,843,760         0   7,687,368   66.9%          0        0    root audit -> AuditLog
++3,843,760         0   7,687,368   66.9%          0        0      .newest -> LogEntry
++3,843,760   +30,060   7,687,368   66.9%  7,687,368   60,119        .message -> String
++1,442,976         0   2,856,768   24.8%          0        0    root events -> EventBus
++1,442,976         0   2,856,768   24.8%          0        0      .listeners -> Listener[]
++1,442,976         0   2,856,768   24.8%          0        0        [] -> Listener
++1,442,976         0   2,856,768   24.8%          0        0          .session -> Session
++1,442,976   +30,062   2,856,768   24.8%  2,856,768   59,516            .token -> String
+         0         0     932,408    8.1%    932,408    3,000    (3 other groups)
+```
+
+Most are the audit log's messages, and the rest are the tokens of sessions that listeners hold.
+Without `--type`, it shows all that those two are made of:
+
+    tmp/holders owners tmp/tuesday.heap --since tmp/monday.heap --top 11
+
+```text
+     +bytes  +members       bytes   share        own  members  group
++16,998,896         0  35,146,632  100.0%          0        0  (all alive)
++11,927,072         0  23,617,120   67.1%         48        1    root events -> EventBus
++11,927,072         0  23,617,072   67.1%    480,968        1      .listeners -> Listener[]
++11,686,592   +30,060  23,136,104   65.8%  1,923,808   60,119        [] -> Listener
++10,724,672   +30,062  21,212,296   60.3%  4,761,280   59,516          .session -> Session
+ +6,876,736   +30,062  13,594,248   38.6%  1,904,512   59,516            .cart -> Cart
+ +5,914,752   +30,062  11,689,736   33.2%  3,099,752   59,516              .items -> CartItem[]
+ +4,347,008  +135,844   8,589,984   24.4%  8,589,984  268,437                [] -> CartItem
+ +1,442,976   +30,062   2,856,768    8.1%  2,856,768   59,516            .token -> String
+ +5,046,160         0  10,092,200   28.7%         32        1    root audit -> AuditLog
+ +5,046,160   +30,060  10,092,168   28.7%  2,404,800   60,120      .newest -> LogEntry
+ +3,843,760   +30,060   7,687,368   21.8%  7,687,368   60,119        .message -> String
+    +25,664      +125   1,437,312    4.0%  1,437,312   12,597    (3 other groups)
+```
+
+There are 30,060 more listeners, and each keeps a session and its cart alive. That's the bigger leak.
+
+- An object starts from its dominator's group. It joins that one if it has the object's type, or else
+  the one directly above if that does, or else the one below that's named `LABEL -> Type`. So a list
+  is one group, and a tree with child arrays is two. **Cycles of three or more types don't fold:**
+  each link is a new group, a level further down.
+- LABEL is the dominator's first strong reference to the object, or the first strong root if it has
+  no dominator. It's `(shared)` if there's no such reference, because several ways lead to it.
+- **own** and **members** are the bytes and the number of a group's members. Every live object is
+  counted in one row, so these two columns add up to the report's live totals, or to that type's.
+- **bytes** is `own` plus everything below, and **share** is its part of the first row's.
+  **`bytes` isn't a retained size.** Freeing a group's members may free more: a tree's arrays keep
+  nodes alive that are counted in the group above, and what members share is counted further up.
+- **+bytes** and **+members** are the changes in `bytes` and `members`. Groups are matched by their
+  whole path, so an object that changes hands shows as a loss in one and a gain in another.
+- The heaviest groups get rows. A group's weight is its `bytes`, or with `--since` the largest change
+  in `bytes`, up or down, in it or any group below it. The rest share an `(N other groups)` row under
+  their parent, whose `own` and `members` count everything in and below them.
+
+| Option of `owners` | What it does |
+|-|-|
+| `--since FILE` | Adds the changes since that snapshot, and puts the most growth first |
+| `--type NAME` | Counts only the objects of that type, in the same groups |
+| `-n`, `--top N` | Gives rows to N groups besides the top one, in place of 20 |
+| `--depth N` | Gives rows to groups at most N levels below the top, in place of 12 |
+
+Its exit codes are the same as `report`'s.
+
 ## Limits
 - The biggest holders are exactly the largest retained sizes, so the list includes objects that are
   inside bigger holders, and its sizes can't be added up.
@@ -90,6 +161,10 @@ files are in the system's cache. The table gives LATER's size, and EARLIER is ha
 | One linked list, numbered at random | 5 million | 100 MB | 3 s | 105 MB |
 | The same shop with `--fold`, which takes the plain way | 31 million | 740 MB | 4.5 s | 2 GB |
 | Three random references in each object, which does too | 5 million | 180 MB | 7 s | 470 MB |
+
+`owners` needs every object's dominator, so it always loads each snapshot whole, one at a time. With
+`--since`, that shop takes 5 s and 1.4 GB. A heap of 8 million objects that each have a group of
+their own takes 7 s and 1 GB, or 27 s if every group is printed.
 
 There are two ways to a report, and they print the same one.
 - **The quick way** (src/quick.stet) reads the file in pieces on all cores, and keeps only a smaller
@@ -128,6 +203,13 @@ snapshots as pipes, as in `holders report <(cat tuesday.heap)`.
   with that type's totals. The table's rows add up to its last row, and that has the sums of those
   totals.
 
+**Proved of `owners`**
+- The groups' members add up to exactly the live bytes and objects, or to those of the type that's
+  asked for. Those are the totals that the plain way is proved to report.
+- Whatever `--top` and `--depth` are, the rows' `own` and `members` add up to those of all the groups,
+  in both snapshots, and the top row has all their bytes. So its `+bytes` is the growth of what's
+  counted. Which group and which row an object is counted in is only tested.
+
 **Checked on every run of the quick way**
 - Each step of a chain is a strong reference in your file. It's proved that no chain's step gets
   past that check, and that the steps join up from a root, apart from those that are left out. If
@@ -135,7 +217,7 @@ snapshots as pipes, as in `holders report <(cat tuesday.heap)`.
 - The later snapshot's types add up to its live total, or else the plain way takes over. It's proved
   that no report skips this. The earlier snapshot's types have no such check.
 
-The proofs stop at the report's rows and chains. They don't cover the code that prints those, or
+The proofs stop at the rows and the chains. They don't cover the code that prints those, or
 main.stet, which hands each part's answer to the next. Those about a file suppose that it doesn't
 change during the run. Only the two readers' rule out a crash, and that doesn't include running out
 of memory. None limits time or memory.
@@ -153,3 +235,7 @@ of memory. None limits time or memory.
 - Heaps of millions of objects finish either way, including long lists and shapes that would be
   quadratic for a simpler algorithm, whether they're numbered in order or at random. Long names that
   aren't printed don't hold up a report.
+- The groups and labels of `owners`, their order, which get rows, each row's numbers and its text.
+  The groups and rows are compared with a model on generated heaps, and adding weak references and
+  garbage changes none of them. Millions of groups finish, whether deep or wide, and pipes and one
+  core give the same table.
