@@ -43,9 +43,10 @@
 - Under `--type`, a group exists only if either snapshot has an object of that type in or below it,
   even one of 0 bytes. The top row is always printed.
 - Groups under one parent go by most bytes, or with `--since` by most growth. Ties go by label and
-  then by type, in the byte order of the snapshot's own text, before control characters are replaced.
+  then by type, in the byte order of the snapshot's own text, before control characters are
+  replaced.
 - A group's weight is its bytes, or with `--since` the largest change in bytes, up or down, of it or
-  any group below it, even past `--depth`. The `--top` heaviest that weigh more than 0 and are within
-  `--depth` get rows. Of equal weights, those that would be printed first win.
+  any group below it, even past `--depth`. The `--top` heaviest that weigh more than 0 and are
+  within `--depth` get rows. Of equal weights, those that would be printed first win.
 - A printed group's direct subgroups without rows share a last row, which counts all that's in and
   below them. It can be one level deeper than `--depth`, and doesn't count toward `--top`.

@@ -107,12 +107,13 @@ Without `--type`, it shows all that those two are made of:
     +25,664      +125   1,437,312    4.0%  1,437,312   12,597    (3 other groups)
 ```
 
-There are 30,060 more listeners, and each keeps a session and its cart alive. That's the bigger leak.
+There are 30,060 more listeners, and each keeps a session and its cart alive. That's the bigger
+leak.
 
-- An object starts from its dominator's group. It joins that one if it has the object's type, or else
-  the one directly above if that does, or else the one below that's named `LABEL -> Type`. So a list
-  is one group, and a tree with child arrays is two. **Cycles of three or more types don't fold:**
-  each link is a new group, a level further down.
+- An object starts from its dominator's group. It joins that one if it has the object's type, or
+  else the one directly above if that does, or else the one below that's named `LABEL -> Type`. So a
+  list is one group, and a tree with child arrays is two. **Cycles of three or more types don't
+  fold:** each link is a new group, a level further down.
 - LABEL is the dominator's first strong reference to the object, or the first strong root if it has
   no dominator. It's `(shared)` if there's no such reference, because several ways lead to it.
 - **own** and **members** are the bytes and the number of a group's members. Every live object is
@@ -122,9 +123,9 @@ There are 30,060 more listeners, and each keeps a session and its cart alive. Th
   nodes alive that are counted in the group above, and what members share is counted further up.
 - **+bytes** and **+members** are the changes in `bytes` and `members`. Groups are matched by their
   whole path, so an object that changes hands shows as a loss in one and a gain in another.
-- The heaviest groups get rows. A group's weight is its `bytes`, or with `--since` the largest change
-  in `bytes`, up or down, in it or any group below it. The rest share an `(N other groups)` row under
-  their parent, whose `own` and `members` count everything in and below them.
+- The heaviest groups get rows. A group's weight is its `bytes`, or with `--since` the largest
+  change in `bytes`, up or down, in it or any group below it. The rest share an `(N other groups)`
+  row under their parent, whose `own` and `members` count everything in and below them.
 
 | Option of `owners` | What it does |
 |-|-|
@@ -206,9 +207,9 @@ snapshots as pipes, as in `holders report <(cat tuesday.heap)`.
 **Proved of `owners`**
 - The groups' members add up to exactly the live bytes and objects, or to those of the type that's
   asked for. Those are the totals that the plain way is proved to report.
-- Whatever `--top` and `--depth` are, the rows' `own` and `members` add up to those of all the groups,
-  in both snapshots, and the top row has all their bytes. So its `+bytes` is the growth of what's
-  counted. Which group and which row an object is counted in is only tested.
+- Whatever `--top` and `--depth` are, the rows' `own` and `members` add up to those of all the
+  groups, in both snapshots, and the top row has all their bytes. So its `+bytes` is the growth of
+  what's counted. Which group and which row an object is counted in is only tested.
 
 **Checked on every run of the quick way**
 - Each step of a chain is a strong reference in your file. It's proved that no chain's step gets
