@@ -1,11 +1,18 @@
 # Notes
 
+## Open questions
+- Under `report --type`, does "all of them together" include what several of the type's objects
+  share, and nothing else holds? Here it does, as rule 11 says, so the last row can be more than the
+  sum of all their own rows. The other reading is just what they each retain, counted once. The
+  ticket's cases fit both.
+
 ## Rules that must always hold
 1. An object's retained size is exactly the bytes that would become unreachable without it,
    including its own.
 2. Every chain that I'm shown follows real references from a root, and no shorter one exists.
 3. A weak reference never keeps anything alive: not in a size, not in a chain and not in growth.
-4. No bigger holder is missing from the list.
+4. No bigger holder is missing from the list, or under `--type` no bigger one of that type, except
+   those that `--fold` leaves out.
 5. The growth of the types adds up to the growth of the live heap.
 6. A damaged snapshot is refused with a reason. It never crashes the command or gives a report.
 7. A heap of millions of objects takes seconds, whatever its shape, even with millions of groups.
@@ -14,6 +21,10 @@
    and `members` add up to the report's live totals, or to that type's under `--type`, and the top
    row's `+bytes` is the report's growth.
 10. Weak references and garbage never change the table of owners.
+11. Under `report --type`, the last row retains exactly the bytes and objects that would become
+    unreachable without all of that type's objects, including their own. Each is counted once,
+    whatever `--top` and `--fold` are.
+12. A holder has the same numbers, dominator and chain with `--type` as without it.
 
 ## Other rules
 - Holders with equal retained sizes are listed by object number, and types with equal growth by name.
@@ -22,6 +33,10 @@
 - An object's number only means something within its snapshot. Types are matched by name.
 - The types that grew most in bytes come first, so those that shrank come last. Types that didn't
   change, or don't fit in `--top`, share one row.
+- `--type` matches a name's exact text, before control characters are replaced. The root set isn't
+  an object, so it never matches.
+- `report --type` changes neither the Alive and Garbage lines nor the growth, and shares are still
+  of all that's alive. If no live object has the type, a line says so, and the exit code is 0.
 - A share is rounded down. Sizes are never rounded.
 - A control character in a name is printed as U+FFFD.
 - A damaged file is refused without being loaded whole. A pipe is held in memory to be checked,
