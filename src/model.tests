@@ -3,14 +3,14 @@
 import ./sketch { Sketch }
 
 // The fewest strong references from the root set to each object, or none if it's unreachable.
-// `without` is an object to take out of the heap first.
-pub fn distances(heap: Sketch, without: Int? = none) -> List<Int?> {
+// `without` has the objects to take out of the heap first.
+pub fn distances(heap: Sketch, without: [Int] = []) -> List<Int?> {
   var found = List<Int?>.filled(heap.things.size + 1, none)
   found[0] = 0
   for distance in 0..heap.things.size {
     if not found.has(distance) { break }
     for link in heap.links {
-      if link.strength is :weak or link.to == without { continue }
+      if link.strength is :weak or without.has(link.to) { continue }
       if found[link.from] == distance and found[link.to] is none { found[link.to] = distance + 1 }
     }
   }
@@ -18,14 +18,17 @@ pub fn distances(heap: Sketch, without: Int? = none) -> List<Int?> {
   found
 }
 
-pub fn alive(heap: Sketch, without: Int? = none) -> List<Int> {
+pub fn alive(heap: Sketch, without: [Int] = []) -> List<Int> {
   found = distances(heap, without)
   List.filled_by(heap.things.size, i => i + 1).filter(object => found[object] is not none)
 }
 
 // The objects that would become unreachable without this one, including itself.
-pub fn kept_by(heap: Sketch, object: Int) -> List<Int> {
-  left = alive(heap, without: object)
+pub fn kept_by(heap: Sketch, object: Int) -> List<Int> { kept_by_all(heap, [object]) }
+
+// The objects that would become unreachable without all of these, including themselves.
+pub fn kept_by_all(heap: Sketch, objects: [Int]) -> List<Int> {
+  left = alive(heap, without: objects)
   alive(heap).filter(other => not left.has(other))
 }
 

@@ -39,7 +39,13 @@ pub fn live_objects(heap: Snapshot) -> BitSet {
   claim every object in 0..heap.size() { result.has(object) == is_alive(heap, object) }
 
   var unused = List<Arrival>()
-  search(heap, false, edit unused)
+  search(heap, _ => false, false, edit unused)
+}
+
+// Returns the root set, and the objects that would still be alive without all the removed ones.
+pub fn survivors(heap: Snapshot, is_removed: fn(u32) -> Bool) -> BitSet {
+  var unused = List<Arrival>()
+  search(heap, is_removed, false, edit unused)
 }
 
 // Returns an arrival for each object.
@@ -49,11 +55,16 @@ pub fn find_arrivals(heap: Snapshot) -> List<Arrival> {
   }
 
   var arrivals = List.filled(heap.size(), Arrival {})
-  _ = search(heap, true, edit arrivals)
+  _ = search(heap, _ => false, true, edit arrivals)
   arrivals
 }
 
-inline fn search(heap: Snapshot, records: Bool, edit arrivals: [Arrival]) -> BitSet {
+inline fn search(
+  heap: Snapshot,
+  is_removed: fn(u32) -> Bool,
+  records: Bool,
+  edit arrivals: [Arrival],
+) -> BitSet {
   proved require if records {
     arrivals.size == heap.size() and arrivals[root_set].depth == 0
   }
@@ -99,7 +110,7 @@ inline fn search(heap: Snapshot, records: Bool, edit arrivals: [Arrival]) -> Bit
       object = target.object()
       bit = u64(1) << (object % 64)
       prove has_bit(seen, object) == (seen[object / 64] & bit != 0)
-      if seen[object / 64] & bit != 0 { continue }
+      if seen[object / 64] & bit != 0 or is_removed(object) { continue }
 
       spec seen_before = seen
       seen[object / 64] |= bit

@@ -20,3 +20,10 @@ test "the live objects are the model's" (seed: u32) {
   heap = sketch.from_seed(seed)
   expect live_objects(heap.snapshot()).list().map(object => Int(object)) == [0] + model.alive(heap)
 }
+
+test "the survivors are the model's" (seed: u32, chosen: List<u8>) {
+  heap = sketch.from_seed(seed)
+  removed = chosen.map(number => Int(number) % (heap.things.size + 1))
+  expect survivors(heap.snapshot(), object => removed.has(object)).list().map(object => Int(object))
+    == [0] + model.alive(heap, without: removed)
+}
