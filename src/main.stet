@@ -22,6 +22,7 @@ type Command =
 
 data ReportOptions {
   since: cli.File?,    // an earlier snapshot, to show growth by type
+  only_type: Text?,    // list only the holders of this type, and their total
   top: Top = 10,       // how many holders and types to list
   fold: Bool,          // list only the first link of a list or a tree
   whole_chains: Bool,  // don't leave out the middle of a long chain
@@ -44,7 +45,7 @@ type Top = Int where it >= 1
 type Depth = Int where it >= 1
 
 Command is cli.Cli
-ReportOptions is cli.Cli { top as "-n --top" }
+ReportOptions is cli.Cli { only_type as "--type NAME", top as "-n --top" }
 OwnersOptions is cli.Cli { only_type as "--type NAME", top as "-n --top" }
 SimulateOptions is cli.Cli { out as "-o --out" }
 
@@ -97,7 +98,13 @@ fn examine(file: cli.File, layout: Layout, wants_census: Bool) -> (Report, Censu
 fn print_report(file: cli.File, options: ReportOptions) {
   // The earlier snapshot is reduced to its census first, so only one heap is in memory at a time.
   earlier = options.since.map(since => census(since))
-  layout = Layout { top: options.top, fold: options.fold, whole_chains: options.whole_chains }
+  layout = Layout {
+    top: options.top,
+    fold: options.fold,
+    whole_chains: options.whole_chains,
+    only_type: options.only_type,
+  }
+
   (findings, later) = examine(file, layout, wants_census: earlier is not none)
   changes = earlier.map(before => growth.compare(before, later))
 

@@ -37,6 +37,8 @@ pub fn examine(heap: Stored, layout: Layout, grain: Grain = Grain {}) -> (Report
       and result.0.alive.objects == growth.all_objects(result.1)
   }
 
+  // A type's biggest objects can be anywhere in the tree, and its total needs all of them.
+  if layout.only_type is not none { fail Declined {} }
   if layout.top >= max_nodes { fail Declined {} }
   examine_graph(heap, Graph.of(heap, grain, has_amounts: true), layout)
 }

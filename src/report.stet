@@ -11,14 +11,16 @@ import ./holders { Amount, Holder, Holders, are_biggest, none_is_overlooked }
 import ./retention { Step, is_alive, is_best_chain, retained_bytes }
 import ./snapshot { Snapshot, root_set }
 import ./spellings
+import ./together { Together }
 
-pub data Layout { top: Int, fold: Bool, whole_chains: Bool }
+pub data Layout { top: Int, fold: Bool, whole_chains: Bool, only_type: Text? = none }
 
 pub type Report {
   layout: Layout,
   everything: Amount,  // alive or not
   pub readonly alive: Amount,
   biggest: List<Holder>,
+  together: Together? = none,  // all the live objects of `layout.only_type`
   heap: Snapshot,              // it has at least the chains to the biggest holders
   numbers: List<u32>? = none,  // if the heap is an excerpt, each object's number in the whole
   routes: Routes,
@@ -49,8 +51,12 @@ pub fn Report.of(take heap: Snapshot, layout: Layout) -> Report {
 
   (holders, routes) = parallel.both_complete(() => Holders.of(heap), () => Routes.find(heap))
   spelled = if layout.fold { spellings.of(heap.columns.names) } else { List<Int>() }
-  biggest =
-    holders.biggest(layout.top, holder => not (layout.fold and holder.is_folded(heap, spelled)))
+  is_named = heap.columns.names.map(name => layout.only_type == name)
+  biggest = holders.biggest(layout.top, holder => {
+    (layout.only_type is none or is_named[heap.columns.types[holder.object]])
+      and not (layout.fold and holder.is_folded(heap, spelled))
+  })
+
   prove every object in 1..heap.size() {
     if is_alive(heap, object) {
       any holder: Holder { holder.object == object and holder.is_true_of(heap) }
@@ -60,7 +66,8 @@ pub fn Report.of(take heap: Snapshot, layout: Layout) -> Report {
   }
 
   everything = Amount { objects: heap.size() - 1, bytes: heap.columns.sizes.sum(size => Int(size)) }
-  Report { layout, everything, alive: holders.total(), biggest, heap, routes }
+  together = layout.only_type.map(name => Together.of(heap, name))
+  Report { layout, everything, alive: holders.total(), biggest, together, heap, routes }
 }
 
 // The holders have the numbers of the whole snapshot.
@@ -91,10 +98,14 @@ pub spec fn Report.is_excerpt_of(self, contents: [u8]) -> Bool {
 // Passes the text to `add` a piece at a time, since it may be longer than the snapshot.
 pub fn Report.write<E>(self, add: fn([u8]) fails E) {
   add(@summary())
-  if @biggest.is_empty() { return }
+  of_type = @layout.only_type.map(name => " of type {printf.replace_control_chars(name)}") else ""
+  if @biggest.is_empty() {
+    if @layout.only_type is not none { add("\nNo live objects{of_type}\n") }
+    return
+  }
 
   remark = if @layout.fold { ", without the inner links of lists and trees" } else { "" }
-  add("\nBiggest holders{remark}\n{@holder_table()}\nShortest chains from a root\n")
+  add("\nBiggest holders{of_type}{remark}\n{@holder_table()}\nShortest chains from a root\n")
   for i, holder in @biggest {
     if i > 0 { add("\n") }
     add("{i + 1}. {printf.replace_control_chars(@describe(holder.object))}\n")
@@ -144,6 +155,17 @@ fn Report.holder_table(self) -> Text {
       Int(@heap.columns.sizes[holder.object]).with_commas(),
       @describe(holder.object),
       if holder.dominator == root_set { "-" } else { @describe(holder.dominator) },
+    ])
+  }
+
+  if @together is some(all) {
+    rows.push([
+      "",
+      all.retained.bytes.with_commas(),
+      percentage(all.retained.bytes, @alive.bytes),
+      all.retained.objects.with_commas(),
+      all.own.bytes.with_commas(),
+      "({all.own.objects.with_commas()} in all)",
     ])
   }
 
