@@ -25,6 +25,11 @@ expect_exit 0 "$PROGRAM" report later --since earlier --fold
 expect_text out '2.  237,543,408  69.8%  5,698,757  4,801,208  Listener[] #6'
 expect_text out '+169,310,536  +3,448,596  340,153,952    6,911,630  (all types)'
 
+# Only listeners are in that array, so together they retain all that it does, apart from itself.
+expect_exit 0 "$PROGRAM" report later --since earlier --type Listener
+expect_text out '232,742,200  68.4%  5,698,756  19,204,768  (600,149 in all)'
+expect_text out '+169,310,536  +3,448,596  340,153,952    6,911,630  (all types)'
+
 if [ -w /dev/full ]; then
   expect_exit 3 sh -c '"$PROGRAM" report earlier > /dev/full'
   expect_text err 'the report is incomplete'
