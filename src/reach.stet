@@ -3,7 +3,8 @@ part proofs/reach, proofs/best_chains
 
 import bitset { BitSet }
 import ./retention {
-  Step, is_alive, is_best_chain, is_chain, is_preferred, is_strong_reference, nothing,
+  Step, Way, avoids, is_alive, is_best_chain, is_chain, is_marked, is_preferred,
+  is_strong_reference, nothing, survives_without,
 }
 import ./snapshot { Snapshot, root_set }
 
@@ -39,13 +40,17 @@ pub fn live_objects(heap: Snapshot) -> BitSet {
   claim every object in 0..heap.size() { result.has(object) == is_alive(heap, object) }
 
   var unused = List<Arrival>()
-  search(heap, _ => false, false, edit unused)
+  search(heap, [], false, edit unused)
 }
 
-// Returns the root set, and the objects that would still be alive without all the removed ones.
-pub fn survivors(heap: Snapshot, is_removed: fn(u32) -> Bool) -> BitSet {
+// Returns the root set, and the objects that would still be alive without all that `removed` marks.
+pub fn survivors(heap: Snapshot, removed: [Bool]) -> BitSet {
+  claim every object in 0..heap.size() {
+    result.has(object) == survives_without(heap, removed, object)
+  }
+
   var unused = List<Arrival>()
-  search(heap, is_removed, false, edit unused)
+  search(heap, removed, false, edit unused)
 }
 
 // Returns an arrival for each object.
@@ -55,13 +60,13 @@ pub fn find_arrivals(heap: Snapshot) -> List<Arrival> {
   }
 
   var arrivals = List.filled(heap.size(), Arrival {})
-  _ = search(heap, _ => false, true, edit arrivals)
+  _ = search(heap, [], true, edit arrivals)
   arrivals
 }
 
 inline fn search(
   heap: Snapshot,
-  is_removed: fn(u32) -> Bool,
+  removed: [Bool],
   records: Bool,
   edit arrivals: [Arrival],
 ) -> BitSet {
@@ -70,20 +75,25 @@ inline fn search(
   }
 
   claim every object: u32 {
-    if records and is_alive(heap, object) { has_best_route(heap, arrivals, object) }
+    if records and removed.is_empty() and is_alive(heap, object) {
+      has_best_route(heap, arrivals, object)
+    }
   }
 
-  claim every object in 0..heap.size() { result.has(object) == is_alive(heap, object) }
+  claim every object in 0..heap.size() {
+    result.has(object) == survives_without(heap, removed, object)
+      and if removed.is_empty() { result.has(object) == is_alive(heap, object) }
+  }
 
   starts = heap.columns.starts
   targets = heap.columns.targets
   var seen = List.filled(heap.size().ceil_div(64), u64(0))
   var queue = List.filled(heap.size(), root_set), head = 0, tail = 1
   seen[0] = 1
-  spec var trail = Trail.start(heap)
+  spec var trail = Trail.start(heap, removed)
 
   while head < tail {
-    invariant trail.is_at(heap, head, 0) and 0 <= head <= tail
+    invariant trail.is_at(heap, head, 0) and 0 <= head <= tail and trail.removed == removed
     invariant trail.matches(heap, queue, tail, seen)
     invariant if records { trail.is_recorded_in(arrivals) }
 
@@ -98,11 +108,11 @@ inline fn search(
     head += 1
     for reference in starts[holder]..starts[holder + 1] {
       invariant trail.is_at(heap, head - 1, reference) and trail.matches(heap, queue, tail, seen)
-      invariant head <= tail and queue[head - 1] == holder
+      invariant head <= tail and queue[head - 1] == holder and trail.removed == removed
       invariant if records { trail.is_recorded_in(arrivals) }
 
       target = targets[reference]
-      proof if target.is_weak() or has_bit(seen, target.bits) {
+      proof if target.is_weak() or has_bit(seen, target.bits) or is_marked(removed, target.bits) {
         passing_over(heap, trail, head - 1, reference)
       }
 
@@ -110,7 +120,7 @@ inline fn search(
       object = target.object()
       bit = u64(1) << (object % 64)
       prove has_bit(seen, object) == (seen[object / 64] & bit != 0)
-      if seen[object / 64] & bit != 0 or is_removed(object) { continue }
+      if seen[object / 64] & bit != 0 or removed.get(object) == true { continue }
 
       spec seen_before = seen
       seen[object / 64] |= bit
@@ -135,12 +145,22 @@ inline fn search(
     proof ending_holder(heap, trail, head - 1)
   }
 
-  prove every object in 0..heap.size() { has_bit(seen, object) == is_alive(heap, object) } by {
+  prove every object in 0..heap.size() {
+    has_bit(seen, object) == survives_without(heap, removed, object)
+  } by {
+    visited_just_the_survivors(heap, trail, object)
+  }
+
+  prove every object in 0..heap.size() {
+    if removed.is_empty() { has_bit(seen, object) == is_alive(heap, object) }
+  } by {
     visited_just_the_live(heap, trail, object)
   }
 
   prove every object: u32 {
-    if records and is_alive(heap, object) { has_best_route(heap, arrivals, object) }
+    if records and removed.is_empty() and is_alive(heap, object) {
+      has_best_route(heap, arrivals, object)
+    }
   } by {
     route_is_best(heap, trail, arrivals, object)
   }

@@ -24,6 +24,7 @@ test "the live objects are the model's" (seed: u32) {
 test "the survivors are the model's" (seed: u32, chosen: List<u8>) {
   heap = sketch.from_seed(seed)
   removed = chosen.map(number => Int(number) % (heap.things.size + 1))
-  expect survivors(heap.snapshot(), object => removed.has(object)).list().map(object => Int(object))
+  marks = List.filled_by(heap.things.size + 1, object => removed.has(object))
+  expect survivors(heap.snapshot(), marks).list().map(object => Int(object))
     == [0] + model.alive(heap, without: removed)
 }

@@ -15,6 +15,12 @@ import ./together { Together }
 
 pub data Layout { top: Int, fold: Bool, whole_chains: Bool, only_type: Text? = none }
 
+// Whether the object has the type that's asked for, if one is.
+spec fn Layout.admits(self, heap: Snapshot, object: Int) -> Bool {
+  0 <= object < heap.size()
+    and if @only_type is some(name) { heap.columns.names[heap.columns.types[object]] == name }
+}
+
 pub type Report {
   layout: Layout,
   everything: Amount,  // alive or not
@@ -35,13 +41,21 @@ pub fn Report.of(take heap: Snapshot, layout: Layout) -> Report {
     old heap,
     result.biggest,
     layout.top,
-    holder => not (layout.fold and holder.is_inner_link(old heap)),
+    holder => layout.admits(old heap, holder.object)
+      and not (layout.fold and holder.is_inner_link(old heap)),
   )
 
-  // Without folding, nothing that's left off the list retains more than something that's on it.
+  claim match layout.only_type {
+    none => result.together is none
+    some(name) => result.together is some(all) and all.is_true_of(old heap, name, (old heap).size())
+  }
+
+  // Without folding, nothing of a wanted type that's left off the list retains more than something
+  // that's on it.
   claim every object in 1..(old heap).size() {
     if not layout.fold
         and is_alive(old heap, object)
+        and layout.admits(old heap, object)
         and not result.biggest.any(holder => holder.object == object) {
       result.biggest.size == layout.top and every holder in result.biggest {
         retained_bytes(old heap, object) <= holder.retained.bytes

@@ -113,6 +113,26 @@ pub spec fn is_chain(heap: Snapshot, steps: [Step], end: Int) -> Bool {
     }
 }
 
+// Steps with no limit on their number.
+pub spec data Way { steps: List<Step> }
+
+// Whether a chain still leads to the object, once all those that `removed` marks are taken out.
+pub spec fn survives_without(heap: Snapshot, removed: [Bool], object: Int) -> Bool {
+  opaque
+
+  any way: Way {
+    is_chain(heap, way.steps, object) and avoids(way.steps, removed)
+  }
+}
+
+pub spec fn avoids(steps: [Step], removed: [Bool]) -> Bool {
+  every step in steps { not is_marked(removed, step.object) }
+}
+
+pub spec fn is_marked(marks: [Bool], object: Int) -> Bool {
+  0 <= object < marks.size and marks[object]
+}
+
 // Whether `a` is shorter, or is as long and has the earlier reference where the two first differ.
 pub spec fn is_preferred(a: [Step], b: [Step]) -> Bool {
   opaque

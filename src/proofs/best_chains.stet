@@ -33,7 +33,7 @@ spec fn is_searched(heap: Snapshot, trail: Trail, arrivals: [Arrival]) -> Bool {
 
   claim if result { trail.places[0] == 0 and arrivals[0].depth == 0 }
 
-  trail.is_finished(heap) and trail.is_recorded_in(arrivals)
+  trail.is_finished(heap) and trail.removed.is_empty() and trail.is_recorded_in(arrivals)
 }
 
 pub proof fn steps_split(arrivals: [Arrival], end: u32, count: Int, first: Int) {
@@ -103,7 +103,7 @@ proof fn earlier_is_preferred(heap: Snapshot, trail: Trail, arrivals: [Arrival],
 proof fn no_step_is_earlier(heap: Snapshot, trail: Trail, step: Step) {
   require trail.is_finished(heap),
     is_strong_reference(heap, step.holder, step.reference, step.object)
-  require trail.places[step.holder] >= 0
+  require trail.places[step.holder] >= 0, not is_marked(trail.removed, step.object)
   claim trail.places[step.object] > 0
   claim trail.visits[trail.places[step.object]].is_before(
     trail.places[step.holder],
@@ -146,6 +146,7 @@ proof fn preferred_in_turn(a: [Step], b: [Step], c: [Step]) {
 
 proof fn route_is_best(heap: Snapshot, trail: Trail, arrivals: [Arrival], object: u32) {
   require trail.is_finished(heap), trail.is_recorded_in(arrivals), is_alive(heap, object)
+  require trail.removed.is_empty()
   claim has_best_route(heap, arrivals, object)
 
   visited_just_the_live(heap, trail, object)
