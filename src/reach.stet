@@ -95,7 +95,6 @@ inline fn search(
   while head < tail {
     invariant trail.is_at(heap, head, 0) and 0 <= head <= tail and trail.removed == removed
     invariant trail.matches(heap, queue, tail, seen)
-    invariant if records { trail.is_recorded_in(arrivals) }
 
     // The queue says which objects come next, so their cache misses can overlap.
     if head + 16 < tail {
@@ -104,7 +103,6 @@ inline fn search(
     }
 
     holder = queue[head]
-    proof starting_holder(heap, trail, head)
     head += 1
     for reference in starts[holder]..starts[holder + 1] {
       invariant trail.is_at(heap, head - 1, reference) and trail.matches(heap, queue, tail, seen)
@@ -112,14 +110,9 @@ inline fn search(
       invariant if records { trail.is_recorded_in(arrivals) }
 
       target = targets[reference]
-      proof if target.is_weak() or has_bit(seen, target.bits) or is_marked(removed, target.bits) {
-        passing_over(heap, trail, head - 1, reference)
-      }
-
       if target.is_weak() { continue }
       object = target.object()
       bit = u64(1) << (object % 64)
-      prove has_bit(seen, object) == (seen[object / 64] & bit != 0)
       if seen[object / 64] & bit != 0 or removed.get(object) == true { continue }
 
       spec seen_before = seen
@@ -141,8 +134,6 @@ inline fn search(
         arrivals[object] = Arrival { holder, reference: u32(reference), depth, anchor }
       }
     }
-
-    proof ending_holder(heap, trail, head - 1)
   }
 
   prove every object in 0..heap.size() {

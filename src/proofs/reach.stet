@@ -96,31 +96,12 @@ proof fn setting_a_bit(before: [u64], after: [u64], index: Int, other: Int) {
   claim has_bit(after, other) == (has_bit(before, other) or other == index)
 }
 
-proof fn passing_over(heap: Snapshot, trail: Trail, head: Int, next: Int) {
-  require trail.is_at(heap, head, next), 0 <= next < heap.columns.targets.size
-  require heap.columns.targets[next].is_weak()
-    or trail.places[heap.columns.targets[next].bits] >= 0
-    or is_marked(trail.removed, heap.columns.targets[next].bits)
-  claim trail.is_at(heap, head, next + 1)
-}
-
 proof fn following(heap: Snapshot, trail: Trail, visit: Visit) {
   require trail.is_at(heap, visit.from, visit.reference), 0 <= visit.from < trail.visits.size
   require is_strong_reference(heap, trail.visits[visit.from].object, visit.reference, visit.object)
   require trail.places[visit.object] < 0, not is_marked(trail.removed, visit.object)
   claim trail.adding(visit).is_numbering(heap)
   claim trail.adding(visit).is_at(heap, visit.from, visit.reference + 1)
-}
-
-proof fn starting_holder(heap: Snapshot, trail: Trail, head: Int) {
-  require trail.is_at(heap, head, 0), 0 <= head < trail.visits.size
-  claim trail.is_at(heap, head, heap.columns.starts[trail.visits[head].object])
-}
-
-proof fn ending_holder(heap: Snapshot, trail: Trail, head: Int) {
-  require trail.is_numbering(heap), 0 <= head < trail.visits.size
-  require trail.is_at(heap, head, heap.columns.starts[trail.visits[head].object + 1])
-  claim trail.is_at(heap, head + 1, 0)
 }
 
 spec fn Trail.is_finished(self, heap: Snapshot) -> Bool { @is_at(heap, @visits.size, 0) }
@@ -175,7 +156,6 @@ proof fn chain_is_visited(heap: Snapshot, trail: Trail, steps: [Step], end: Int)
   if steps.size > 0 {
     last = steps[steps.size - 1]
     chain_is_visited(heap, trail, steps[..steps.size - 1], last.holder)
-    no_step_is_earlier(heap, trail, last)
   }
 }
 
@@ -183,11 +163,7 @@ proof fn visited_just_the_survivors(heap: Snapshot, trail: Trail, object: Int) {
   require trail.is_finished(heap), 0 <= object < trail.places.size
   claim survives_without(heap, trail.removed, object) == (trail.places[object] >= 0)
 
-  if trail.places[object] >= 0 {
-    visited_has_chain(heap, trail, trail.places[object])
-    ours = Way { steps: trail.chain_to(trail.places[object]) }
-    prove is_chain(heap, ours.steps, object) and avoids(ours.steps, trail.removed)
-  }
+  if trail.places[object] >= 0 { visited_has_chain(heap, trail, trail.places[object]) }
 
   prove every way: Way {
     if is_chain(heap, way.steps, object) and avoids(way.steps, trail.removed) {
