@@ -58,6 +58,7 @@ memory than either, but only weak references lead to them, so they count as garb
 | Option of `report` | What it does |
 |-|-|
 | `--since FILE` | Adds growth by type since that snapshot |
+| `--type NAME` | Lists only the holders of exactly that type, and ends with a row for all of them |
 | `-n`, `--top N` | Lists N holders and N types, in place of 10 |
 | `--fold` | Leaves out an object whose dominator has the same type. So a list or a tree is listed once, if it has one way in and its links hold each other directly |
 | `--whole-chains` | Prints every step. Otherwise a chain of 14 steps or more shows six at each end |
@@ -136,6 +137,45 @@ leak.
 
 Its exit codes are the same as `report`'s.
 
+## Looking at one type
+Sessions are piling up, but each is far too small to get into the report's list. `--type` lists only
+them, so that you can see a chain to one:
+
+    tmp/holders report tmp/tuesday.heap --type Session --top 2
+
+```text
+Alive:   35,146,632 bytes in 699,459 objects
+Garbage: 119,129,200 bytes in 341,289 objects
+
+Biggest holders of type Session
+      retained  share  objects        own  holder           dominator
+1.         496   0.0%       12         80  Session #4010    Listener #4022
+2.         496   0.0%       12         80  Session #4039    Listener #4051
+    21,571,976  61.3%  515,093  4,841,280  (60,516 in all)
+
+Shortest chains from a root
+1. Session #4010
+  root events  -> EventBus #5
+  .listeners   -> Listener[] #6
+  [0]          -> Listener #4022
+  .session     -> Session #4010
+
+2. Session #4039
+  root events  -> EventBus #5
+  .listeners   -> Listener[] #6
+  [2]          -> Listener #4051
+  .session     -> Session #4039
+```
+
+- A listed holder has the same numbers, dominator and chain as it has without `--type`. Shares are
+  still of all that's alive, and `--since` still shows every type.
+- The last row is for all the live objects of the type, listed or not. **retained** and **objects**
+  are what would become unreachable without all of them, and **own** is their own bytes.
+- **That row isn't a sum of rows.** What's inside several of them is counted once. What several of
+  them share, and nothing else holds, is counted too, though none of them retains it alone.
+- If no live object has the type, `No live objects of type NAME` takes the place of the list and the
+  chains, and the exit code is 0.
+
 ## Limits
 - The biggest holders are exactly the largest retained sizes, so the list includes objects that are
   inside bigger holders, and its sizes can't be added up.
@@ -163,6 +203,8 @@ files are in the system's cache. The table gives LATER's size, and EARLIER is ha
 | The same shop with `--fold`, which takes the plain way | 31 million | 740 MB | 4.5 s | 2 GB |
 | Three random references in each object, which does too | 5 million | 180 MB | 7 s | 470 MB |
 
+`report --type` always takes the plain way, so on that shop it costs about as much as `--fold`.
+
 `owners` needs every object's dominator, so it always loads each snapshot whole, one at a time. With
 `--since`, that shop takes 5 s and 1.4 GB. A heap of 8 million objects that each have a group of
 their own takes 7 s and 1 GB, or 27 s if every group is printed.
@@ -172,9 +214,9 @@ There are two ways to a report, and they print the same one.
   graph, in which neighbors that have one way in are merged. It finds dominators just for the part
   that looks heaviest, and then makes sure that nothing in the rest could get into the list.
 - **The plain way** loads the whole snapshot, and finds every object's dominator. It takes what the
-  quick way declines: a pipe, a very tangled heap, or one with tens of thousands of candidates for
-  the list, as a long linked list has under `--fold`. A file is first checked in pieces, so a
-  damaged one is refused without being loaded.
+  quick way declines: `--type`, a pipe, a very tangled heap, or one with tens of thousands of
+  candidates for the list, as a long linked list has under `--fold`. A file is first checked in
+  pieces, so a damaged one is refused without being loaded.
 
 ## How sure it is
 src/retention.stet says what *alive*, *retained* and *shortest* mean, in terms of strong references
@@ -185,7 +227,10 @@ snapshots as pipes, as in `holders report <(cat tuesday.heap)`.
 - An object's retained bytes and objects are exactly those that would become unreachable without
   it, its dominator is the nearest one, and the live total is exactly what's reachable.
 - The list has the biggest holders in order, with ties by number, and none is missing. With `--fold`
-  that's among the objects whose dominator doesn't have a type of the same name.
+  that's among the objects whose dominator doesn't have a type of the same name, and with `--type`
+  it's among those of that type.
+- The totals for the last row under `--type` are exactly the bytes and objects that would become
+  unreachable without all of the type's objects, and the number and own bytes of its live ones.
 - A chain follows strong references from a root, and no shorter one exists. Of those that are as
   short, its references come first. A shortened chain is the two ends of that one, and gives the
   right number of steps between them.
@@ -232,7 +277,8 @@ of memory. None limits time or memory.
   The quick way's reader accepts just the files that the decoder does, and the quick way declines
   one that changes during the run. The check in pieces gives the decoder's reasons, in little memory.
 - The report's text, its total of garbage, which types get a row and in what order, and that one
-  core gives the same.
+  core gives the same. Under `--type`, that includes the last row's cells, that holders are printed
+  as they are without it, and that `No live objects` is printed just when there are none.
 - Heaps of millions of objects finish either way, including long lists and shapes that would be
   quadratic for a simpler algorithm, whether they're numbered in order or at random. Long names that
   aren't printed don't hold up a report.
