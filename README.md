@@ -203,7 +203,8 @@ files are in the system's cache. The table gives LATER's size, and EARLIER is ha
 | The same shop with `--fold`, which takes the plain way | 31 million | 740 MB | 4.5 s | 2 GB |
 | Three random references in each object, which does too | 5 million | 180 MB | 7 s | 470 MB |
 
-`report --type` always takes the plain way, so on that shop it costs about as much as `--fold`.
+`report --type` always takes the plain way, so on that shop it costs about as much as `--fold`. With
+either option, a file that's given to `--since` still goes the quick way.
 
 `owners` needs every object's dominator, so it always loads each snapshot whole, one at a time. With
 `--since`, that shop takes 5 s and 1.4 GB. A heap of 8 million objects that each have a group of
@@ -220,8 +221,9 @@ There are two ways to a report, and they print the same one.
 
 ## How sure it is
 src/retention.stet says what *alive*, *retained* and *shortest* mean, in terms of strong references
-alone. An ordinary run takes the quick way, of which less is proved. To get the plain way, give the
-snapshots as pipes, as in `holders report <(cat tuesday.heap)`.
+alone. An ordinary `report` takes the quick way, whose sizes are only tested. So does a file that's
+given to its `--since`, even with `--type`. To get the plain way, give each snapshot as a pipe, as
+in `holders report <(cat tuesday.heap) --since <(cat monday.heap)`.
 
 **Proved of the plain way**
 - An object's retained bytes and objects are exactly those that would become unreachable without
@@ -231,9 +233,9 @@ snapshots as pipes, as in `holders report <(cat tuesday.heap)`.
   it's among those of that type.
 - The totals for the last row under `--type` are exactly the bytes and objects that would become
   unreachable without all of the type's objects, and the number and own bytes of its live ones.
-- A chain follows strong references from a root, and no shorter one exists. Of those that are as
-  short, its references come first. A shortened chain is the two ends of that one, and gives the
-  right number of steps between them.
+- A chain follows strong references from a root, and no shorter one exists. Of equally short chains,
+  it's the one whose references come first in the snapshot. A shortened chain is the two ends of
+  that one, and gives the right number of steps between them.
 - Each type's total is that of its live objects, and the totals add up to the live heap. So a weak
   reference adds nothing to a size, a chain or growth.
 - No file can crash the decoder. If it accepts one, the checksum matches, the numbers and names
@@ -241,38 +243,38 @@ snapshots as pipes, as in `holders report <(cat tuesday.heap)`.
 
 **Proved of the quick way**
 - No file can crash its reader, src/stored.stet. A piece that it accepts has the file's own numbers,
-  and each keeps the format's rules. That the code which uses the pieces doesn't crash, and that it
-  reads and sums all of the file, are only tested.
+  and they keep the format's rules. It's only tested that every piece gets read, and that a file
+  with a wrong checksum is refused.
 
 **Proved of both**
-- Given two snapshots' totals by type, the comparison has one row for each type that's in either,
-  with that type's totals. The table's rows add up to its last row, and that has the sums of those
-  totals.
+- Growth counts each type that's in either snapshot just once. The table's rows add up to its last
+  row, which is the sum of all the types' totals. Which types get a row, and that each row has its
+  own type's numbers, are only tested.
 
 **Proved of `owners`**
-- The groups' members add up to exactly the live bytes and objects, or to those of the type that's
-  asked for. Those are the totals that the plain way is proved to report.
-- Whatever `--top` and `--depth` are, the rows' `own` and `members` add up to those of all the
-  groups, in both snapshots, and the top row has all their bytes. So its `+bytes` is the growth of
-  what's counted. Which group and which row an object is counted in is only tested.
+- Whatever `--top` and `--depth` are, the `own` and `members` columns add up to exactly the live
+  bytes and objects, or under `--type` to that type's. The top row's `bytes` is that total, and its
+  `+bytes` is that total's growth.
+- Only those totals are proved. Which group and which row an object is counted in is only tested.
 
 **Checked on every run of the quick way**
-- Each step of a chain is a strong reference in your file. It's proved that no chain's step gets
-  past that check, and that the steps join up from a root, apart from those that are left out. If
-  the check fails, the plain way takes over. The names and sizes along a chain are only tested.
+- Each step of a chain is a strong reference in your file, or else the plain way takes over. It's
+  proved that no step skips this check, and that the steps join up from a root, apart from a middle
+  that's left out. The types, field names and indexes that a chain shows are only tested.
 - The later snapshot's types add up to its live total, or else the plain way takes over. It's proved
   that no report skips this. The earlier snapshot's types have no such check.
 
-The proofs stop at the rows and the chains. They don't cover the code that prints those, or
-main.stet, which hands each part's answer to the next. Those about a file suppose that it doesn't
-change during the run. Only the two readers' rule out a crash, and that doesn't include running out
-of memory. None limits time or memory.
+The proofs don't cover the code that prints the rows and the chains, or main.stet, which hands each
+part's answer to the next. They suppose that a file doesn't change during the run. Only the decoder
+and the quick way's reader are proved not to crash, and even they can run out of memory. No proof
+limits time or memory.
 
 **Only tested**
-- The quick way's retained sizes, dominators, ranking and totals by type, and that its chains are
-  the first of the shortest. It's compared with the plain way on generated heaps, and on both sides
-  of each limit at which it declines. The plain way is also compared with a model that takes each
-  object out and sees what's lost, and a second model checks the built command's reports.
+- The quick way's sizes, dominators, ranking, live total and totals by type, and that weak
+  references add nothing to those. Also that it shows the first of the shortest chains. It's
+  compared with the plain way on generated heaps, and on both sides of each limit at which it
+  declines. The plain way is also compared with a model that takes each object out and sees what's
+  lost, and a second model checks the built command's reports.
 - A snapshot reads back as it was written, and one that's cut short or has a flipped bit is refused.
   The quick way's reader accepts just the files that the decoder does, and the quick way declines
   one that changes during the run. The check in pieces gives the decoder's reasons, in little memory.
