@@ -53,3 +53,45 @@ report's sizes aren't proved, though I found none wrong.
   `report`, and full or closed output.
 
 I didn't try running out of memory, or `--visits` at its limit, which needs more than I had.
+
+## 2027-01-07, a second review, at 7eb45cf
+I looked where the review above didn't, and found no new bug. Its bug with direction marks is still
+there.
+
+### For the owner to decide
+None of these gives a wrong answer or loses data.
+- **An ordinary report can be much slower than the same snapshot through a pipe.** README.md names
+  the first case, but not the others.
+  - A doubly linked list that's held at both ends and numbered at random took 42 s against 14 s with
+    30 million links, and 86 s against 27 s with 60 million. It took as much memory, too.
+  - A list of 30,000 entries, whose items form a doubly linked list of their own, takes 0.02 s. Add
+    an unrelated array of 20 million references to one object, and it takes 4.8 s against 0.3 s.
+  - One generated heap of 1.6 million objects took 2.4 s against 0.15 s, with `--top 300 --fold`.
+- **Running out of memory has an exit code that README.md doesn't give.** Under a limit on data, all
+  three commands stop with `stopped: Memory` and exit code 102. They print no part of a report, and
+  `simulate` keeps the old file.
+- **Ctrl-C while `simulate` is saving leaves a hidden file,** such as `.x.af63f54c86021707.saving~`,
+  with what was written so far. The old snapshot is safe, and the next save to that name cleans up.
+- **Two named pipes wait forever if one program fills them in the command line's order.** `--since`
+  is read first, so `report p1 --since p2` never ends when it's fed by `cat new > p1; cat old > p2`.
+  That order also means that a mistyped SNAPSHOT is only noticed once `--since` has been worked out.
+
+### What I tried
+- The format's limits, the quick way, with answers that were known beforehand: a 26 GB snapshot of
+  2^31 - 1 objects, and a 36 GB one of 2^32 - 1 references. Nearly all of each was garbage. Both
+  were right, also under `--since`, in at most 15 s and 0.8 GB. One more object is refused.
+- The quick way against the plain way on about 1,500 heaps of nested containers that share their
+  items, with 1,000 to 10 million objects, and with `STET_CORES` from 2 to 64. The shop gave the
+  same report with up to 256. The machine had four real cores.
+- A new model of `owners`, of `report --type` and of the growth table's listed types, on 326 pairs
+  of heaps of 20,000 to 150,000 objects, with up to 20,000 names and many ties. The two of a pair
+  numbered their objects and names differently. The model took its dominators from the plain way.
+- Names in Chinese and Hebrew, and with emoji, combining accents, a NUL, a line separator, spaces at
+  either end, or text like the report's own. I tried each in `--type` too, apart from the NUL.
+- Missing, repeated and out-of-range options, file names that aren't UTF-8, folders, devices, a
+  deleted file that's still open, and two snapshots joined into one file.
+- Input that comes a byte at a time, pipes that don't block, sockets, and limits on memory, open
+  files and file size. `simulate` killed while saving, and four saving to one file at once.
+
+I didn't try the plain way or `owners` at the format's limits, or `--visits` at its own. They need
+more memory than I had.
