@@ -108,6 +108,66 @@ test "growth, worked by hand" with scenarios {
   })
 }
 
+test "the growth table lists the biggest falls" with scenarios {
+  with_tool(() => {
+    expect run_command("simulate --out monday.heap --visits 5000") == CommandResult {}
+    expect run_command("simulate --out tuesday.heap --visits 10000") == CommandResult {}
+    expect growth_section("report monday.heap --since tuesday.heap --top 3") == """
+           bytes  objects  bytes now  objects now  type
+        -240,720   -3,009    273,040        3,413  Session
+        -428,288  -13,384    492,832       15,401  CartItem
+        -522,232   -5,984  1,441,184        8,457  String
+        -491,560  -11,968    684,896       14,923  (13 other types)
+      -1,682,800  -34,345  2,891,952       42,194  (all types)
+
+      """
+  })
+}
+
+// A root holds each object, which is given by its type and its size.
+fn rooted(objects: [(Str, u32)]) -> Snapshot {
+  var heap = Heap.new()
+  for (type_name, size) in objects {
+    heap.add_field(root_set, "r", heap.allocate(type_name, size))
+  }
+
+  heap.snapshot()
+}
+
+test "of a rise and a fall that are equally large, the rise gets the row" with scenarios {
+  with_tool(() => {
+    save("then", rooted([
+      ("Cache", 120),
+      ("Cache", 120),
+      ("Apple", 48),
+      ("Queue", 16),
+      ("Zone", 8),
+      ("Tiny", 8),
+      ("Same", 24),
+      ("Split", 16),
+    ]))
+    save("now", rooted([
+      ("Apple", 8),
+      ("Queue", 16),
+      ("Queue", 64),
+      ("Zone", 48),
+      ("Tiny", 16),
+      ("Same", 24),
+      ("Split", 8),
+      ("Split", 8),
+    ]))
+    expect growth_section("report now --since then -n 3") == """
+      bytes  objects  bytes now  objects now  type
+        +64       +1         80            2  Queue
+        +40        0         48            1  Zone
+       -240       -2          0            0  Cache
+        -32       +1         64            5  (4 other types)
+       -168        0        192            8  (all types)
+
+      """
+  })
+}
+
 test "a long chain says how much is left out, unless it's wanted whole" with scenarios {
   with_tool(() => {
     sizes = List.filled(19, u32(8)) + [500]
