@@ -120,6 +120,8 @@ pub fn total(types: Census) -> Amount {
 
 pub data Change { type_name: Text, before: Amount, after: Amount }
 
+pub fn Change.growth(self) -> Int { @after.bytes - @before.bytes }
+
 // Returns a row for each type that's in either census, with the most growth in bytes first.
 pub fn compare(before: Census, after: Census) -> List<Change> {
   claim every row in result {

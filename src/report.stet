@@ -253,7 +253,18 @@ fn summarize(changes: [Change], top: Int) -> (List<Change>, Change) {
 }
 
 fn split_changes(changes: [Change], top: Int) -> (List<Change>, List<Change>) {
+  require top >= 0
   claim totals(result.0 + result.1) == totals(changes)
+  claim is_permutation(result.0 + result.1, changes)
+
+  // No type without a row changed by more bytes than one with a row.
+  claim every listed in result.0 {
+    every other in result.1 { other.growth().abs() <= listed.growth().abs() }
+  }
+
+  // Only a type that changed gets a row, and it goes without only if all the rows are taken.
+  claim result.0.size <= top and every listed in result.0 { listed.before != listed.after }
+  claim result.0.size == top or every other in result.1 { other.before == other.after }
 
   var listed = List<Change>(), others = List<Change>()
   for i, change in changes {
