@@ -13,7 +13,8 @@
 3. A weak reference never keeps anything alive: not in a size, not in a chain and not in growth.
 4. No bigger holder is missing from the list, or under `--type` no bigger one of that type, except
    those that `--fold` leaves out.
-5. The growth of the types adds up to the growth of the live heap.
+5. The growth of the types adds up to the growth of the live heap, and no type without a row changed
+   by more bytes than one with a row.
 6. A damaged snapshot is refused with a reason. It never crashes the command or gives a report.
 7. A heap of millions of objects takes seconds, whatever its shape, even with millions of groups.
 8. A report or a table of owners is the same from a file or a pipe, and on any number of cores.
@@ -31,8 +32,8 @@
 - Of several equally short chains, the one whose references come first in the snapshot is shown.
 - A root may be weak, and then it keeps nothing alive.
 - An object's number only means something within its snapshot. Types are matched by name.
-- The types that grew most in bytes come first, so those that shrank come last. Types that didn't
-  change, or don't fit in `--top`, share one row.
+- A type that changed only in its number of objects can get a row of growth, and one that didn't
+  change can't. Of equally large changes in bytes, the one that would be printed first gets the row.
 - `--type` matches a name's exact text, before control characters are replaced. The root set isn't
   an object, so it never matches.
 - `report --type` changes neither the Alive and Garbage lines nor the growth, and shares are still

@@ -53,7 +53,8 @@ memory than either, but only weak references lead to them, so they count as garb
   and **objects** is how many objects that is. **share** is its part of all that's alive.
 - **dominator** is the nearest other object that every chain to the holder passes through, or `-` if
   there's none. Its retained size includes the holder's, so the rows can overlap.
-- **Growth** counts the live objects' own bytes.
+- **Growth** counts the live objects' own bytes. The types that changed by the most bytes, up or
+  down, get rows, with the most growth first. The rest share one row.
 
 | Option of `report` | What it does |
 |-|-|
@@ -248,8 +249,10 @@ in `holders report <(cat tuesday.heap) --since <(cat monday.heap)`.
 
 **Proved of both**
 - Growth counts each type that's in either snapshot just once. The table's rows add up to its last
-  row, which is the sum of all the types' totals. Which types get a row, and that each row has its
-  own type's numbers, are only tested.
+  row, which is the sum of all the types' totals.
+- No type without a row changed by more bytes than one with a row. Only types that changed get rows,
+  and one goes without only if `--top` others have them. Which of equally large changes gets a row,
+  the rows' order, and that each row has its own type's numbers, are only tested.
 
 **Proved of `owners`**
 - Whatever `--top` and `--depth` are, the `own` and `members` columns add up to exactly the live
@@ -278,9 +281,9 @@ limits time or memory.
 - A snapshot reads back as it was written, and one that's cut short or has a flipped bit is refused.
   The quick way's reader accepts just the files that the decoder does, and the quick way declines
   one that changes during the run. The check in pieces gives the decoder's reasons, in little memory.
-- The report's text, its total of garbage, which types get a row and in what order, and that one
-  core gives the same. Under `--type`, that includes the last row's cells, that holders are printed
-  as they are without it, and that `No live objects` is printed just when there are none.
+- The report's text, its total of garbage, and that one core gives the same. Under `--type`, that
+  includes the last row's cells, that holders are printed as they are without it, and that
+  `No live objects` is printed just when there are none.
 - Heaps of millions of objects finish either way, including long lists and shapes that would be
   quadratic for a simpler algorithm, whether they're numbered in order or at random. Long names that
   aren't printed don't hold up a report.

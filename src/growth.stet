@@ -122,6 +122,11 @@ pub data Change { type_name: Text, before: Amount, after: Amount }
 
 pub fn Change.growth(self) -> Int { @after.bytes - @before.bytes }
 
+// The heaviest types get rows. A change in objects alone still outweighs no change.
+pub fn Change.weight(self) -> Int {
+  if @before == @after { 0 } else { @growth().abs() + 1 }
+}
+
 // Returns a row for each type that's in either census, with the most growth in bytes first.
 pub fn compare(before: Census, after: Census) -> List<Change> {
   claim every row in result {

@@ -2,6 +2,7 @@
 //
 // With no earlier snapshot, every group was empty. Its growth is then its bytes, and so is its
 // weight, so the same code does for both kinds of table.
+import ./cutoff
 import ./groups { Groups }
 import ./holders { Amount }
 
@@ -111,14 +112,6 @@ fn weigh(known: Groups, totals: [Counts], max_depth: Int) -> List<Int> {
   weights
 }
 
-// Returns the least weight that can get a row, and how many rows are left for groups of just that.
-fn cutoff(weights: [Int], top: Int) -> (Int, Int) {
-  var heaviest = weights.filter(weight => weight > 0)
-  heaviest.sort_by_int(weight => -weight)
-  least = heaviest.get(top - 1) else 1
-  (least, top - heaviest.count(weight => weight > least))
-}
-
 // The groups of at least this weight, by their parents, and under each in the table's order.
 fn contenders(known: Groups, totals: [Counts], weights: [Int], least: Int) -> List<u32> {
   var found = List<u32>()
@@ -151,7 +144,7 @@ fn outline(known: Groups, totals: [Counts], limits: Limits) -> List<Row> {
   claim every row in result { row.own == Counts {} }
 
   weights = weigh(known, totals, limits.depth)
-  var (least, ties_left) = cutoff(weights, limits.top)
+  var (least, ties_left) = cutoff.of(weights, limits.top)
   heavy = contenders(known, totals, weights, least)
   var unlisted = subgroup_counts(known, totals), listed = List<Row>()
   var visits: List<Visit> = [:enter(groups.top, 0)]

@@ -4,6 +4,7 @@ import parallel
 import printf
 import unicode
 import ./chains { Chain, Routes }
+import ./cutoff
 import ./excerpt { Excerpt, is_copied_from }
 import ./growth { Change }
 import ./heap_file { holds_in }
@@ -221,7 +222,7 @@ fn Report.describe(self, object: u32) -> Text {
   "{@heap.type_name(object)} #{number}"
 }
 
-// Lists up to `top` of the types that changed. One row has all the rest, so the columns add up.
+// Lists the `top` types that changed most. One row has all the rest, so the columns add up.
 pub fn growth_table(changes: [Change], top: Int) -> Text {
   (listed, total) = summarize(changes, top)
   var rows: List<List<Text>> = [["bytes", "objects", "bytes now", "objects now", "type"]]
@@ -252,8 +253,9 @@ fn summarize(changes: [Change], top: Int) -> (List<Change>, Change) {
   (listed, combined("(all types)", changes))
 }
 
+// Returns the types that get rows, and the rest. Of equally large changes, the first gets the row.
 fn split_changes(changes: [Change], top: Int) -> (List<Change>, List<Change>) {
-  require top >= 0
+  require top >= 1
   claim totals(result.0 + result.1) == totals(changes)
   claim is_permutation(result.0 + result.1, changes)
 
@@ -266,11 +268,21 @@ fn split_changes(changes: [Change], top: Int) -> (List<Change>, List<Change>) {
   claim result.0.size <= top and every listed in result.0 { listed.before != listed.after }
   claim result.0.size == top or every other in result.1 { other.before == other.after }
 
+  weights = changes.map(change => change.weight())
+  var (least, ties_left) = cutoff.of(weights, top)
+  spec ties = ties_left
   var listed = List<Change>(), others = List<Change>()
   for i, change in changes {
     invariant totals(listed + others) == totals(changes[..i])
+    invariant is_permutation(listed + others, changes[..i])
+    invariant every row in listed { row.before != row.after and row.growth().abs() + 1 >= least }
+    invariant every row in others { row.before == row.after or row.growth().abs() + 1 <= least }
+    invariant ties_left == max(ties - weights[..i].count(weight => weight == least), 0)
+    invariant listed.size == weights[..i].count(weight => weight > least) + ties - ties_left
+    invariant least > 1 or ties_left == 0 or every row in others { row.before == row.after }
 
-    if listed.size < top and change.before != change.after {
+    if weights[i] > least or (weights[i] == least and ties_left > 0) {
+      if weights[i] == least { ties_left -= 1 }
       listed.push(change)
     } else {
       others.push(change)
@@ -295,7 +307,7 @@ fn combined(title: Str, changes: [Change]) -> Change {
 fn growth_row(change: Change) -> List<Text> {
   Change { type_name, before, after } = change
   [
-    signed(after.bytes - before.bytes),
+    signed(change.growth()),
     signed(after.objects - before.objects),
     after.bytes.with_commas(),
     after.objects.with_commas(),
