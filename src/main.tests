@@ -774,3 +774,76 @@ test "owners fails as report does" with scenarios {
     expect process.wait_for_exit(1m) == 141
   })
 }
+
+// Two of its types are printed alike, and they share a Leaf.
+fn odd_names() -> Snapshot {
+  var heap = Heap.new()
+  marked = heap.allocate("Ab\u{200e}c", 80)
+  heap.add_field(root_set, "r", marked)
+  heap.add_field(root_set, "s\u{200f}", heap.allocate("Abc", 8))
+  controlled = heap.allocate("Ab\u{1}c", 32)
+  heap.add_field(root_set, "t", controlled)
+  heap.add_field(marked, "to\u{61c}left", heap.allocate("Leaf", 16))
+  shared = heap.allocate("Leaf", 4)
+  heap.add_field(marked, "both", shared)
+  heap.add_field(controlled, "both", shared)
+  _ = heap.allocate("Junk", 16)
+  heap.snapshot()
+}
+
+test "a direction mark is printed as U+FFFD in types, fields and roots" with scenarios {
+  with_tool(() => {
+    save("names", odd_names())
+    save("empty", Heap.new().snapshot())
+    expect report_text("names --since empty") == """
+      Alive:   140 bytes in 5 objects
+      Garbage: 16 bytes in 1 object
+
+      Biggest holders
+          retained  share  objects  own  holder   dominator
+      1.        96  68.5%        2   80  Ab�c #1  -
+      2.        32  22.8%        1   32  Ab�c #3  -
+      3.        16  11.4%        1   16  Leaf #4  Ab�c #1
+      4.         8   5.7%        1    8  Abc #2   -
+      5.         4   2.8%        1    4  Leaf #5  -
+
+      Shortest chains from a root
+      1. Ab�c #1
+        root r  -> Ab�c #1
+
+      2. Ab�c #3
+        root t  -> Ab�c #3
+
+      3. Leaf #4
+        root r    -> Ab�c #1
+        .to�left  -> Leaf #4
+
+      4. Abc #2
+        root s�  -> Abc #2
+
+      5. Leaf #5
+        root r  -> Ab�c #1
+        .both   -> Leaf #5
+
+      Growth by type
+      bytes  objects  bytes now  objects now  type
+        +80       +1         80            1  Ab�c
+        +32       +1         32            1  Ab�c
+        +20       +2         20            2  Leaf
+         +8       +1          8            1  Abc
+       +140       +5        140            5  (all types)
+
+      """
+
+    expect owners_table("names") == """
+      bytes   share  own  members  group
+        140  100.0%    0        0  (all alive)
+         96   68.5%   80        1    root r -> Ab�c
+         16   11.4%   16        1      .to�left -> Leaf
+         32   22.8%   32        1    root t -> Ab�c
+          8    5.7%    8        1    root s� -> Abc
+          4    2.8%    4        1    (shared) -> Leaf
+
+      """
+  })
+}
