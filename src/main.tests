@@ -847,3 +847,46 @@ test "a direction mark is printed as U+FFFD in types, fields and roots" with sce
       """
   })
 }
+
+// Every character that's unsafe to print, and some odd ones that aren't.
+const odd_chars: List<Char> = unsafe_chars(0, 0x2100)
+  + unsafe_chars(0x10_f000, 0x11_0000)
+  + " \u{ad}\u{301}\u{200b}\u{feff}\u{fffd}".char_list()
+
+fn unsafe_chars(first: u32, end: u32) -> List<Char> {
+  List
+    .filled_by(end - first, i => first + u32(i))
+    .filter_map(code => Char.of(code))
+    .filter(char => char.is_unsafe_to_print())
+}
+
+// Returns a name that's drawn from those, and how it should be printed.
+fn drawn_name(seed: u32) -> (Text, Text) {
+  var rng = random.new(seed), name = "<", printed = "<"
+  for _ in 0..rng.between(1, 20) {
+    char = odd_chars[rng.below(odd_chars.size)]
+    name.push_char(char)
+    printed.push_char(if char.is_unsafe_to_print() { '\u{fffd}' } else { char })
+  }
+
+  ("{name}>", "{printed}>")
+}
+
+// The name is a root's, a type's and a field's.
+fn named_pair(name: Str) -> Snapshot {
+  var heap = Heap.new()
+  holder = heap.allocate(name, 8)
+  heap.add_field(root_set, name, holder)
+  heap.add_field(holder, name, heap.allocate("Leaf", 16))
+  heap.snapshot()
+}
+
+test "any name is printed the same way everywhere" (seed: u32) with scenarios {
+  (name, printed) = drawn_name(seed)
+  with_tool(() => {
+    save("now", named_pair(name))
+    save("empty", Heap.new().snapshot())
+    text = report_text("now --since empty") + owners_table("now")
+    expect text.count(printed) == 12 and text.count("<") == 12
+  })
+}
