@@ -26,6 +26,7 @@
     unreachable without all of that type's objects, including their own. Each is counted once,
     whatever `--top` and `--fold` are.
 12. A holder has the same numbers, dominator and chain with `--type` as without it.
+13. A name is printed the same way everywhere.
 
 ## Other rules
 - Holders with equal retained sizes are listed by object number, and types with equal growth by name.
@@ -39,7 +40,7 @@
 - `report --type` changes neither the Alive and Garbage lines nor the growth, and shares are still
   of all that's alive. If no live object has the type, a line says so, and the exit code is 0.
 - A share is rounded down. Sizes are never rounded.
-- A control character in a name is printed as U+FFFD.
+- A control character, a line separator or a direction mark in a name is printed as U+FFFD.
 - A damaged file is refused without being loaded whole. A pipe is held in memory to be checked,
   unless its first eight bytes show that it isn't a snapshot.
 - A file that's still being written may be refused as damaged.

@@ -1,6 +1,7 @@
 // The text of the table of owners.
 import unicode
 import ./groups { Groups }
+import ./naming { printed }
 import ./owners { Row }
 import ./report { percentage, signed }
 
@@ -19,7 +20,7 @@ pub fn write<E>(known: Groups, rows: [Row], has_growth: Bool, add: fn([u8]) fail
   first = if has_growth { 0 } else { growth_columns }
   add(line(headings[first..], widths[first..], "group"))
   for row in rows {
-    name = "{"  ".repeat(row.depth)}{row.name(known)}"
+    name = "{"  ".repeat(row.depth)}{printed(row.name(known))}"
     add(line(numbers(row, whole)[first..], widths[first..], name))
   }
 }
@@ -35,7 +36,6 @@ fn numbers(row: Row, whole: Int) -> [Text; 6] {
   ]
 }
 
-// `format_table` replaces the name's control characters, as it does in a report.
 fn line(cells: [Text], widths: [Int], name: Str) -> Text {
   var row = List.filled_by(cells.size, i => cells[i].pad_start(widths[i]))
   row.push(name)

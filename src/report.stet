@@ -1,7 +1,5 @@
-// The report's text. Names come from the snapshot, so they may hold control characters, and each
-// is printed through a function that replaces those.
+// The report's text. Names come from the snapshot, so each has to go through `printed`.
 import parallel
-import printf
 import unicode
 import ./chains { Chain, Routes }
 import ./cutoff
@@ -9,6 +7,7 @@ import ./excerpt { Excerpt, is_copied_from }
 import ./growth { Change }
 import ./heap_file { holds_in }
 import ./holders { Amount, Holder, Holders, are_biggest, none_is_overlooked }
+import ./naming { printed }
 import ./retention { Step, is_alive, is_best_chain, retained_bytes }
 import ./snapshot { Snapshot, root_set }
 import ./spellings
@@ -113,7 +112,7 @@ pub spec fn Report.is_excerpt_of(self, contents: [u8]) -> Bool {
 // Passes the text to `add` a piece at a time, since it may be longer than the snapshot.
 pub fn Report.write<E>(self, add: fn([u8]) fails E) {
   add(@summary())
-  of_type = @layout.only_type.map(name => " of type {printf.replace_control_chars(name)}") else ""
+  of_type = @layout.only_type.map(name => " of type {printed(name)}") else ""
   if @biggest.is_empty() {
     if @layout.only_type is not none { add("\nNo live objects{of_type}\n") }
     return
@@ -123,7 +122,7 @@ pub fn Report.write<E>(self, add: fn([u8]) fails E) {
   add("\nBiggest holders{of_type}{remark}\n{@holder_table()}\nShortest chains from a root\n")
   for i, holder in @biggest {
     if i > 0 { add("\n") }
-    add("{i + 1}. {printf.replace_control_chars(@describe(holder.object))}\n")
+    add("{i + 1}. {@describe(holder.object)}\n")
     add(@chain_table(@chain_to(holder.object)))
   }
 }
@@ -209,9 +208,9 @@ fn Report.step_row(self, step: Step) -> List<Text> {
   place = if label.is_element() {
     "[{label.number()}]"
   } else if step.holder == root_set {
-    "{@heap.columns.names[label.number()]}"
+    printed(@heap.columns.names[label.number()])
   } else {
-    ".{@heap.columns.names[label.number()]}"
+    ".{printed(@heap.columns.names[label.number()])}"
   }
 
   ["", if step.holder == root_set { "root {place}" } else { place }, "-> {@describe(step.object)}"]
@@ -219,7 +218,7 @@ fn Report.step_row(self, step: Step) -> List<Text> {
 
 fn Report.describe(self, object: u32) -> Text {
   number = if @numbers is some(numbers) { numbers[object] } else { object }
-  "{@heap.type_name(object)} #{number}"
+  "{printed(@heap.type_name(object))} #{number}"
 }
 
 // Lists the `top` types that changed most. One row has all the rest, so the columns add up.
@@ -311,7 +310,7 @@ fn growth_row(change: Change) -> List<Text> {
     signed(after.objects - before.objects),
     after.bytes.with_commas(),
     after.objects.with_commas(),
-    type_name,
+    printed(type_name),
   ]
 }
 
