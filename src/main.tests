@@ -890,3 +890,48 @@ test "any name is printed the same way everywhere" (seed: u32) with scenarios {
     expect text.count(printed) == 12 and text.count("<") == 12
   })
 }
+
+test "a printed name selects all the types that are printed so" with scenarios {
+  with_tool(() => {
+    save("names", odd_names())
+    expect report_text("names --type Ab�c") == """
+      Alive:   140 bytes in 5 objects
+      Garbage: 16 bytes in 1 object
+
+      Biggest holders of type Ab�c
+          retained  share  objects  own  holder      dominator
+      1.        96  68.5%        2   80  Ab�c #1     -
+      2.        32  22.8%        1   32  Ab�c #3     -
+               132  94.2%        4  112  (2 in all)
+
+      Shortest chains from a root
+      1. Ab�c #1
+        root r  -> Ab�c #1
+
+      2. Ab�c #3
+        root t  -> Ab�c #3
+
+      """
+
+    expect owners_table("names --type Ab�c") == """
+      bytes   share  own  members  group
+        112  100.0%    0        0  (all alive)
+         80   71.4%   80        1    root r -> Ab�c
+         32   28.5%   32        1    root t -> Ab�c
+
+      """
+  })
+}
+
+test "types that are printed alike don't fold or share a group" with scenarios {
+  with_tool(() => {
+    var heap = Heap.new()
+    outer = heap.allocate("A\u{1}", 8)
+    heap.add_field(root_set, "r", outer)
+    heap.add_field(outer, "next", heap.allocate("A\u{2}", 16))
+    save("now", heap.snapshot())
+    expect report_text("now --fold --type A�").contains("\n2. A� #2\n")
+    expect owners_table("now --type A�")
+      .ends_with("root r -> A�\n   16   66.6%   16        1      .next -> A�\n")
+  })
+}
