@@ -4,6 +4,7 @@ import random
 import server/scenarios {
   CommandResult, check_all_or_nothing, run_command, start_command, write_file,
 }
+import shlex
 import system { FakeDisk }
 import tasks
 import ./runtime { Heap }
@@ -933,5 +934,22 @@ test "types that are printed alike don't fold or share a group" with scenarios {
     expect report_text("now --fold --type A�").contains("\n2. A� #2\n")
     expect owners_table("now --type A�")
       .ends_with("root r -> A�\n   16   66.6%   16        1      .next -> A�\n")
+  })
+}
+
+test "--type finds any type by its name in the list, or by its own text" (seed: u32)
+    with scenarios {
+  name = drawn_name(seed).0
+  with_tool(() => {
+    save("now", named_pair(name))
+    row = report_text("now").lines()[5]
+    listed = row[row.find('<') else 0..].trim_suffix(" #1  -")
+
+    // An argument can't hold a NUL.
+    for wanted in [listed, name].filter(text => not text.has(0)) {
+      arguments = shlex.join(["now", "--type", wanted])
+      expect report_text(arguments).contains(" 24  100.0%        2    8  (1 in all)\n")
+      expect owners_table(arguments).contains("\n    8  100.0%    0        0  (all alive)\n")
+    }
   })
 }
