@@ -26,7 +26,8 @@
     unreachable without all of that type's objects, including their own. Each is counted once,
     whatever `--top` and `--fold` are.
 12. A holder has the same numbers, dominator and chain with `--type` as without it.
-13. A name is printed the same way everywhere.
+13. A name is printed the same way everywhere, and a live type's printed name finds its objects in
+    `--type`.
 
 ## Other rules
 - Holders with equal retained sizes are listed by object number, and types with equal growth by name.
@@ -35,8 +36,8 @@
 - An object's number only means something within its snapshot. Types are matched by name.
 - A type that changed only in its number of objects can get a row of growth, and one that didn't
   change can't. Of equally large changes in bytes, the one that would be printed first gets the row.
-- `--type` matches a name's exact text, before control characters are replaced. The root set isn't
-  an object, so it never matches.
+- The root set isn't an object, so `--type` never selects it. Where `--type` selects several types,
+  the rules above take them together as one.
 - `report --type` changes neither the Alive and Garbage lines nor the growth, and shares are still
   of all that's alive. If no live object has the type, a line says so, and the exit code is 0.
 - A share is rounded down. Sizes are never rounded.

@@ -59,7 +59,7 @@ memory than either, but only weak references lead to them, so they count as garb
 | Option of `report` | What it does |
 |-|-|
 | `--since FILE` | Adds growth by type since that snapshot |
-| `--type NAME` | Lists only the holders of exactly that type, and ends with a row for all of them |
+| `--type NAME` | Lists only the holders of that type, and ends with a row for all of them |
 | `-n`, `--top N` | Lists N holders and N types, in place of 10 |
 | `--fold` | Leaves out an object whose dominator has the same type. So a list or a tree is listed once, if it has one way in and its links hold each other directly |
 | `--whole-chains` | Prints every step. Otherwise a chain of 14 steps or more shows six at each end |
@@ -177,6 +177,12 @@ Shortest chains from a root
 - If no live object has the type, `No live objects of type NAME` takes the place of the list and the
   chains, and the exit code is 0.
 
+A control character or a direction mark in a name is printed as `�` (U+FFFD). In both `report` and
+`owners`, `--type NAME` selects every type whose name is exactly NAME, or is printed as exactly
+NAME, so you can copy a name from the list. If several types are printed alike, it selects all of
+their objects, and the report's last row is for them all together. Everything else, including
+growth, groups and `--fold`, goes by the snapshot's own text, so two rows can show the same name.
+
 ## Limits
 - The biggest holders are exactly the largest retained sizes, so the list includes objects that are
   inside bigger holders, and its sizes can't be added up.
@@ -224,7 +230,8 @@ There are two ways to a report, and they print the same one.
 src/retention.stet says what *alive*, *retained* and *shortest* mean, in terms of strong references
 alone. An ordinary `report` takes the quick way, whose sizes are only tested. So does a file that's
 given to its `--since`, even with `--type`. To get the plain way, give each snapshot as a pipe, as
-in `holders report <(cat tuesday.heap) --since <(cat monday.heap)`.
+in `holders report <(cat tuesday.heap) --since <(cat monday.heap)`. Under `--type`, "that type"
+below means all the types that it selects.
 
 **Proved of the plain way**
 - An object's retained bytes and objects are exactly those that would become unreachable without
@@ -284,6 +291,7 @@ limits time or memory.
 - The report's text, its total of garbage, and that one core gives the same. Under `--type`, that
   includes the last row's cells, that holders are printed as they are without it, and that
   `No live objects` is printed just when there are none.
+- A name is printed the same way everywhere, and `--type` finds a name that's copied from the list.
 - Heaps of millions of objects finish either way, including long lists and shapes that would be
   quadratic for a simpler algorithm, whether they're numbered in order or at random. Long names that
   aren't printed don't hold up a report.

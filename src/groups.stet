@@ -1,7 +1,7 @@
 // Sorts live objects into a tree of groups, by their types and by how their dominators hold them.
 import ./dominators { Tree }
-import ./growth
 import ./holders { Amount }
+import ./naming { selects }
 import ./retention { is_alive }
 import ./semidominators
 import ./snapshot { Label, Snapshot, root_set }
@@ -61,7 +61,9 @@ pub fn Groups.sort_by_name(self, edit listed: [u32]) {
 spec fn is_counted(heap: Snapshot, only_type: Text?, object: Int) -> Bool {
   0 < object < heap.size()
     and is_alive(heap, object)
-    and if only_type is some(name) { heap.columns.names[heap.columns.types[object]] == name }
+    and if only_type is some(name) {
+      selects(name, heap.columns.names[heap.columns.types[object]])
+    }
 }
 
 // These two are of the objects before `end`.
@@ -78,23 +80,24 @@ spec fn counted_objects(heap: Snapshot, only_type: Text?, end: Int) -> Int {
 }
 
 // Adds the groups that the heap needs. Returns the members of each group that's now known, counting
-// only those of `only_type` if it's given.
+// only those that `only_type` selects if it's given.
 pub fn Groups.count(edit self, heap: Snapshot, only_type: Text?) -> List<Amount> {
   // The members add up to what a report gives for the live heap, or for that type.
   claim result.sum(amount => amount.bytes) == match only_type {
     none => retention.live_bytes(heap)
-    some(name) => growth.bytes_of_type(heap, name, heap.size())
+    some(name) => naming.selected_bytes(heap, name, heap.size())
   }
 
   claim result.sum(amount => amount.objects) == match only_type {
     none => retention.live_objects(heap)
-    some(name) => growth.objects_of_type(heap, name, heap.size())
+    some(name) => naming.selected_objects(heap, name, heap.size())
   }
 
   columns = heap.columns
   tree = Tree.of(heap)
   places = @place(heap, tree)
-  is_wanted = columns.names.map(name => only_type is none or only_type == name)
+  is_wanted = only_type.map(name => naming.selected(columns.names, name))
+    else List.filled(columns.names.size, true)
 
   var members = List.filled(@size(), Amount {})
   for object in 1..heap.size() {

@@ -25,7 +25,7 @@ spec fn is_live_one(heap: Snapshot, object: Int, name: Text) -> Bool {
 }
 
 // These two are of the live objects before `end` that have this type.
-pub spec fn bytes_of_type(heap: Snapshot, name: Text, end: Int) -> Int {
+spec fn bytes_of_type(heap: Snapshot, name: Text, end: Int) -> Int {
   range_list(0, end).sum(object => if is_live_one(heap, object, name) {
     Int(heap.columns.sizes[object])
   } else {
@@ -33,7 +33,7 @@ pub spec fn bytes_of_type(heap: Snapshot, name: Text, end: Int) -> Int {
   })
 }
 
-pub spec fn objects_of_type(heap: Snapshot, name: Text, end: Int) -> Int {
+spec fn objects_of_type(heap: Snapshot, name: Text, end: Int) -> Int {
   range_list(0, end).sum(object => Int(is_live_one(heap, object, name)))
 }
 

@@ -528,8 +528,8 @@ test "--type matches a name's control characters, and doesn't print them" with s
     heap.add_field(root_set, "screen", heap.allocate("\u{1b}c", 8))
     save("now", heap.snapshot())
     expect report_text("now --type \u{1b}c").contains("\nBiggest holders of type \u{fffd}c\n")
-    other = each("\u{7}c", "\u{fffd}c")
-    expect report_text("now --type {other}").ends_with("\nNo live objects of type \u{fffd}c\n")
+    expect report_text("now --type \u{fffd}c") == report_text("now --type \u{1b}c")
+    expect report_text("now --type \u{7}c").ends_with("\nNo live objects of type \u{fffd}c\n")
   })
 }
 
@@ -942,8 +942,8 @@ test "--type finds any type by its name in the list, or by its own text" (seed: 
   name = drawn_name(seed).0
   with_tool(() => {
     save("now", named_pair(name))
-    row = report_text("now").lines()[5]
-    listed = row[row.find('<') else 0..].trim_suffix(" #1  -")
+    row = report_text("now").lines()[5].cut_text(" #1").0
+    listed = row[row.find('<') else 0..]
 
     // An argument can't hold a NUL.
     for wanted in [listed, name].filter(text => not text.has(0)) {

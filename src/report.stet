@@ -7,7 +7,7 @@ import ./excerpt { Excerpt, is_copied_from }
 import ./growth { Change }
 import ./heap_file { holds_in }
 import ./holders { Amount, Holder, Holders, are_biggest, none_is_overlooked }
-import ./naming { printed }
+import ./naming { printed, selects }
 import ./retention { Step, is_alive, is_best_chain, retained_bytes }
 import ./snapshot { Snapshot, root_set }
 import ./spellings
@@ -15,10 +15,12 @@ import ./together { Together }
 
 pub data Layout { top: Int, fold: Bool, whole_chains: Bool, only_type: Text? = none }
 
-// Whether the object has the type that's asked for, if one is.
+// Whether the object has a type that's asked for, if any is.
 spec fn Layout.admits(self, heap: Snapshot, object: Int) -> Bool {
   0 <= object < heap.size()
-    and if @only_type is some(name) { heap.columns.names[heap.columns.types[object]] == name }
+    and if @only_type is some(name) {
+      selects(name, heap.columns.names[heap.columns.types[object]])
+    }
 }
 
 pub type Report {
@@ -65,7 +67,7 @@ pub fn Report.of(take heap: Snapshot, layout: Layout) -> Report {
 
   (holders, routes) = parallel.both_complete(() => Holders.of(heap), () => Routes.find(heap))
   spelled = if layout.fold { spellings.of(heap.columns.names) } else { List<Int>() }
-  is_named = heap.columns.names.map(name => layout.only_type == name)
+  is_named = layout.only_type.map(name => naming.selected(heap.columns.names, name)) else []
   biggest = holders.biggest(layout.top, holder => {
     (layout.only_type is none or is_named[heap.columns.types[holder.object]])
       and not (layout.fold and holder.is_folded(heap, spelled))

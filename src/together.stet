@@ -1,9 +1,10 @@
-// What all the live objects of one type keep alive together.
+// What all the live objects of one type keep alive together. Here, all the types that a name
+// selects count as one.
 //
 // That can't be added up from the dominator tree. An object that two of them share is retained by
 // neither, but it would be unreachable without both. So they're all taken out, to see what's lost.
-import ./growth { bytes_of_type, objects_of_type }
 import ./holders { Amount }
+import ./naming { selected_bytes, selected_objects, selects }
 import ./reach
 import ./retention { is_alive, survives_without }
 import ./snapshot { Snapshot }
@@ -12,7 +13,7 @@ import ./snapshot { Snapshot }
 pub data Together { own: Amount = Amount {}, retained: Amount = Amount {} }
 
 spec fn of_type(heap: Snapshot, type_name: Text) -> [Bool] {
-  heap.columns.types.map(name => heap.columns.names[name] == type_name)
+  heap.columns.types.map(name => selects(type_name, heap.columns.names[name]))
 }
 
 // Whether the object would become unreachable without all those of the type.
@@ -26,8 +27,8 @@ spec fn is_lost(heap: Snapshot, type_name: Text, object: Int) -> Bool {
 pub spec fn Together.is_true_of(self, heap: Snapshot, type_name: Text, end: Int) -> Bool {
   require end <= heap.size()
 
-  @own.bytes == bytes_of_type(heap, type_name, end)
-    and @own.objects == objects_of_type(heap, type_name, end)
+  @own.bytes == selected_bytes(heap, type_name, end)
+    and @own.objects == selected_objects(heap, type_name, end)
     and @retained.bytes == range_list(0, end).sum(object => if is_lost(heap, type_name, object) {
       Int(heap.columns.sizes[object])
     } else {
@@ -40,7 +41,7 @@ pub fn Together.of(heap: Snapshot, type_name: Text) -> Together {
   claim result.is_true_of(heap, type_name, heap.size())
 
   columns = heap.columns
-  is_named = columns.names.map(name => name == type_name)
+  is_named = naming.selected(columns.names, type_name)
   is_member = columns.types.map(name => is_named[name])
   live = reach.live_objects(heap)
   left = reach.survivors(heap, is_member)
