@@ -272,6 +272,14 @@ test "a damaged file gives its reason and no report, whichever of the two it is"
   })
 }
 
+test "a missing snapshot is refused, even if --since is damaged" with scenarios {
+  with_tool(() => {
+    write_file("bad.heap", "not a snapshot\n")
+    expect run_command("{each("report", "owners")} nope.heap --since bad.heap")
+      == CommandResult { exit_code: 2, stderr: "holders: \"nope.heap\": no such file or folder\n" }
+  })
+}
+
 test "a reader that goes away ends the tool with 141" with scenarios {
   with_tool(() => {
     save("now", browser().snapshot())
