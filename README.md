@@ -194,6 +194,8 @@ growth, groups and `--fold`, goes by the snapshot's own text, so two rows can sh
   both ends, so their links can fill the list.
 - A very long name is printed whole, and in `report` its column is that wide in every row. One name
   of 20 KB among 10,000 holders makes a report of 200 MB.
+- Both commands read `--since` first, once they've seen that SNAPSHOT exists. So a program that
+  fills two named pipes has to start with that one. In the other order it waits forever.
 - `simulate --out` writes to /dev/stdout, but refuses a named pipe and `>(gzip)`.
 - The shop is built in memory, at about 500 bytes a visit, so the most that `--visits` allows, 100
   million, would need some 50 GB.

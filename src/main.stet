@@ -73,13 +73,27 @@ fn read_checked(path: Path) -> List<u8> {
 fn load(path: Path) -> Snapshot {
   heap_file.decode(read_checked(path)) catch e {
     fail match e {
-      io.Error(error) => Failure { exit_code: exit_unreadable, message: "{error}" }
+      io.Error(error) => unreadable(error)
       Damage(damage) => Failure {
         exit_code: exit_damaged,
         message: "\"{path.display()}\": {damage.message()}",
       }
     }
   }
+}
+
+// `--since` is read first, which may take a while, so a mistyped snapshot is caught before that.
+fn refuse_if_missing(path: Path) {
+  {
+    // A pipe mustn't be opened yet. Opening what isn't there gives the reason.
+    if io.stat(path) is none { _ = io.open(path) }
+  } catch error {
+    fail unreadable(error)
+  }
+}
+
+fn unreadable(error: io.Error) -> Failure {
+  Failure { exit_code: exit_unreadable, message: "{error}" }
 }
 
 fn census(file: cli.File) -> Census {
@@ -96,6 +110,8 @@ fn examine(file: cli.File, layout: Layout, wants_census: Bool) -> (Report, Censu
 }
 
 fn print_report(file: cli.File, options: ReportOptions) {
+  refuse_if_missing(file.path())
+
   // The earlier snapshot is reduced to its census first, so only one heap is in memory at a time.
   earlier = options.since.map(since => census(since))
   layout = Layout {
@@ -117,6 +133,8 @@ fn print_report(file: cli.File, options: ReportOptions) {
 }
 
 fn print_owners(file: cli.File, options: OwnersOptions) {
+  refuse_if_missing(file.path())
+
   // Each snapshot is reduced to its groups' members, so only one heap is in memory at a time.
   var known = Groups.new()
   earlier = options.since.map(since => known.count(load(since.path()), options.only_type)) else []
