@@ -14,6 +14,7 @@
 // of all those that have the same two.
 import masks
 import parallel
+import ./budget { Budget }
 import ./frontier { has }
 import ./graph { Graph }
 import ./holders { Amount }
@@ -22,11 +23,6 @@ import ./marking { Mark, Rules, keeper_of }
 import ./senders { Sender }
 import ./skeleton { Link, Skeleton }
 import ./stored { Declined }
-
-// A tangled heap could take very many passes, so after this many passes' work, it's declined. A
-// small heap's pass counts as `least_pass` steps, since it can afford more of them.
-const max_passes = 12
-const least_pass = 100_000
 
 const sender_count = 8
 
@@ -37,10 +33,10 @@ pub type Keepers {
   marks: List<Mark>,  // an opened cluster's is for what arrives at its head, and isn't passed on
   rules: Rules,
   waiting: List<u64>,  // a bit for each cluster whose mark has to be passed on
-  work_left: Int,
 }
 
-pub fn Keepers.of(graph: Graph, skeleton: Skeleton) -> Keepers fails Declined {
+// A tangled heap could take very many passes, so this declines once the budget is spent.
+pub fn Keepers.of(graph: Graph, skeleton: Skeleton, edit budget: Budget) -> Keepers fails Declined {
   var links = copy skeleton.links
   wanted = graph.size() * graph.grain.marks_per_cluster
   shade_bits = marking.shade_bits_for(skeleton.objects.size, wanted)
@@ -48,18 +44,17 @@ pub fn Keepers.of(graph: Graph, skeleton: Skeleton) -> Keepers fails Declined {
     marks: List.filled(graph.size(), 0),
     rules: Rules.of(Lineage.of(skeleton.objects.size, links) else fail Declined {}, shade_bits),
     waiting: List.filled(skeleton.is_opened.size, 0),
-    work_left: max_passes * max(graph.size() + graph.targets.size, least_pass),
   }
 
   var has_news = List.filled(skeleton.objects.size, true)
   loop {
-    keepers.spread(graph, skeleton, has_news)
+    keepers.spread(graph, skeleton, has_news, edit budget)
     missed = keepers.missed_links(skeleton)
     if missed.is_empty() { break }
 
     links.append(missed)
     lineage = Lineage.of(skeleton.objects.size, links) else panic("links were only added")
-    keepers.spend(graph.size() + links.size)
+    budget.pay_for_tree(graph, links.size)
     has_news = keepers.move_to(lineage)
   }
 
@@ -121,25 +116,26 @@ simd fn add_marked(edit words: [u64], marks: [Mark]) {
   }
 }
 
-fn Keepers.spend(edit self, work: Int) fails Declined {
-  @work_left -= work
-  if @work_left < 0 { fail Declined {} }
-}
-
 // Passes marks on from the nodes that have news and the waiting clusters, until none changes.
-fn Keepers.spread(edit self, graph: Graph, skeleton: Skeleton, has_news: [Bool]) fails Declined {
+fn Keepers.spread(
+  edit self,
+  graph: Graph,
+  skeleton: Skeleton,
+  has_news: [Bool],
+  edit budget: Budget,
+) fails Declined {
   var team = List.filled(sender_count, Sender.new(graph, @rules.shade_bits))
   for i, exit in skeleton.exits {
     if has_news[exit.from] { team[0].start(exit.from, i, [exit.to]) }
   }
 
-  var counts = @deliver(graph, skeleton.is_opened, edit team)
+  var counts = @deliver(graph, skeleton.is_opened, edit team, edit budget)
   for round in wide_rounds(graph, skeleton, has_news) {
     team.parallel_each((k, edit sender) => {
       for i in k..round.size by sender_count { sender.start(round[i].node, i, round[i].targets) }
     })
 
-    counts = @deliver(graph, skeleton.is_opened, edit team)
+    counts = @deliver(graph, skeleton.is_opened, edit team, edit budget)
   }
 
   // A round on all cores goes through every cluster's bit, so it needs this much work to pay.
@@ -147,7 +143,7 @@ fn Keepers.spread(edit self, graph: Graph, skeleton: Skeleton, has_news: [Bool])
   var end = 0
   loop {
     if counts.sum() < enough {
-      if not @follow_queue(graph, skeleton.is_opened, 2 * enough) { return }
+      if not @follow_queue(graph, skeleton.is_opened, 2 * enough, edit budget) { return }
       @send(graph, 0, counts.size, edit team)
     } else {
       // The stripes take turns.
@@ -162,7 +158,7 @@ fn Keepers.spread(edit self, graph: Graph, skeleton: Skeleton, has_news: [Bool])
       @send(graph, first, end, edit team)
     }
 
-    counts = @deliver(graph, skeleton.is_opened, edit team)
+    counts = @deliver(graph, skeleton.is_opened, edit team, edit budget)
   }
 }
 
@@ -210,8 +206,13 @@ fn Keepers.send(edit self, graph: Graph, first: Int, end: Int, edit team: [Sende
 }
 
 // Returns how many clusters are then waiting in each stripe.
-fn Keepers.deliver(edit self, graph: Graph, is_opened: [u64], edit team: [Sender]) -> List<Int>
-    fails Declined {
+fn Keepers.deliver(
+  edit self,
+  graph: Graph,
+  is_opened: [u64],
+  edit team: [Sender],
+  edit budget: Budget,
+) -> List<Int> fails Declined {
   stripe = graph.grain.stripe()
   rules = @rules
   edit marks = @marks[..]
@@ -235,7 +236,7 @@ fn Keepers.deliver(edit self, graph: Graph, is_opened: [u64], edit team: [Sender
     counts[number] = remove_all(edit waiting_here, is_opened.chunk_up_to(number, stripe / 64))
   })
 
-  for edit sender in team { @spend(sender.clear()) }
+  budget.pay_for_round(graph, @waiting, List.filled_by(team.size, k => team[k].clear()))
   counts
 }
 
@@ -248,15 +249,20 @@ simd fn remove_all(edit bits: [u64], unwanted: [u64]) -> Int {
 }
 
 // Returns true if it stopped because `limit` clusters or references were waiting.
-fn Keepers.follow_queue(edit self, graph: Graph, is_opened: [u64], limit: Int) -> Bool
-    fails Declined {
+fn Keepers.follow_queue(
+  edit self,
+  graph: Graph,
+  is_opened: [u64],
+  limit: Int,
+  edit budget: Budget,
+) -> Bool fails Declined {
   var first_clusters = List<u32>(), queue = Deque<u32>()
   frontier.list_bits(@waiting, 0, edit first_clusters)
   for cluster in first_clusters { queue.push_back(cluster) }
   while queue.pop_front() is some(cluster) {
     targets = graph.targets_of(cluster)
     if queue.size + targets.size >= limit { return true }
-    @spend(1 + targets.size)
+    budget.spend(1 + targets.size)
     @waiting[cluster / 64] &= ~(u64(1) << (cluster % 64))
     mark = @marks[cluster]
     for target in targets {
@@ -265,6 +271,7 @@ fn Keepers.follow_queue(edit self, graph: Graph, is_opened: [u64], limit: Int) -
         frontier.add(edit @waiting, target)
         graph.clusters.prefetch(target)
         queue.push_back(target)
+        budget.pay_for_move(graph, cluster, target)
       }
     }
   }

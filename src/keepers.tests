@@ -18,7 +18,8 @@ test "each node has the plain way's answers, and all else is below the ceiling" 
   var pages = Pages.of(stored)
   for count in [1, 2, 3, 5, 9, Int(opened) + 1] {
     bones = Skeleton.of(edit pages, graph, skeleton.heaviest(tree, count))
-    keepers = Keepers.of(graph, bones)
+    var budget = Budget.of(stored, graph)
+    keepers = Keepers.of(graph, bones, edit budget)
     (retained, ceiling) =
       keepers.retained(graph, bones.objects.map(object => heap.columns.sizes[object]))
     expect retained[0] == plain.total()

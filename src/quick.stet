@@ -2,6 +2,7 @@
 // the dominator tree, and as much of that as it takes to be sure that no bigger holder is below.
 // Whatever it declines is left to the plain way, which reads the snapshot whole.
 import io
+import ./budget { Budget }
 import ./excerpt { Excerpt }
 import ./grain { Grain, max_block }
 import ./graph { Graph }
@@ -71,14 +72,23 @@ data Ranking {
 
 // Returns a ranking that nothing outside its skeleton could get into.
 fn rank(edit pages: Pages, graph: Graph, layout: Layout) -> Ranking fails Declined {
+  var budget = Budget.of(pages.heap, graph)
   scouted = scout.likely_heaviest(graph)
-  first = rank_within(edit pages, graph, scouted[..count_to_try(graph, scouted, layout)], layout)
+  first = rank_within(
+    edit pages,
+    graph,
+    scouted[..count_to_try(graph, scouted, layout)],
+    layout,
+    edit budget,
+  )
   if first.ceiling <= first.bytes_to_beat(layout) { return first }
 
-  // The second try goes by real weights, and each of those is a ceiling too.
+  // The second try goes by real weights, and each of those is a ceiling too. Finding them costs up
+  // to as much as the first try did.
+  budget.spend(budget.spent)
   heavy = skeleton.heaviest(Spanning.of(graph), max_nodes + 1)
   tried = count_to_try(graph, heavy, layout)
-  second = rank_within(edit pages, graph, heavy[..tried], layout)
+  second = rank_within(edit pages, graph, heavy[..tried], layout, edit budget)
   if min(second.ceiling, heavy.get(tried)?.weight else 0) <= second.bytes_to_beat(layout) {
     return second
   }
@@ -86,7 +96,7 @@ fn rank(edit pages: Pages, graph: Graph, layout: Layout) -> Ranking fails Declin
   // The last opens all that could beat the holders that are known.
   rivals = heavier_than(heavy, max(first.bytes_to_beat(layout), second.bytes_to_beat(layout)))
   if skeleton.room_for(graph, rivals, max_nodes) < rivals.size { fail Declined {} }
-  rank_within(edit pages, graph, rivals, layout)
+  rank_within(edit pages, graph, rivals, layout, edit budget)
 }
 
 // A few clusters for each holder, but none that's far too light. A small skeleton is quicker, and
@@ -105,10 +115,15 @@ fn Ranking.bytes_to_beat(self, layout: Layout) -> Int {
   @biggest.get(layout.top - 1)?.retained.bytes else 0
 }
 
-fn rank_within(edit pages: Pages, graph: Graph, opened: [Heavy], layout: Layout) -> Ranking
-    fails Declined {
+fn rank_within(
+  edit pages: Pages,
+  graph: Graph,
+  opened: [Heavy],
+  layout: Layout,
+  edit budget: Budget,
+) -> Ranking fails Declined {
   bones = Skeleton.of(edit pages, graph, opened)
-  keepers = Keepers.of(graph, bones)
+  keepers = Keepers.of(graph, bones, edit budget)
   (retained, ceiling) =
     keepers.retained(graph, bones.objects.map(object => pages.get(:sizes, object)))
 

@@ -96,14 +96,42 @@ fn ladder(rungs: Int) -> Snapshot {
 
 test "keepers that would take too long to settle are declined" {
   set_time_limit(120s)
-  expect_plain_answers(ladder(1000), top_only(999), Grain {})
+  expect_plain_answers(ladder(1800), top_only(1799), Grain {})
 
-  heap = samples.store(ladder(1300))
+  heap = samples.store(ladder(2100))
   graph = Graph.of(heap, Grain {}, has_amounts: true)
   var pages = Pages.of(heap)
-  bones = Skeleton.of(edit pages, graph, scout.likely_heaviest(graph)[..1301])
-  expect Keepers.of(graph, bones) fails Declined {}
-  expect examine(heap, top_only(1299)) fails Declined {}
+  bones = Skeleton.of(edit pages, graph, scout.likely_heaviest(graph)[..2101])
+  var budget = Budget.of(heap, graph)
+  expect Keepers.of(graph, bones, edit budget) fails Declined {}
+  expect examine(heap, top_only(2099)) fails Declined {}
+}
+
+// A list that's numbered at random. If it's a deque, its links point both ways, and another root
+// holds its far end.
+fn shuffled_list(count: Int, is_deque: Bool) -> Snapshot {
+  var order = List.filled_by(count, i => i + 1), rng = random.new(1)
+  rng.shuffle(edit order)
+  var links: List<(Int, Int)> = [(0, order[0])]
+  for i in 1..count {
+    links.push((order[i - 1], order[i]))
+    if is_deque { links.push((order[i], order[i - 1])) }
+  }
+
+  if is_deque { links.push((0, order[count - 1])) }
+  sketch.of(List.filled(count, u32(8)), links).snapshot()
+}
+
+// The keepers from a deque's two ends each have to go all the way along it.
+test "the budget allows one slow walk along a shuffled list, but not two" {
+  set_time_limit(120s)
+  expect_plain_answers(shuffled_list(300_000, is_deque: false), top_only(1), Grain {})
+
+  heap = samples.store(shuffled_list(300_000, is_deque: true))
+  graph = Graph.of(heap, Grain {}, has_amounts: true)
+  var pages = Pages.of(heap), budget = Budget.of(heap, graph)
+  bones = Skeleton.of(edit pages, graph, scout.likely_heaviest(graph)[..10])
+  expect Keepers.of(graph, bones, edit budget) fails Declined {}
 }
 
 // A row of diamonds. The top of each also holds object 1, an array of 5,000 references, so the

@@ -33,7 +33,7 @@ def ladder(at):
     return [at + 1] * (at < rungs) + [2 * rungs + 1 - at] * (at > 0)
 
 
-for rungs in [1000, 1100, 1200, 1300]:
+for rungs in [1800, 1900, 2000, 2100]:
     save("heap", [0] + [LARGEST] * rungs + [2**20] * rungs, ladder)
     expected = [(at, LARGEST * (rungs + 1 - at)) for at in range(2, rungs)]
     assert ranking("--top", str(rungs - 1)) == [(1, (LARGEST + 2**20) * rungs)] + expected, rungs
