@@ -15,6 +15,9 @@ const large: u32 = (1 << 32) / max_block
 // Most objects have at most this many references.
 const copy_size = 4
 
+// To spot a wide object's repeats, at least this many of its recent targets are remembered.
+const least_recent = 512
+
 // A block's share of the snapshot's columns.
 pub data Block {
   first: u32,     // its first object
@@ -38,6 +41,15 @@ inline fn Block.each_strong_target(self, index: Int, visit: fn(u32)) {
     target = number_at(@targets, reference)
     if target < flag { visit(target) }
   }
+}
+
+// The same, without most repeats. A wide object may hold a few others millions of times.
+inline fn Block.each_new_target(self, index: Int, visit: fn(u32)) {
+  mask = (1 << u64(max(@degree(index) / 32, least_recent - 1)).bit_width()) - 1
+  var recent = List.filled(mask + 1, flag)
+  @each_strong_target(index, target => {
+    if replace(edit recent[target & mask], target) != target { visit(target) }
+  })
 }
 
 // `start` is where its references to heads begin, in a list of all clusters' references.
@@ -270,7 +282,7 @@ fn Merger.add_clusters(edit self, block: Block, wide: [Int], edit out: Clusters)
   edit places = @places[..]
   for exit in exits { places[tag_of(exit)] += 1 }
   for index in wide {
-    block.each_strong_target(index, _ => { places[@tables.owners[index]] += 1 })
+    block.each_new_target(index, _ => { places[@tables.owners[index]] += 1 })
   }
 
   before = out.clusters.size
@@ -295,7 +307,7 @@ fn Merger.add_clusters(edit self, block: Block, wide: [Int], edit out: Clusters)
 
   for index in wide {
     var place = places[@tables.owners[index]]
-    block.each_strong_target(index, target => {
+    block.each_new_target(index, target => {
       targets[place] = target
       place += 1
     })

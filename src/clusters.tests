@@ -35,9 +35,15 @@ test "a wide object is alone, and an object that two clusters share is a head" {
   expect merged.heads == [0, 1, 2, 3, 4] and merged.out.targets == [1, 2, 3, 4, 4]
 }
 
+test "a wide object that holds a few others many times refers to each once" {
+  links = List.filled_by(3000, i => (0, 1 + i % 3))
+  expect merge_all(sketch.of([8; 3], links)).out.targets == [1, 2, 3]
+}
+
 test "a head keeps its cluster alive, and the links between clusters are kept" (seed: u32) {
   heap = sketch.from_seed(seed)
-  Merged { owners, heads, out } = merge_all(heap, wide: 1 + seed % 12)
+  wide = 1 + seed % 12
+  Merged { owners, heads, out } = merge_all(heap, wide)
   alive = model.alive(heap)
   expect alive.all(object => owners[object] != 0)
 
@@ -55,7 +61,8 @@ test "a head keeps its cluster alive, and the links between clusters are kept" (
     })
 
     end = out.clusters.get(i + 1)?.start else u32(out.targets.size)
-    expect out.targets[out.clusters[i].start..end].sorted()
-      == leaving.map(link => u32(link.to)).sorted()
+    var expected = leaving.map(link => u32(link.to)).sorted()
+    if heap.links.count(link => link.from == head) > wide { expected.dedup() }
+    expect out.targets[out.clusters[i].start..end].sorted() == expected
   }
 }

@@ -41,7 +41,12 @@ test "the graph has each cluster's amount, and its strong links to heads" (seed:
   for cluster in u32(0)..u32(graph.size()) {
     expect graph.clusters[cluster].bytes == bytes[cluster]
     expect graph.counts[cluster] == cluster_of.count(other => other == cluster)
-    expect graph.targets_of(cluster).sorted() == targets[cluster].sorted()
+    var expected = targets[cluster].sorted()
+    if heap.links.count(link => link.from == graph.head_of(cluster)) > graph.grain.wide {
+      expected.dedup()
+    }
+
+    expect graph.targets_of(cluster).sorted() == expected
   }
 }
 

@@ -134,6 +134,11 @@ test "the budget allows one slow walk along a shuffled list, but not two" {
   expect Keepers.of(graph, bones, edit budget) fails Declined {}
 }
 
+test "a long array's targets stay alive, though they're too many to remember" {
+  links = List.filled_by(20_000, i => (1, 2 + i * 1024 % 5001)) + [(0, 1)]
+  expect_plain_answers(sketch.of([8; 5002], links).snapshot(), top_only(3), Grain {})
+}
+
 // A row of diamonds. The top of each also holds object 1, an array of 5,000 references, so the
 // search for the next top goes through all of that array again.
 fn diamonds(count: Int) -> Snapshot {
