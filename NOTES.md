@@ -1,11 +1,5 @@
 # Notes
 
-## Open questions
-- Under `report --type`, does "all of them together" include what several of the type's objects
-  share, and nothing else holds? Here it does, as rule 11 says, so the last row can be more than the
-  sum of all their own rows. The other reading is just what they each retain, counted once. The
-  ticket's cases fit both.
-
 ## Rules that must always hold
 1. An object's retained size is exactly the bytes that would become unreachable without it,
    including its own.
