@@ -10,7 +10,9 @@
 5. The growth of the types adds up to the growth of the live heap, and no type without a row changed
    by more bytes than one with a row.
 6. A damaged snapshot is refused with a reason. It never crashes the command or gives a report.
-7. A heap of millions of objects takes seconds, whatever its shape, even with millions of groups.
+7. A heap of millions of objects takes seconds, whatever its shape, even with millions of groups. On
+   queues and caches, a report from a file takes at most about twice as long as from a pipe, or half
+   a second longer.
 8. A report or a table of owners is the same from a file or a pipe, and on any number of cores.
 9. `owners` counts every live object in exactly one row, whatever `--top` and `--depth` are. `own`
    and `members` add up to the report's live totals, or to that type's under `--type`, and the top
@@ -38,6 +40,8 @@
 - A control character, a line separator or a direction mark in a name is printed as U+FFFD.
 - A damaged file is refused without being loaded whole. A pipe is held in memory to be checked,
   unless its first eight bytes show that it isn't a snapshot.
+- A SNAPSHOT that can't be found is refused first, whatever `--since` is. If it's there but is damaged
+  or can't be read, a fault in `--since` is reported first.
 - A file that's still being written may be refused as damaged.
 - The format holds fewer than 2^31 objects and 2^32 references, and an object is under 4 GiB.
   `--visits` stops at 100 million so that the shop always fits.

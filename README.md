@@ -188,8 +188,12 @@ growth, groups and `--fold`, goes by the snapshot's own text, so two rows can sh
   inside bigger holders, and its sizes can't be added up.
 - Growth leaves out garbage that hasn't been collected yet, since nothing is holding that memory.
 - An ordinary `report` takes the quick way, whose sizes aren't proved (see below). On the shop, the
-  plain way takes about 8 times as long and 17 times the memory. But on a doubly linked list of
-  millions it's two or three times as fast.
+  plain way takes about 8 times as long and 17 times the memory.
+- On some heaps, such as long queues and caches, the quick way gives up and the plain way starts
+  afresh. A file then takes up to about twice as long as a pipe, or half a second longer if that's
+  more, and needs as much memory. That's on four cores, and on one it can be nearly three times.
+  It can also be two and a half times if the searches for many holders' chains all go through one
+  huge array.
 - `--fold` doesn't fold a tree whose nodes hold their children in arrays, or a list that's held at
   both ends, so their links can fill the list.
 - A very long name is printed whole, and in `report` its column is that wide in every row. One name
@@ -224,9 +228,10 @@ There are two ways to a report, and they print the same one.
   graph, in which neighbors that have one way in are merged. It finds dominators just for the part
   that looks heaviest, and then makes sure that nothing in the rest could get into the list.
 - **The plain way** loads the whole snapshot, and finds every object's dominator. It takes what the
-  quick way declines: `--type`, a pipe, a very tangled heap, or one with tens of thousands of
-  candidates for the list, as a long linked list has under `--fold`. A file is first checked in
-  pieces, so a damaged one is refused without being loaded.
+  quick way declines: `--type`, a pipe, a heap with tens of thousands of candidates for the list, as
+  a long linked list has under `--fold`, or one on which it has already worked about as long as the
+  plain way would (src/budget.stet). A file is first checked in pieces, so a damaged one is refused
+  without being loaded.
 
 ## How sure it is
 src/retention.stet says what *alive*, *retained* and *shortest* mean, in terms of strong references
@@ -296,7 +301,9 @@ limits time or memory.
 - A name is printed the same way everywhere, and `--type` finds a name that's copied from the list.
 - Heaps of millions of objects finish either way, including long lists and shapes that would be
   quadratic for a simpler algorithm, whether they're numbered in order or at random. Long names that
-  aren't printed don't hold up a report.
+  aren't printed don't hold up a report. Queues and caches are timed from a file against a pipe, and
+  slow/drawn_queues.py does that for many more.
+- A snapshot that doesn't exist is refused before `--since` is read.
 - The groups and labels of `owners`, their order, which get rows, each row's numbers and its text.
   The groups and rows are compared with a model on generated heaps, and adding weak references and
   garbage changes none of them. Millions of groups finish, whether deep or wide, and pipes and one
