@@ -265,10 +265,11 @@ fn find_dominators(
   for node in reverse u32(1)..u32(forest.size) {
     invariant forest.size == walk.size() and are_linked(walk, forest, node - 1)
 
-    // The earlier nodes are as the search left them, and each later one is waiting or has an
-    // answer.
+    // The earlier nodes are as the search left them.
     invariant every k in 0..Int(node) { forest[k] == fresh[k] }
     invariant every k in 0..Int(node) { waiting[k] == next_waiter(walk, k, node) }
+
+    // Each later one is waiting or has an answer.
     invariant every k in Int(node)..forest.size {
       is_kept(walk, k, dominators[k], walk.semi(k) < node)
     }

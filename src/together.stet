@@ -43,6 +43,7 @@ pub fn Together.of(heap: Snapshot, type_name: Text) -> Together {
   columns = heap.columns
   is_named = naming.selected(columns.names, type_name)
   is_member = columns.types.map(name => is_named[name])
+  prove is_member == of_type(heap, type_name)
   live = reach.live_objects(heap)
   left = reach.survivors(heap, is_member)
 
@@ -50,6 +51,8 @@ pub fn Together.of(heap: Snapshot, type_name: Text) -> Together {
   for object in 1..heap.size() {
     invariant all.is_true_of(heap, type_name, object)
 
+    // Each object's part in the totals is worked out first, which keeps the proof quick.
+    prove is_lost(heap, type_name, object) == (live.has(object) and not left.has(object))
     if not live.has(object) { continue }
     amount = Amount { objects: 1, bytes: columns.sizes[object] }
     if is_member[object] { all.own.add(amount) }
