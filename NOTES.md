@@ -40,8 +40,8 @@
 - A control character, a line separator or a direction mark in a name is printed as U+FFFD.
 - A damaged file is refused without being loaded whole. A pipe is held in memory to be checked,
   unless its first eight bytes show that it isn't a snapshot.
-- A SNAPSHOT that can't be found is refused first, whatever `--since` is. If it's there but is damaged
-  or can't be read, a fault in `--since` is reported first.
+- A SNAPSHOT that can't be found is refused first, whatever `--since` is. If it's there but is
+  damaged or can't be read, a fault in `--since` is reported first.
 - A file that's still being written may be refused as damaged.
 - The format holds fewer than 2^31 objects and 2^32 references, and an object is under 4 GiB.
   `--visits` stops at 100 million so that the shop always fits.

@@ -298,7 +298,8 @@ limits time or memory.
 - The report's text, its total of garbage, and that one core gives the same. Under `--type`, that
   includes the last row's cells, that holders are printed as they are without it, and that
   `No live objects` is printed just when there are none.
-- A name is printed the same way everywhere, and `--type` finds a name that's copied from the list.
+- How a name is printed, that it's the same everywhere, and so that `--type` finds a name that's
+  copied from the list.
 - Heaps of millions of objects finish either way, including long lists and shapes that would be
   quadratic for a simpler algorithm, whether they're numbered in order or at random. Long names that
   aren't printed don't hold up a report. Queues and caches are timed from a file against a pipe, and

@@ -262,7 +262,10 @@ fn split_changes(changes: [Change], top: Int) -> (List<Change>, List<Change>) {
 
   // No type without a row changed by more bytes than one with a row.
   claim every listed in result.0 {
-    every other in result.1 { other.growth().abs() <= listed.growth().abs() }
+    every other in result.1 {
+      (other.after.bytes - other.before.bytes).abs()
+        <= (listed.after.bytes - listed.before.bytes).abs()
+    }
   }
 
   // Only a type that changed gets a row, and it goes without only if all the rows are taken.
