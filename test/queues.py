@@ -48,11 +48,11 @@ def timed(script):
     return time.monotonic() - start, done.stdout
 
 
-def expect_file_keeps_up(factor, options=""):
+def expect_file_keeps_up(factor, options="", tries=5):
     """A file may take `factor` times as long as a pipe, or half a second longer. The machine may be
     busy, so there are several tries."""
     times = []
-    for _ in range(5):
+    for _ in range(tries):
         from_file, text = timed(f'"$PROGRAM" report heap {options}')
         from_pipe, piped_text = timed(f'"$PROGRAM" report <(cat heap) {options}')
         assert text == piped_text
