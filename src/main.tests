@@ -961,3 +961,218 @@ test "--type finds any type by its name in the list, or by its own text" (seed: 
     }
   })
 }
+
+// Two lists of 13 links lead to both Near and Far. The second list's root comes first.
+fn two_ways() -> Snapshot {
+  var heap = Heap.new()
+  for _ in 0..26 { _ = heap.allocate("Link", 4) }
+  (near, far) = (heap.allocate("Near", 100), heap.allocate("Far", 120))
+  _ = heap.allocate("Junk", 12)
+  for (root, first) in [("b", u32(14)), ("a", 1)] {
+    heap.add_field(root_set, root, first)
+    for link in first..first + 12 { heap.add_field(link, "next", link + 1) }
+    heap.add_field(first + 11, "near", near)
+    heap.add_field(first + 12, "far", far)
+  }
+
+  heap.snapshot()
+}
+
+test "a chain of 14 steps is shortened, one of 13 isn't, and both take the first root"
+    with scenarios {
+  with_tool(() => {
+    save("ladder", two_ways())
+    expect report_text("ladder -n 2") == """
+      Alive:   324 bytes in 28 objects
+      Garbage: 12 bytes in 1 object
+
+      Biggest holders
+          retained  share  objects  own  holder    dominator
+      1.       120  37.0%        1  120  Far #28   -
+      2.       100  30.8%        1  100  Near #27  -
+
+      Shortest chains from a root
+      1. Far #28
+        root b  -> Link #14
+        .next   -> Link #15
+        .next   -> Link #16
+        .next   -> Link #17
+        .next   -> Link #18
+        .next   -> Link #19
+        ...     (2 more steps)
+        .next   -> Link #22
+        .next   -> Link #23
+        .next   -> Link #24
+        .next   -> Link #25
+        .next   -> Link #26
+        .far    -> Far #28
+
+      2. Near #27
+        root b  -> Link #14
+        .next   -> Link #15
+        .next   -> Link #16
+        .next   -> Link #17
+        .next   -> Link #18
+        .next   -> Link #19
+        .next   -> Link #20
+        .next   -> Link #21
+        .next   -> Link #22
+        .next   -> Link #23
+        .next   -> Link #24
+        .next   -> Link #25
+        .near   -> Near #27
+
+      """
+
+    expect report_text("ladder -n 1 --whole-chains") == """
+      Alive:   324 bytes in 28 objects
+      Garbage: 12 bytes in 1 object
+
+      Biggest holders
+          retained  share  objects  own  holder   dominator
+      1.       120  37.0%        1  120  Far #28  -
+
+      Shortest chains from a root
+      1. Far #28
+        root b  -> Link #14
+        .next   -> Link #15
+        .next   -> Link #16
+        .next   -> Link #17
+        .next   -> Link #18
+        .next   -> Link #19
+        .next   -> Link #20
+        .next   -> Link #21
+        .next   -> Link #22
+        .next   -> Link #23
+        .next   -> Link #24
+        .next   -> Link #25
+        .next   -> Link #26
+        .far    -> Far #28
+
+      """
+  })
+}
+
+// A list that ends in a Blob, and a tree whose node holds its child in an array.
+fn list_and_tree() -> Snapshot {
+  var heap = Heap.new()
+  for (holder, field, type_name, size) in [
+    (root_set, "list", "Link", 16),
+    (1, "next", "Link", 16),
+    (2, "next", "Link", 16),
+    (3, "value", "Blob", 40),
+    (root_set, "tree", "Node", 24),
+    (5, "children", "Nodes", 8),
+    (6, "first", "Node", 40),
+  ] {
+    heap.add_field(holder, field, heap.allocate(type_name, u32(size)))
+  }
+
+  _ = heap.allocate("Junk", 19)
+  heap.snapshot()
+}
+
+test "--fold keeps what an inner link holds, and a tree's nodes that are in arrays" with scenarios {
+  with_tool(() => {
+    save("fold", list_and_tree())
+    expect report_text("fold --fold") == """
+      Alive:   160 bytes in 7 objects
+      Garbage: 19 bytes in 1 object
+
+      Biggest holders, without the inner links of lists and trees
+          retained  share  objects  own  holder    dominator
+      1.        88  55.0%        4   16  Link #1   -
+      2.        72  45.0%        3   24  Node #5   -
+      3.        48  30.0%        2    8  Nodes #6  Node #5
+      4.        40  25.0%        1   40  Blob #4   Link #3
+      5.        40  25.0%        1   40  Node #7   Nodes #6
+
+      Shortest chains from a root
+      1. Link #1
+        root list  -> Link #1
+
+      2. Node #5
+        root tree  -> Node #5
+
+      3. Nodes #6
+        root tree  -> Node #5
+        .children  -> Nodes #6
+
+      4. Blob #4
+        root list  -> Link #1
+        .next      -> Link #2
+        .next      -> Link #3
+        .value     -> Blob #4
+
+      5. Node #7
+        root tree  -> Node #5
+        .children  -> Nodes #6
+        .first     -> Node #7
+
+      """
+  })
+}
+
+test "growth is shown with nothing alive, and for a change in objects alone" with scenarios {
+  with_tool(() => {
+    var dead = Heap.new(), zero = Heap.new()
+    link = dead.allocate("Link", 16)
+    dead.add_field(link, "next", link)
+    _ = dead.allocate("Junk", 9)
+    zero.add_field(root_set, "r", zero.allocate("Flag", 0))
+    _ = zero.allocate("Junk", 3)
+    save("dead", dead.snapshot())
+    save("zero", zero.snapshot())
+    expect report_text("dead --since zero") == """
+      Alive:   0 bytes in 0 objects
+      Garbage: 25 bytes in 2 objects
+
+      Growth by type
+      bytes  objects  bytes now  objects now  type
+          0       -1          0            0  Flag
+          0       -1          0            0  (all types)
+
+      """
+  })
+}
+
+test "a changed letter in a name is caught by the checksum" with scenarios {
+  with_tool(() => {
+    write_file("bad", heap_file.encode(list_and_tree()).replace("Blob", "Blub"))
+    expect run_command("report bad")
+      == CommandResult { exit_code: 1, stderr: "holders: \"bad\": its checksum doesn't match\n" }
+  })
+}
+
+test "a seed gives the shop its own visitors" with scenarios {
+  with_tool(() => {
+    expect run_command("simulate -o shop --visits 30 --seed 7") == CommandResult {}
+    expect report_text("shop -n 4") == """
+      Alive:   1,058,704 bytes in 4,325 objects
+      Garbage: 29,696 bytes in 1 object
+
+      Biggest holders
+           retained  share  objects     own  holder        dominator
+      1.  1,016,056  95.9%    4,014      96  Server #1     -
+      2.    964,744  91.1%    3,721  16,016  Product[] #9  Server #1
+      3.     13,720   1.2%      138   8,016  Session[] #2  Server #1
+      4.      2,600   0.2%       34      32  AuditLog #7   -
+
+      Shortest chains from a root
+      1. Server #1
+        root server  -> Server #1
+
+      2. Product[] #9
+        root server  -> Server #1
+        .catalog     -> Product[] #9
+
+      3. Session[] #2
+        root server  -> Server #1
+        .sessions    -> Session[] #2
+
+      4. AuditLog #7
+        root audit  -> AuditLog #7
+
+      """
+  })
+}
