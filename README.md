@@ -224,13 +224,13 @@ either option, a file that's given to `--since` still goes the quick way.
 their own takes 7 s and 1 GB, or 27 s if every group is printed.
 
 There are two ways to a report, and they print the same one.
-- **The quick way** (src/quick.stet) reads the file in pieces on all cores, and keeps only a smaller
+- **The quick way** (src/quick/quick.stet) reads the file in pieces on all cores, and keeps only a smaller
   graph, in which neighbors that have one way in are merged. It finds dominators just for the part
   that looks heaviest, and then makes sure that nothing in the rest could get into the list.
 - **The plain way** loads the whole snapshot, and finds every object's dominator. It takes what the
   quick way declines: `--type`, a pipe, a heap with tens of thousands of candidates for the list, as
   a long linked list has under `--fold`, or one on which it has already worked about as long as the
-  plain way would (src/budget.stet). A file is first checked in pieces, so a damaged one is refused
+  plain way would (src/quick/budget.stet). A file is first checked in pieces, so a damaged one is refused
   without being loaded.
 
 ## How sure it is

@@ -8,7 +8,7 @@ import ./growth { Census }
 import ./heap_file { Damage }
 import ./owners { Limits }
 import ./owners_text
-import ./quick
+import ./quick/quick
 import ./report { Layout, Report }
 import ./shop
 import ./snapshot { Snapshot }

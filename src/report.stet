@@ -3,11 +3,11 @@ import parallel
 import unicode
 import ./chains { Chain, Routes }
 import ./cutoff
-import ./excerpt { Excerpt, is_copied_from }
 import ./growth { Change }
 import ./heap_file { holds_in }
 import ./holders { Amount, Holder, Holders, are_biggest, none_is_overlooked }
 import ./naming { printed, selects }
+import ./quick/excerpt { Excerpt, is_copied_from }
 import ./retention { Step, is_alive, is_best_chain, retained_bytes }
 import ./snapshot { Snapshot, root_set }
 import ./spellings

@@ -1,6 +1,6 @@
 // The dominator tree of a skeleton's nodes, made ready for questions about ancestors.
-import ./dominators { Tree }
-import ./runtime
+import ../dominators { Tree }
+import ../runtime
 import ./skeleton { Link }
 
 // A subtree, as a range of ranks. A node's *rank* is its position in a preorder of the tree.

@@ -2,11 +2,11 @@
 // hasn't been read yet, so that the whole file has been checked.
 import cores
 import masks
-import ./checksum { Checksum }
+import ../checksum { Checksum }
+import ../holders { Amount }
+import ../stored { Declined, Piece, Stored, number_at }
 import ./grain { max_block }
 import ./graph { Graph, Runs }
-import ./holders { Amount }
-import ./stored { Declined, Piece, Stored, number_at }
 
 // Each part has an amount for every name, so a snapshot with very many names gets fewer parts.
 const max_parts = 64

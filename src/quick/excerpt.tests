@@ -1,9 +1,9 @@
 import system { FakeDisk }
-import ./chains { Routes }
-import ./holders { Holders }
-import ./model
+import ../chains { Routes }
+import ../holders { Holders }
+import ../model
+import ../sketch
 import ./samples
-import ./sketch
 
 with Fs, Disk, FileInfo, FileControl = FakeDisk.new()
 

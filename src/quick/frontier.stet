@@ -3,9 +3,9 @@
 // A search keeps its frontier as a bit for each cluster, and the cores share it out in *stripes*.
 // Taking the clusters in order reads the graph in order, which is several times faster.
 import masks
+import ../stored { padding }
 import ./edge_bits { Edge, new_edge }
 import ./graph { Graph }
-import ./stored { padding }
 
 // Loads are started this many steps early.
 pub const lead = 16

@@ -1,8 +1,8 @@
 // Single numbers from a stored snapshot. Each page that's read is kept.
 import io
-import ./heap_file { Column, holds_in, number_in }
-import ./snapshot { flag }
-import ./stored { Declined, Piece, Stored }
+import ../heap_file { Column, holds_in, number_in }
+import ../snapshot { flag }
+import ../stored { Declined, Piece, Stored }
 
 const page_size = 4096
 

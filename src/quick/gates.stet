@@ -4,10 +4,10 @@
 // Every path into a block goes through a gate, so each block can then be worked on by itself.
 import cores
 import masks
-import ./checksum { Checksum }
+import ../checksum { Checksum }
+import ../snapshot { flag }
+import ../stored { Declined, Piece, Stored, number_at }
 import ./grain { Grain }
-import ./snapshot { flag }
-import ./stored { Declined, Piece, Stored, number_at }
 
 // Each part of the search has its own marks, so more parts would cost more than they save.
 const max_parts = 8

@@ -1,7 +1,7 @@
 import system { FakeDisk }
-import ./heap_file
+import ../heap_file
+import ../sketch
 import ./samples
-import ./sketch
 
 with Fs, Disk, FileInfo, FileControl = FakeDisk.new()
 

@@ -1,11 +1,11 @@
 // Heaps that span several blocks, for comparing the work on a stored snapshot with the plain code.
 import io
 import random
+import ../heap_file
+import ../sketch { Link, Sketch, Thing }
+import ../snapshot { Snapshot, Strength }
+import ../stored { Stored }
 import ./grain { Grain }
-import ./heap_file
-import ./sketch { Link, Sketch, Thing }
-import ./snapshot { Snapshot, Strength }
-import ./stored { Stored }
 
 pub fn store(heap: Snapshot) -> Stored {
   io.save("heap", heap_file.encode(heap))

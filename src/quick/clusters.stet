@@ -4,10 +4,10 @@
 // it, it's alive or dead as a whole, and every strong reference out of it leads to a head. Each
 // gate is a head. An object that no head in its block leads to is garbage, and is in no cluster.
 import masks
+import ../snapshot { flag }
+import ../stored { number_at, padding }
 import ./edge_bits { Edge, new_edge, tag_of, target_of }
 import ./grain { max_block }
-import ./snapshot { flag }
-import ./stored { number_at, padding }
 
 // An object that's wide or has this many bytes is a cluster by itself. So no cluster has 4 GiB.
 const large: u32 = (1 << 32) / max_block

@@ -3,13 +3,13 @@
 // Every chain to an object passes through its dominator. So the first of its shortest chains is
 // the dominator's, and then the first of the shortest from there. That's usually a single step.
 import io
+import ../heap_file { holds_in }
+import ../retention { is_strong_reference }
+import ../runtime
+import ../snapshot { Label, Number, Snapshot, Target, root_set }
+import ../stored { Declined, Stored }
 import ./frontier { has }
-import ./heap_file { holds_in }
 import ./pages { Pages }
-import ./retention { is_strong_reference }
-import ./runtime
-import ./snapshot { Label, Number, Snapshot, Target, root_set }
-import ./stored { Declined, Stored }
 
 // Loads are started this many steps early.
 const lead = 8

@@ -2,12 +2,12 @@
 // is several times smaller, and is all of the heap that's ever in memory.
 import cores
 import masks
-import ./checksum { Checksum }
+import ../checksum { Checksum }
+import ../snapshot { root_set }
+import ../stored { Declined, Piece, Stored, number_at, padding }
 import ./clusters { Block, Cluster, Clusters, Merger }
 import ./gates { Gates }
 import ./grain { Grain }
-import ./snapshot { root_set }
-import ./stored { Declined, Piece, Stored, number_at, padding }
 
 // Which of 32 objects are heads, and the cluster that the first of those has, or would have.
 data Heads { marks: u32 = 0, first_cluster: u32 = 0 }

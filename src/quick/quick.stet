@@ -1,22 +1,48 @@
 // The quick way to a report, which works on a snapshot where it's stored. It builds only the top of
 // the dominator tree, and as much of that as it takes to be sure that no bigger holder is below.
 // Whatever it declines is left to the plain way, which reads the snapshot whole.
+//
+// These are its steps in order, each with its file. That file's heading says more.
+//
+// 1. gates     The first pass over the file divides the objects into *blocks* of neighbors, and
+//              finds the *gates*, through which other blocks lead into each.
+// 2. graph     The second pass merges each block's objects into *clusters*, which have one way in
+//              (clusters.stet). The graph of those is all of the heap that's kept in memory.
+// 3. scout     A short search guesses which clusters are heaviest.
+// 4. skeleton  Those are *opened*, and their objects become the *nodes* of the *skeleton*.
+// 5. keepers   Every other live cluster gets a *keeper*, which is the nearest node that dominates
+//              it. That gives what each node retains, and a *ceiling* on what anything else does.
+//              Keepers travel as *marks* (marking.stet) in letters (senders.stet), and meet in the
+//              nodes' dominator tree (lineage.stet).
+// 6. spanning  If something under the ceiling could still get into the list, a spanning tree gives
+//              the clusters' real weights. Steps 4 and 5 are then tried up to twice more, for as
+//              long as the budget lasts (budget.stet).
+// 7. excerpt   The chains to the biggest holders are copied into a small snapshot, and are checked
+//              against the file.
+// 8. tally     The last pass counts the live objects by type, and confirms the file's checksum.
+//
+// `examine` takes all of these steps. `census` takes only 1, 2 and 8, and has spanning.stet find
+// the live clusters.
+//
+// The other files are the steps' tools. pages.stet reads single numbers from the file, and
+// ../stored.stet reads whole pieces. frontier.stet and edge_bits.stet list references for the
+// searches, and grain.stet says how finely the work is divided.
 import io
+import ../growth { Census }
+import ../holders { Amount, Holder, ranks_below }
+import ../report { Layout, Report }
+import ../snapshot { root_set }
+import ../spellings
+import ../stored { Declined, Stored }
 import ./budget { Budget }
 import ./excerpt { Excerpt }
 import ./grain { Grain, max_block }
 import ./graph { Graph }
-import ./growth { Census }
-import ./holders { Amount, Holder, ranks_below }
 import ./keepers { Keepers }
 import ./pages { Pages }
-import ./report { Layout, Report }
 import ./scout
 import ./skeleton { Heavy, Skeleton, max_nodes }
-import ./snapshot { root_set }
 import ./spanning { Spanning }
-import ./spellings
-import ./stored { Declined, Stored }
 import ./tally { Tally }
 
 pub fn census(heap: Stored, grain: Grain = Grain {}) -> Census fails Declined {

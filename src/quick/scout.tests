@@ -1,7 +1,7 @@
 import system { FakeDisk }
+import ../shop
 import ./grain { Grain }
 import ./samples
-import ./shop
 
 with Fs, Disk, FileInfo, FileControl = FakeDisk.new()
 

@@ -1,5 +1,5 @@
 import system { FakeDisk }
-import ./holders { Holders }
+import ../holders { Holders }
 import ./samples
 
 with Fs, Disk, FileInfo, FileControl = FakeDisk.new()

@@ -2,12 +2,12 @@ import crc
 import random
 import system { FakeDisk }
 import tasks
+import ../heap_file
+import ../shop
+import ../sketch
+import ../snapshot { Columns, Snapshot, flag }
 import ./gates { Gates }
-import ./heap_file
 import ./samples
-import ./shop
-import ./sketch
-import ./snapshot { Columns, Snapshot, flag }
 
 with Fs, Disk, FileInfo, FileControl = FakeDisk.new()
 

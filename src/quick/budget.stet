@@ -8,9 +8,9 @@
 // other prices were measured against that, on four cores. No answer depends on them.
 import masks
 import parallel
+import ../stored { Declined, Stored }
 import ./frontier { has }
 import ./graph { Graph }
-import ./stored { Declined, Stored }
 
 // Any heap can afford this many steps, which take a few hundredths of a second.
 const least_steps = 4_000_000

@@ -14,15 +14,15 @@
 // of all those that have the same two.
 import masks
 import parallel
+import ../holders { Amount }
+import ../stored { Declined }
 import ./budget { Budget }
 import ./frontier { has }
 import ./graph { Graph }
-import ./holders { Amount }
 import ./lineage { Lineage }
 import ./marking { Mark, Rules, keeper_of }
 import ./senders { Sender }
 import ./skeleton { Link, Skeleton }
-import ./stored { Declined }
 
 const sender_count = 8
 

@@ -4,12 +4,12 @@
 // the bytes of its subtree, is a limit on what each of its objects retains. The heaviest clusters
 // are *opened*, and their objects are the skeleton's *nodes*. The root set is node 0.
 import parallel
+import ../snapshot { Target }
+import ../stored { Declined }
 import ./frontier { has }
 import ./graph { Graph }
 import ./pages { Pages }
-import ./snapshot { Target }
 import ./spanning { Spanning }
-import ./stored { Declined }
 
 // So that a node and a flag fit in 16 bits.
 pub const max_nodes = (1 << 15) - 1

@@ -1,5 +1,5 @@
 import system { FakeDisk }
-import ./holders { Holder, Holders }
+import ../holders { Holder, Holders }
 import ./pages { Pages }
 import ./samples
 import ./spanning { Spanning }

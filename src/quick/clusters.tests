@@ -1,5 +1,5 @@
-import ./model
-import ./sketch { Sketch }
+import ../model
+import ../sketch { Sketch }
 
 data Merged { owners: List<u16>, heads: List<Int>, out: Clusters }
 
