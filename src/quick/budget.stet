@@ -9,7 +9,7 @@
 import masks
 import parallel
 import ../stored { Declined, Stored }
-import ./frontier { has }
+import ./bits
 import ./graph { Graph }
 
 // Any heap can afford this many steps, which take a few hundredths of a second.
@@ -38,7 +38,7 @@ pub type Budget {
 pub fn Budget.of(heap: Stored, graph: Graph) -> Budget {
   // A reference that's in the graph has already cost about as much as loading it would.
   loading = heap.object_count + (heap.reference_count - graph.targets.size) / 4
-  Budget { allowed: least_steps + loading, is_found: List.filled(graph.size().ceil_div(64), 0) }
+  Budget { allowed: least_steps + loading, is_found: bits.empty(graph.size()) }
 }
 
 pub fn Budget.spend(edit self, steps: Int) fails Declined {
@@ -49,8 +49,8 @@ pub fn Budget.spend(edit self, steps: Int) fails Declined {
 // Pays for one core's move to a live cluster. The plain way has to wait for it too, but only once.
 pub inline fn Budget.pay_for_move(edit self, graph: Graph, from: u32, to: u32) fails Declined {
   wait = if (Int(to) - from).abs() > near { wait_steps } else { 0 }
-  if not has(@is_found, to) {
-    frontier.add(edit @is_found, to)
+  if not bits.has(@is_found, to) {
+    bits.add(edit @is_found, to)
     @allowed += wait + object_steps * graph.counts[to]
   }
 

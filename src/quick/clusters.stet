@@ -6,6 +6,7 @@
 import masks
 import ../snapshot { flag }
 import ../stored { number_at, padding }
+import ./bits
 import ./edge_bits { Edge, new_edge, tag_of, target_of }
 import ./grain { max_block }
 
@@ -110,8 +111,6 @@ pub fn Merger.merge(edit self, block: Block, edit heads: [u64], edit out: Cluste
   @add_clusters(block, wide, edit out)
 }
 
-inline fn add_head(edit heads: [u64], index: Int) { heads[index / 64] |= u64(1) << (index % 64) }
-
 // Makes heads of the wide objects, the large ones, and all that those refer to in the block.
 // Returns the wide ones.
 fn isolate_loners(block: Block, edit heads: [u64]) -> List<Int> {
@@ -119,9 +118,9 @@ fn isolate_loners(block: Block, edit heads: [u64]) -> List<Int> {
   for index in 0..block.size {
     is_wide = block.degree(index) > block.wide
     if is_wide { wide.push(index) } else if block.bytes(index) < large { continue }
-    add_head(edit heads, index)
+    bits.add(edit heads, u32(index))
     block.each_strong_target(index, target => {
-      if target -% block.first < block.size { add_head(edit heads, target - block.first) }
+      if target -% block.first < block.size { bits.add(edit heads, target - block.first) }
     })
   }
 
@@ -156,7 +155,7 @@ fn add_joins(block: Block, edit heads: [u64]) {
   }
 
   for index in 0..block.size {
-    if holders[index] > 1 { add_head(edit heads, index) }
+    if holders[index] > 1 { bits.add(edit heads, u32(index)) }
   }
 }
 

@@ -8,7 +8,7 @@ import ../retention { is_strong_reference }
 import ../runtime
 import ../snapshot { Label, Number, Snapshot, Target, root_set }
 import ../stored { Declined, Stored }
-import ./frontier { has }
+import ./bits
 import ./pages { Pages }
 
 // Loads are started this many steps early.
@@ -95,13 +95,11 @@ type Search {
 // `dominated` has the objects to find, by their nearest dominators. Each of those is the root set,
 // or is to be found too.
 pub fn Excerpt.of(edit pages: Pages, dominated: Map<u32, List<u32>>) -> Excerpt fails Declined {
-  words = pages.heap.object_count.ceil_div(64)
-
   // Searches from many dominators could each cover the same shared objects.
   work_left = 2 * pages.heap.reference_count + 1_000_000
   var search = Search {
-    is_seen: List.filled(words, 0),
-    is_wanted: List.filled(words, 0),
+    is_seen: bits.empty(pages.heap.object_count),
+    is_wanted: bits.empty(pages.heap.object_count),
     work_left,
   }
 
@@ -109,12 +107,10 @@ pub fn Excerpt.of(edit pages: Pages, dominated: Map<u32, List<u32>>) -> Excerpt 
   copy_steps(edit pages, search.steps)
 }
 
-inline fn flip(edit marks: [u64], object: u32) { marks[object / 64] ^= u64(1) << (object % 64) }
-
 // Searches breadth first, until it has come to all of the objects.
 fn Search.find(edit self, edit pages: Pages, start: u32, objects: [u32]) fails Declined {
-  for object in objects { flip(edit @is_wanted, object) }
-  flip(edit @is_seen, start)
+  for object in objects { bits.flip(edit @is_wanted, object) }
+  bits.flip(edit @is_seen, start)
   @queue = [Visit { object: start, from: 0, reference: 0 }]
 
   var head = 0, missing = objects.size
@@ -131,11 +127,11 @@ fn Search.find(edit self, edit pages: Pages, start: u32, objects: [u32]) fails D
       @work_left -= 1
       target = Target { bits: pages.get(:targets, reference) }
       object = target.object()
-      if target.is_weak() or has(@is_seen, object) { continue }
+      if target.is_weak() or bits.has(@is_seen, object) { continue }
 
-      flip(edit @is_seen, object)
+      bits.flip(edit @is_seen, object)
       @queue.push(Visit { object, from: u32(head), reference: u32(reference) })
-      if has(@is_wanted, object) {
+      if bits.has(@is_wanted, object) {
         @keep_chain_to_last()
         missing -= 1
         if missing == 0 { break }
@@ -145,8 +141,8 @@ fn Search.find(edit self, edit pages: Pages, start: u32, objects: [u32]) fails D
     head += 1
   }
 
-  for object in objects { flip(edit @is_wanted, object) }
-  for visit in @queue { flip(edit @is_seen, visit.object) }
+  for object in objects { bits.flip(edit @is_wanted, object) }
+  for visit in @queue { bits.flip(edit @is_seen, visit.object) }
 }
 
 fn Search.keep_chain_to_last(edit self) {

@@ -5,8 +5,9 @@
 import cores
 import masks
 import ../checksum { Checksum }
-import ../snapshot { flag }
+import ../snapshot { flag, root_set }
 import ../stored { Declined, Piece, Stored, number_at }
+import ./bits
 import ./grain { Grain }
 
 // Each part of the search has its own marks, so more parts would cost more than they save.
@@ -28,18 +29,12 @@ pub fn Gates.find(heap: Stored, grain: Grain) -> Gates fails Declined {
 
   var (marks, targets) = parts.remove(0)
   marks.parallel_chunks(4096, (first, edit words) => {
-    for part in parts { add_marks(edit words, part.0[first..first + words.size]) }
+    for part in parts { bits.add_all(edit words, part.0[first..first + words.size]) }
   })
 
   for part in parts { targets.join(part.1) }
-  marks[0] |= 1
+  bits.add(edit marks, root_set)
   Gates { block_starts: bounds, marks, targets }
-}
-
-simd fn add_marks(edit words: [u64], more: [u64]) {
-  require more.size == words.size
-
-  for i, word in more { words[i] |= word }
 }
 
 fn block_starts(heap: Stored, grain: Grain) -> List<u32> fails Declined {
@@ -62,7 +57,7 @@ fn block_starts(heap: Stored, grain: Grain) -> List<u32> fails Declined {
 // Marks the gates that the references from..to point to.
 fn find_in(heap: Stored, grain: Grain, bounds: [u32], from: Int, to: Int) -> (List<u64>, Checksum)
     fails Declined {
-  var marks = List.filled(heap.object_count.ceil_div(64), u64(0)), targets = Checksum {}
+  var marks = bits.empty(heap.object_count), targets = Checksum {}
   var piece = Piece.new(), block = 0
   for first in from..to by grain.references {
     end = min(first + grain.references, to)
@@ -103,13 +98,13 @@ simd fn mark_outside(edit marks: [u64], targets: [u8], first: u32, size: u32) {
 
     at += 256
     if count > found.size - 64 or at + 256 > targets.size {
-      for target in found[..count] { marks[target / 64] |= u64(1) << (target % 64) }
+      for target in found[..count] { bits.add(edit marks, target) }
       count = 0
     }
   }
 
   for i in at / 4..targets.size / 4 {
     target = number_at(targets, i)
-    if leaves_block(target, first, size) { marks[target / 64] |= u64(1) << (target % 64) }
+    if leaves_block(target, first, size) { bits.add(edit marks, target) }
   }
 }

@@ -1,6 +1,7 @@
 import system { FakeDisk }
 import ../heap_file
 import ../sketch
+import ./bits
 import ./samples
 
 with Fs, Disk, FileInfo, FileControl = FakeDisk.new()
@@ -11,7 +12,7 @@ fn cluster_of_each(graph: Graph) -> List<u32?> {
   for runs in graph.runs {
     var run = -1
     for i in 0..64 * runs.firsts.size {
-      run += Int((runs.firsts[i / 64] >> (i % 64)) & 1)
+      run += Int(bits.has(runs.firsts, u32(i)))
       first = graph.first_cluster_from(u32(found.size - found.size % graph.grain.block))
       found.push(if runs.owners[run] == 0 { none } else { first + runs.owners[run] - 1 })
     }

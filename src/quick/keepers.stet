@@ -16,8 +16,8 @@ import masks
 import parallel
 import ../holders { Amount }
 import ../stored { Declined }
+import ./bits
 import ./budget { Budget }
-import ./frontier { has }
 import ./graph { Graph }
 import ./lineage { Lineage }
 import ./marking { Mark, Rules, keeper_of }
@@ -43,7 +43,7 @@ pub fn Keepers.of(graph: Graph, skeleton: Skeleton, edit budget: Budget) -> Keep
   var keepers = Keepers {
     marks: List.filled(graph.size(), 0),
     rules: Rules.of(Lineage.of(skeleton.objects.size, links) else fail Declined {}, shade_bits),
-    waiting: List.filled(skeleton.is_opened.size, 0),
+    waiting: bits.empty(graph.size()),
   }
 
   var has_news = List.filled(skeleton.objects.size, true)
@@ -192,7 +192,7 @@ fn Keepers.send(edit self, graph: Graph, first: Int, end: Int, edit team: [Sende
   team.parallel_each((k, edit sender) => {
     var clusters = List<u32>()
     for word in from + k * share..to by sender_count * share {
-      frontier.list_bits(waiting[word..].first_items(share), 64 * word, edit clusters)
+      bits.list(waiting[word..].first_items(share), 64 * word, edit clusters)
       if clusters.size >= least_gathered {
         sender.pass_on(graph, marks, clusters)
         clusters.clear()
@@ -233,19 +233,12 @@ fn Keepers.deliver(
       rules.receive(sender.letters[number], edit marks_here, edit waiting_here)
     }
 
-    counts[number] = remove_all(edit waiting_here, is_opened.chunk_up_to(number, stripe / 64))
+    bits.remove_all(edit waiting_here, is_opened.chunk_up_to(number, stripe / 64))
+    counts[number] = bits.count(waiting_here)
   })
 
   budget.pay_for_round(graph, @waiting, List.filled_by(team.size, k => team[k].clear()))
   counts
-}
-
-// Returns how many bits are left.
-simd fn remove_all(edit bits: [u64], unwanted: [u64]) -> Int {
-  require unwanted.size == bits.size
-
-  for i, word in unwanted { bits[i] &= ~word }
-  frontier.count(bits)
 }
 
 // Returns true if it stopped because `limit` clusters or references were waiting.
@@ -257,18 +250,18 @@ fn Keepers.follow_queue(
   edit budget: Budget,
 ) -> Bool fails Declined {
   var first_clusters = List<u32>(), queue = Deque<u32>()
-  frontier.list_bits(@waiting, 0, edit first_clusters)
+  bits.list(@waiting, 0, edit first_clusters)
   for cluster in first_clusters { queue.push_back(cluster) }
   while queue.pop_front() is some(cluster) {
     targets = graph.targets_of(cluster)
     if queue.size + targets.size >= limit { return true }
     budget.spend(1 + targets.size)
-    @waiting[cluster / 64] &= ~(u64(1) << (cluster % 64))
+    bits.remove(edit @waiting, cluster)
     mark = @marks[cluster]
     for target in targets {
       has_changed = @rules.take_in(edit @marks[target], mark)
-      if has_changed and not has(@waiting, target) and not has(is_opened, target) {
-        frontier.add(edit @waiting, target)
+      if has_changed and not bits.has(@waiting, target) and not bits.has(is_opened, target) {
+        bits.add(edit @waiting, target)
         graph.clusters.prefetch(target)
         queue.push_back(target)
         budget.pay_for_move(graph, cluster, target)

@@ -1,4 +1,5 @@
 // The *mark* that a cluster has while keepers spread, and how an arriving mark changes it.
+import ./bits
 import ./lineage { Lineage }
 
 // 1 more than a cluster's keeper, with its shade in the bits below, or 0 if nothing has come to it.
@@ -6,11 +7,11 @@ pub type Mark = u16
 pub type ShadeBits = Int where 0 <= it <= 8
 
 // Only the low bits of `shade` count.
-pub inline fn new_mark(keeper: u32, shade: Int, bits: ShadeBits) -> Mark {
-  u16(((Int(keeper) + 1) << bits) | (shade & ((1 << bits) - 1)))
+pub inline fn new_mark(keeper: u32, shade: Int, shade_bits: ShadeBits) -> Mark {
+  u16(((Int(keeper) + 1) << shade_bits) | (shade & ((1 << shade_bits) - 1)))
 }
 
-pub inline fn keeper_of(mark: Mark, bits: ShadeBits) -> u32 { u32(mark >> bits) - 1 }
+pub inline fn keeper_of(mark: Mark, shade_bits: ShadeBits) -> u32 { u32(mark >> shade_bits) - 1 }
 
 // A mark on its way to a cluster, which is given by its position in its stripe.
 pub data Letter { position: u16, mark: Mark }
@@ -61,7 +62,7 @@ pub inline fn Rules.take_in(self, edit mark: Mark, arriving: Mark) -> Bool {
 pub simd fn Rules.receive(self, letters: [Letter], edit marks: [Mark], edit changed: [u64]) {
   if @outcomes.is_empty() {
     for Letter { position, mark } in letters {
-      changed[position / 64] |= u64(Int(@take_in(edit marks[position], mark))) << (position % 64)
+      bits.add_if(edit changed, position, @take_in(edit marks[position], mark))
     }
 
     return
@@ -74,6 +75,6 @@ pub simd fn Rules.receive(self, letters: [Letter], edit marks: [Mark], edit chan
     shade = (before | (mark * u16(Int(before == 0)))) & 0xff
     after = (u16(outcomes[(before & 0xff00) | (mark >> 8)]) << 8) | shade
     marks[position] = after
-    changed[position / 64] |= u64(Int(after != before)) << (position % 64)
+    bits.add_if(edit changed, position, after != before)
   }
 }

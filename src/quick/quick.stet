@@ -26,7 +26,7 @@
 //
 // The other files are the steps' tools. pages.stet reads single numbers from the file, and
 // ../stored.stet reads whole pieces. frontier.stet and edge_bits.stet list references for the
-// searches, and grain.stet says how finely the work is divided.
+// searches, bits.stet has sets of bits, and grain.stet says how finely the work is divided.
 import io
 import ../growth { Census }
 import ../holders { Amount, Holder, ranks_below }

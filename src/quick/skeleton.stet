@@ -6,7 +6,7 @@
 import parallel
 import ../snapshot { Target }
 import ../stored { Declined }
-import ./frontier { has }
+import ./bits
 import ./graph { Graph }
 import ./pages { Pages }
 import ./spanning { Spanning }
@@ -23,7 +23,7 @@ pub fn heaviest(tree: Spanning, count: Int) -> List<Heavy> {
 
   var best = List<Heavy>(), needed = u32(0)
   for cluster, weight in tree.weights {
-    if weight <= needed or not has(tree.alive, u32(cluster)) { continue }
+    if weight <= needed or not bits.has(tree.alive, u32(cluster)) { continue }
     best.push(Heavy { cluster: u32(cluster), weight })
     if best.size == 2 * count {
       best.sort_by_int(heavy => -heavy.weight)
@@ -63,10 +63,8 @@ pub data Skeleton {
 
 // `clusters` has to have each one's parent before it.
 pub fn Skeleton.of(edit pages: Pages, graph: Graph, clusters: [Heavy]) -> Skeleton fails Declined {
-  var is_opened = List.filled(graph.size().ceil_div(64), u64(0))
-  for heavy in clusters {
-    is_opened[heavy.cluster / 64] |= u64(1) << (heavy.cluster % 64)
-  }
+  var is_opened = bits.empty(graph.size())
+  for heavy in clusters { bits.add(edit is_opened, heavy.cluster) }
 
   var heads = Map<u32, u32>(), inner = Map<u32, u32>()  // nodes, by cluster and by object
   for node, heavy in clusters { heads[heavy.cluster] = u32(node) }
@@ -80,7 +78,7 @@ pub fn Skeleton.of(edit pages: Pages, graph: Graph, clusters: [Heavy]) -> Skelet
       opened.push(Opened { cluster, is_wide })
       if is_wide {
         var linked = Set<u32>()
-        for target in parallel.filter(graph.targets_of(cluster), to => has(is_opened, to)) {
+        for target in parallel.filter(graph.targets_of(cluster), to => bits.has(is_opened, to)) {
           if linked.add(target) { links.push(Link { from, to: heads[target] }) }
         }
 

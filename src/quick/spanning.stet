@@ -3,8 +3,9 @@
 // While the frontier is small, one core takes it from a queue. Otherwise each core takes some of
 // its stripes, and marks what it finds in a copy of its own, so that none has to wait for another.
 import parallel
+import ./bits
 import ./edge_bits { Edge, new_edge, tag_of, target_of }
-import ./frontier { has, lead }
+import ./frontier { lead }
 import ./graph { Graph }
 
 // Each searcher has a bit for every cluster, so more of them would cost more than they save.
@@ -74,15 +75,15 @@ fn add_children(edit weights: [u32], take stripes: List<List<Edge>>, stripe: Int
 }
 
 fn search(graph: Graph, take stages: List<Stage>?) -> Search {
-  var alive = List.filled(graph.size().ceil_div(64), u64(0))
-  frontier.add(edit alive, graph.root())
+  var alive = bits.empty(graph.size())
+  bits.add(edit alive, graph.root())
   var state = Search { waiting: alive, alive, stages }
 
   // A round on all cores goes through every cluster's bit, so it needs this much work to pay.
   enough = graph.size() / graph.grain.crowd + 1
   var copies = List.filled(searcher_count, List<u64>())
   loop {
-    if frontier.count(state.waiting) < enough and not state.follow_queue(graph, 2 * enough) {
+    if bits.count(state.waiting) < enough and not state.follow_queue(graph, 2 * enough) {
       return state
     }
 
@@ -93,7 +94,7 @@ fn search(graph: Graph, take stages: List<Stage>?) -> Search {
 // Returns true if it stopped because `limit` clusters or references were waiting.
 fn Search.follow_queue(edit self, graph: Graph, limit: Int) -> Bool {
   var queue = List<u32>(), edges = List<Edge>(), head = 0
-  frontier.list_bits(@waiting, 0, edit queue)
+  bits.list(@waiting, 0, edit queue)
   @waiting.fill(0)
   while head < queue.size {
     if head + lead < queue.size {
@@ -104,8 +105,8 @@ fn Search.follow_queue(edit self, graph: Graph, limit: Int) -> Bool {
     targets = graph.targets_of(queue[head])
     if queue.size - head + targets.size >= limit { break }
     for target in targets {
-      if has(@alive, target) { continue }
-      frontier.add(edit @alive, target)
+      if bits.has(@alive, target) { continue }
+      bits.add(edit @alive, target)
       queue.push(target)
       if @stages is not none { edges.push(new_edge(target, queue[head])) }
     }
@@ -113,7 +114,7 @@ fn Search.follow_queue(edit self, graph: Graph, limit: Int) -> Bool {
     head += 1
   }
 
-  for cluster in queue[head..] { frontier.add(edit @waiting, cluster) }
+  for cluster in queue[head..] { bits.add(edit @waiting, cluster) }
   if edit @stages is some(stages) { stages.push(:queued(edges)) }
   head < queue.size
 }
@@ -130,7 +131,7 @@ fn Search.follow_stripes(edit self, graph: Graph, edit copies: [List<u64>]) {
     var clusters = List<u32>(), edges = List<Edge>()
     for number in k..stripe_count by searcher_count {
       clusters.clear()
-      frontier.list_bits(waiting.chunk_up_to(number, stripe / 64), number * stripe, edit clusters)
+      bits.list(waiting.chunk_up_to(number, stripe / 64), number * stripe, edit clusters)
       if keeps_edges {
         edges.clear()
         list_new(graph, clusters, edit seen, edit edges)
@@ -146,9 +147,9 @@ fn Search.follow_stripes(edit self, graph: Graph, edit copies: [List<u64>]) {
     found.parallel_each((k, edit stripes) => {
       if k == 0 { return }
       var taken = copy copies[0]
-      for other in copies[1..k] { add_all(edit taken, other) }
+      for other in copies[1..k] { bits.add_all(edit taken, other) }
       for edit edges in stripes {
-        edges.truncate(frontier.retain(edit edges, edge => not has(taken, target_of(edge))))
+        edges.truncate(frontier.retain(edit edges, edge => not bits.has(taken, target_of(edge))))
       }
     })
 
@@ -164,17 +165,11 @@ fn Search.follow_stripes(edit self, graph: Graph, edit copies: [List<u64>]) {
     edit new_here = new.chunk_up_to(number, stripe / 64)
     new_here.copy_from(all_here)
     for seen in copies {
-      add_all(edit all_here, seen.chunk_up_to(number, stripe / 64))
+      bits.add_all(edit all_here, seen.chunk_up_to(number, stripe / 64))
     }
 
     for i, word in all_here { new_here[i] ^= word }
   })
-}
-
-simd fn add_all(edit marks: [u64], more: [u64]) {
-  require more.size == marks.size
-
-  for i, word in more { marks[i] |= word }
 }
 
 simd fn mark_targets(graph: Graph, clusters: [u32], edit seen: [u64]) {
@@ -183,7 +178,7 @@ simd fn mark_targets(graph: Graph, clusters: [u32], edit seen: [u64]) {
     clusters,
     _ => 0,
     (edit group) => {
-      for edge in group { frontier.add(edit seen, target_of(edge)) }
+      for edge in group { bits.add(edit seen, target_of(edge)) }
     },
   )
 }
@@ -196,8 +191,8 @@ simd fn list_new(graph: Graph, clusters: [u32], edit seen: [u64], edit edges: Li
     i => clusters[i],
     (edit group) => {
       new_count = frontier.retain(edit group, edge => {
-        is_new = not has(seen, target_of(edge))
-        frontier.add(edit seen, target_of(edge))
+        is_new = not bits.has(seen, target_of(edge))
+        bits.add(edit seen, target_of(edge))
         is_new
       })
 

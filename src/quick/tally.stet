@@ -4,7 +4,9 @@ import cores
 import masks
 import ../checksum { Checksum }
 import ../holders { Amount }
+import ../snapshot { root_set }
 import ../stored { Declined, Piece, Stored, number_at }
+import ./bits
 import ./grain { max_block }
 import ./graph { Graph, Runs }
 
@@ -57,7 +59,7 @@ fn Part.read(heap: Stored, graph: Graph, alive: [u64], share_of: fn(Int) -> (Int
     first = batch * grain.batch_size()
     end = min(first + grain.batch_size(), heap.object_count)
     var live = live_objects(graph, alive, graph.runs[batch], first)
-    if batch == 0 { live[0] &= ~u64(1) }  // The root set isn't an object.
+    if batch == 0 { bits.remove(edit live, root_set) }  // The root set isn't an object.
     for from in first..end by grain.read_size() {
       to = min(from + grain.read_size(), end)
       heap.read(:types, from, to, edit types)
@@ -94,7 +96,7 @@ simd fn live_objects(graph: Graph, alive: [u64], runs: Runs, first: Int) -> List
       var rest = word, changes = was_alive
       while rest != 0 {
         owner = owners[run]
-        is_alive = (is_kept[owner / 64] >> (owner % 64)) & 1
+        is_alive = u64(Int(bits.has(is_kept, owner)))
         changes ^= (is_alive ^ was_alive) << masks.first_set_bit(rest)
         was_alive = is_alive
         rest = masks.clear_first_set_bit(rest)
@@ -111,17 +113,17 @@ simd fn live_objects(graph: Graph, alive: [u64], runs: Runs, first: Int) -> List
 
 // Bit k says whether a block's cluster k is alive. They're counted from 1, and bit 0 is clear.
 fn live_owners(alive: [u64], first_cluster: u32) -> [u64; max_block / 64 + 1] {
-  var bits = [u64(0); max_block / 64 + 1], carry = u64(0)
+  var kept = [u64(0); max_block / 64 + 1], carry = u64(0)
   (words, shift) = (alive[first_cluster / 64..], first_cluster % 64)
-  for i, word in words.first_items(bits.size) {
+  for i, word in words.first_items(kept.size) {
     next = if i + 1 < words.size and shift > 0 { words[i + 1] <<% (64 - shift) } else { 0 }
     own = (word >> shift) | next
-    bits[i] = (own <<% 1) | carry
+    kept[i] = (own <<% 1) | carry
     carry = own >> 63
   }
 
-  if words.size < bits.size { bits[words.size] = carry }
-  bits
+  if words.size < kept.size { kept[words.size] = carry }
+  kept
 }
 
 simd fn Tally.add(edit self, live: [u64], types: [u8], sizes: [u8]) {
