@@ -69,7 +69,7 @@ type ClusterNumber = u32 where it <= max_block
 // The arrays that have an item for each object of a block. A fixed size saves tests of indexes.
 type Tables {
   // Its cluster's number, or 0 if it's in none.
-  owners: [u16; max_block] = [0; max_block],
+  cluster_of: [u16; max_block] = [0; max_block],
   // Whether it's a head. The item after the last object stands for every other target.
   stops: [Bool; max_block + 1] = [false; max_block + 1],
   starts: [u32; max_block + 1] = [0; max_block + 1],
@@ -90,7 +90,7 @@ pub type Merger {
   places: List<u32> = [],
 }
 
-pub fn Merger.owners(self) -> [u16] { @tables.owners[..] }
+pub fn Merger.cluster_of(self) -> [u16] { @tables.cluster_of[..] }
 
 pub fn Merger.new() -> Merger { Merger {} }
 
@@ -163,7 +163,7 @@ fn add_joins(block: Block, edit heads: [u64]) {
 // object that isn't a head.
 simd fn Merger.claim_objects(edit self, block: Block, heads: [u64]) -> Bool {
   edit tables = @tables.value
-  tables.owners.fill(0)
+  tables.cluster_of.fill(0)
   tables.stops.fill(false)
   tables.stops[block.size] = true
   edit arrivals = @arrivals[..]
@@ -215,12 +215,12 @@ simd fn depart(
   for arrival in arrivals {
     index = Int(target_of(arrival)) - first
     cluster = ClusterNumber(tag_of(arrival))
-    if tables.owners[index] != 0 {
-      if tables.owners[index] != cluster { return none }
+    if tables.cluster_of[index] != 0 {
+      if tables.cluster_of[index] != cluster { return none }
       continue
     }
 
-    tables.owners[index] = u16(cluster)
+    tables.cluster_of[index] = u16(cluster)
     tables.amounts[cluster] += (u64(1) << 32) | tables.sizes[index]
     start = Int(tables.starts[index]) - first_reference
     degree = Int(tables.starts[index + 1] - tables.starts[index])
@@ -281,7 +281,7 @@ fn Merger.add_clusters(edit self, block: Block, wide: [Int], edit out: Clusters)
   edit places = @places[..]
   for exit in exits { places[tag_of(exit)] += 1 }
   for index in wide {
-    block.each_new_target(index, _ => { places[@tables.owners[index]] += 1 })
+    block.each_new_target(index, _ => { places[@tables.cluster_of[index]] += 1 })
   }
 
   before = out.clusters.size
@@ -305,7 +305,7 @@ fn Merger.add_clusters(edit self, block: Block, wide: [Int], edit out: Clusters)
   }
 
   for index in wide {
-    var place = places[@tables.owners[index]]
+    var place = places[@tables.cluster_of[index]]
     block.each_new_target(index, target => {
       targets[place] = target
       place += 1

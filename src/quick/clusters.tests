@@ -1,7 +1,7 @@
 import ../model
 import ../sketch { Sketch }
 
-data Merged { owners: List<u16>, heads: List<Int>, out: Clusters }
+data Merged { cluster_of: List<u16>, heads: List<Int>, out: Clusters }
 
 fn column(numbers: [u32]) -> List<u8> { numbers.flat_map(number => copy number.le_bytes()[..]) }
 
@@ -15,7 +15,7 @@ fn merge_all(heap: Sketch, wide: Int = 64) -> Merged {
   var merger = Merger.new(), heads = [u64(1)], out = Clusters {}
   merger.merge(Block { first: 0, size, starts, sizes, targets, wide }, edit heads, edit out)
   Merged {
-    owners: copy merger.owners()[..size],
+    cluster_of: copy merger.cluster_of()[..size],
     heads: List.filled_by(size, i => i).filter(i => (heads[0] >> i) & 1 == 1),
     out,
   }
@@ -24,7 +24,7 @@ fn merge_all(heap: Sketch, wide: Int = 64) -> Merged {
 test "a diamond and a cycle merge into their way in, and garbage is left out" {
   links = [(0, 1), (1, 2), (1, 3), (2, 4), (3, 4), (4, 1), (5, 4)]
   expect merge_all(sketch.of([1, 2, 4, 8, 16], links, weak: [(1, 5)])) == Merged {
-    owners: [1, 1, 1, 1, 1, 0],
+    cluster_of: [1, 1, 1, 1, 1, 0],
     heads: [0],
     out: Clusters { clusters: [Cluster { start: 0, bytes: 15 }], counts: [5] },
   }
@@ -43,12 +43,12 @@ test "a wide object that holds a few others many times refers to each once" {
 test "a head keeps its cluster alive, and the links between clusters are kept" (seed: u32) {
   heap = sketch.from_seed(seed)
   wide = 1 + seed % 12
-  Merged { owners, heads, out } = merge_all(heap, wide)
+  Merged { cluster_of, heads, out } = merge_all(heap, wide)
   alive = model.alive(heap)
-  expect alive.all(object => owners[object] != 0)
+  expect alive.all(object => cluster_of[object] != 0)
 
   for i, head in heads {
-    members = List.filled_by(owners.size, k => k).filter(object => owners[object] == i + 1)
+    members = List.filled_by(cluster_of.size, k => k).filter(object => cluster_of[object] == i + 1)
     expect members.has(head) and out.counts[i] == members.size
     expect out.clusters[i].bytes == model.bytes_of(heap, members.filter(object => object != 0))
     if head != 0 {

@@ -10,12 +10,12 @@ import ../stored { Declined, Piece, Stored, number_at }
 import ./bits
 import ./grain { Grain }
 
-// Each part of the search has its own marks, so more parts would cost more than they save.
+// Each part of the search has its own set of gates, so more parts would cost more than they save.
 const max_parts = 8
 
 pub data Gates {
   block_starts: List<u32>,  // each block's first reference, and then the number of references
-  marks: List<u64>,         // a bit for each object. The root set counts as a gate
+  is_gate: List<u64>,       // a bit for each object. The root set counts as a gate
   targets: Checksum,        // of the column that they were found in
 }
 
@@ -27,14 +27,14 @@ pub fn Gates.find(heap: Stored, grain: Grain) -> Gates fails Declined {
     find_in(heap, grain, bounds, count * k / part_count, count * (k + 1) / part_count)
   })
 
-  var (marks, targets) = parts.remove(0)
-  marks.parallel_chunks(4096, (first, edit words) => {
+  var (is_gate, targets) = parts.remove(0)
+  is_gate.parallel_chunks(4096, (first, edit words) => {
     for part in parts { bits.add_all(edit words, part.0[first..first + words.size]) }
   })
 
   for part in parts { targets.join(part.1) }
-  bits.add(edit marks, root_set)
-  Gates { block_starts: bounds, marks, targets }
+  bits.add(edit is_gate, root_set)
+  Gates { block_starts: bounds, is_gate, targets }
 }
 
 fn block_starts(heap: Stored, grain: Grain) -> List<u32> fails Declined {
@@ -54,10 +54,10 @@ fn block_starts(heap: Stored, grain: Grain) -> List<u32> fails Declined {
   bounds
 }
 
-// Marks the gates that the references from..to point to.
+// Finds the gates that the references from..to point to.
 fn find_in(heap: Stored, grain: Grain, bounds: [u32], from: Int, to: Int) -> (List<u64>, Checksum)
     fails Declined {
-  var marks = bits.empty(heap.object_count), targets = Checksum {}
+  var is_gate = bits.empty(heap.object_count), targets = Checksum {}
   var piece = Piece.new(), block = 0
   for first in from..to by grain.references {
     end = min(first + grain.references, to)
@@ -69,28 +69,28 @@ fn find_in(heap: Stored, grain: Grain, bounds: [u32], from: Int, to: Int) -> (Li
       while bounds[block + 1] <= at { block += 1 }
       next = min(Int(bounds[block + 1]), end)
       bytes = piece.bytes()[4 * (at - first)..4 * (next - first)]
-      mark_outside(edit marks, bytes, u32(block * grain.block), u32(grain.block))
+      add_outside(edit is_gate, bytes, u32(block * grain.block), u32(grain.block))
       at = next
     }
   }
 
-  (marks, targets)
+  (is_gate, targets)
 }
 
 inline fn leaves_block(target: u32, first: u32, size: u32) -> Bool {
   (target < flag) & (target -% first >= size)
 }
 
-// Marks each strong target that isn't one of the `size` objects from `first`.
-simd fn mark_outside(edit marks: [u64], targets: [u8], first: u32, size: u32) {
-  // Each mark is loaded when its target is found, and set once a few hundred have been.
+// Adds each strong target that isn't one of the `size` objects from `first`.
+simd fn add_outside(edit is_gate: [u64], targets: [u8], first: u32, size: u32) {
+  // Each bit is loaded when its target is found, and set once a few hundred have been.
   var found = [u32(0); 256], count: Size = 0, at: Size = 0
   while at + 256 <= targets.size {
     group = targets[at..at + 256]
     var leaving = masks.bitmask_x64(k => leaves_block(number_at(group, k), first, size))
     while leaving != 0 {
       target = number_at(group, masks.first_set_bit(leaving))
-      marks.prefetch(target / 64)
+      is_gate.prefetch(target / 64)
       found[count] = target
       count += 1
       leaving = masks.clear_first_set_bit(leaving)
@@ -98,13 +98,13 @@ simd fn mark_outside(edit marks: [u64], targets: [u8], first: u32, size: u32) {
 
     at += 256
     if count > found.size - 64 or at + 256 > targets.size {
-      for target in found[..count] { bits.add(edit marks, target) }
+      for target in found[..count] { bits.add(edit is_gate, target) }
       count = 0
     }
   }
 
   for i in at / 4..targets.size / 4 {
     target = number_at(targets, i)
-    if leaves_block(target, first, size) { bits.add(edit marks, target) }
+    if leaves_block(target, first, size) { bits.add(edit is_gate, target) }
   }
 }

@@ -15,5 +15,5 @@ test "the gates are the root set and the targets of strong links between blocks"
   }
 
   gates = Gates.find(samples.store(heap.snapshot()), grain)
-  expect BitSet.of_words(gates.marks).list() == expected.list()
+  expect BitSet.of_words(gates.is_gate).list() == expected.list()
 }

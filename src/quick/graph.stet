@@ -10,12 +10,12 @@ import ./gates { Gates }
 import ./grain { Grain }
 
 // Which of 32 objects are heads, and the cluster that the first of those has, or would have.
-data Heads { marks: u32 = 0, first_cluster: u32 = 0 }
+data Heads { is_head: u32 = 0, first_cluster: u32 = 0 }
 
 // The clusters of a batch's objects. A *run* is some neighbors in a block that have the same one.
 pub data Runs {
-  firsts: List<u64> = [],  // a bit for the first object of each run
-  owners: List<u16> = [],  // each run's cluster, counted from 1 in its block, or 0 for none
+  firsts: List<u64> = [],    // a bit for the first object of each run
+  clusters: List<u16> = [],  // each run's cluster, counted from 1 in its block, or 0 for none
 }
 
 // The checksums of the columns that were read.
@@ -64,7 +64,7 @@ fn Graph.behind(gates: Gates, heap: Stored, grain: Grain, has_amounts: Bool) -> 
     targets: [],
     runs: List.filled(batch_count, Runs {}),
     checksums: Checksums {},
-    heads: List.filled(2 * gates.marks.size, Heads {}),
+    heads: List.filled(2 * gates.is_gate.size, Heads {}),
   }
 
   // Room that's never used takes no memory.
@@ -107,7 +107,7 @@ fn Batch.read(heap: Stored, grain: Grain, gates: Gates, number: Int, has_amounts
   first = number * grain.batch_size()
   size = min(grain.batch_size(), heap.object_count - first)
   (first_block, end_block) = (first / grain.block, (first + size).ceil_div(grain.block))
-  var batch = Batch { number, heads: copy gates.marks[first / 64..(first + size).ceil_div(64)] }
+  var batch = Batch { number, heads: copy gates.is_gate[first / 64..(first + size).ceil_div(64)] }
   batch.merged.clusters.reserve(size)
   batch.merged.counts.reserve(size)
   batch.merged.targets.reserve(gates.block_starts[end_block] - gates.block_starts[first_block])
@@ -127,11 +127,11 @@ fn Batch.read(heap: Stored, grain: Grain, gates: Gates, number: Int, has_amounts
 
       edit heads = batch.heads[(object - first) / 64..][..block.size.ceil_div(64)]
       merger.merge(block, edit heads, edit batch.merged)
-      batch.runs.add(merger.owners()[..block.size.round_up(64)])
+      batch.runs.add(merger.cluster_of()[..block.size.round_up(64)])
     }
   }
 
-  batch.runs.owners.shrink_to_fit()
+  batch.runs.clusters.shrink_to_fit()
   batch.bytes = batch.merged.clusters.sum(cluster => Int(cluster.bytes))
   batch
 }
@@ -175,17 +175,17 @@ fn Pieces.block(self, grain: Grain, from: Int, first: Int, size: Int) -> Block {
 }
 
 // Adds a block, whose size is a multiple of 64.
-simd fn Runs.add(edit self, owners: [u16]) {
-  var count = @owners.size
-  @owners.grow_by(owners.size, 0)
-  edit kept = @owners[..]
-  for at in 0..owners.size by 64 {
-    group = owners[at..at + 64]
+simd fn Runs.add(edit self, cluster_of: [u16]) {
+  var count = @clusters.size
+  @clusters.grow_by(cluster_of.size, 0)
+  edit kept = @clusters[..]
+  for at in 0..cluster_of.size by 64 {
+    group = cluster_of[at..at + 64]
     var firsts = u64(0)
     if at == 0 {
       firsts = masks.bitmask_x64(k => k == 0 or group[k] != group[k - 1])
     } else {
-      before = owners[at - 1..at + 63]
+      before = cluster_of[at - 1..at + 63]
       firsts = masks.bitmask_x64(k => group[k] != before[k])
     }
 
@@ -197,16 +197,16 @@ simd fn Runs.add(edit self, owners: [u16]) {
     }
   }
 
-  @owners.truncate(count)
+  @clusters.truncate(count)
 }
 
 fn Graph.add(edit self, take batch: Batch) {
   var first_cluster = u32(@clusters.size)
   edit heads = @heads[batch.number * @grain.batch_size() / 32..]
   for i in 0..2 * batch.heads.size {
-    marks = u32.wrap(batch.heads[i / 2] >> (32 * (i % 2)))
-    heads[i] = Heads { marks, first_cluster }
-    first_cluster += u32(marks.count_ones())
+    is_head = u32.wrap(batch.heads[i / 2] >> (32 * (i % 2)))
+    heads[i] = Heads { is_head, first_cluster }
+    first_cluster += u32(is_head.count_ones())
   }
 
   offset = u32(@targets.size)
@@ -227,8 +227,8 @@ simd fn number_targets(heads: [Heads], edit targets: [u32]) {
 }
 
 inline fn first_cluster_from(heads: [Heads], object: u32) -> u32 {
-  Heads { marks, first_cluster } = heads[object / 32]
-  first_cluster + u32((marks & ((u32(1) << (object % 32)) - 1)).count_ones())
+  Heads { is_head, first_cluster } = heads[object / 32]
+  first_cluster + u32((is_head & ((u32(1) << (object % 32)) - 1)).count_ones())
 }
 
 // The number of clusters.
@@ -242,16 +242,16 @@ pub fn Graph.root(self) -> u32 { @first_cluster_from(root_set) }
 pub fn Graph.first_cluster_from(self, object: u32) -> u32 { first_cluster_from(@heads, object) }
 
 pub fn Graph.is_head(self, object: u32) -> Bool {
-  (@heads[object / 32].marks >> (object % 32)) & 1 == 1
+  (@heads[object / 32].is_head >> (object % 32)) & 1 == 1
 }
 
 pub fn Graph.head_of(self, cluster: u32) -> u32 {
   for batch, heads in @heads.chunks(@grain.batch_size() / 32) {
     at = heads.partition_point(some_heads => some_heads.first_cluster <= cluster) - 1
-    Heads { marks, first_cluster } = heads.get(at) else continue
-    if cluster - first_cluster >= marks.count_ones() { continue }
+    Heads { is_head, first_cluster } = heads.get(at) else continue
+    if cluster - first_cluster >= is_head.count_ones() { continue }
 
-    var rest = u64(marks)
+    var rest = u64(is_head)
     for _ in first_cluster..cluster { rest = masks.clear_first_set_bit(rest) }
     return u32(batch * @grain.batch_size() + 32 * at + masks.first_set_bit(rest))
   }

@@ -14,7 +14,7 @@ fn cluster_of_each(graph: Graph) -> List<u32?> {
     for i in 0..64 * runs.firsts.size {
       run += Int(bits.has(runs.firsts, u32(i)))
       first = graph.first_cluster_from(u32(found.size - found.size % graph.grain.block))
-      found.push(if runs.owners[run] == 0 { none } else { first + runs.owners[run] - 1 })
+      found.push(if runs.clusters[run] == 0 { none } else { first + runs.clusters[run] - 1 })
     }
   }
 

@@ -36,12 +36,12 @@ pub fn large_sketch(seed: u32) -> Sketch {
   has_huge_sizes = rng.chance(0.2)
   for _ in 0..rng.between(1, 12) {
     part = sketch.from_seed(u32(rng.below(1 << 32)))
-    (before, owner) = (things.size, rng.between(0, things.size))
+    (before, parent) = (things.size, rng.between(0, things.size))
     is_tree = rng.chance(0.5)
     var held = Set<Int>()
     for link in part.links {
       if is_tree and (link.to <= link.from or not held.add(link.to)) { continue }
-      from = if link.from == 0 { owner } else { before + link.from }
+      from = if link.from == 0 { parent } else { before + link.from }
       links.push(Link { ..link, from, to: before + link.to })
     }
 

@@ -1,7 +1,7 @@
 // Finds the live clusters by a breadth-first search, and weighs the tree that it makes.
 //
 // While the frontier is small, one core takes it from a queue. Otherwise each core takes some of
-// its stripes, and marks what it finds in a copy of its own, so that none has to wait for another.
+// its stripes, and adds what it finds to a set of its own, so that none has to wait for another.
 import parallel
 import ./bits
 import ./edge_bits { Edge, new_edge, tag_of, target_of }
@@ -137,7 +137,7 @@ fn Search.follow_stripes(edit self, graph: Graph, edit copies: [List<u64>]) {
         list_new(graph, clusters, edit seen, edit edges)
         found[k].push(copy edges)
       } else {
-        mark_targets(graph, clusters, edit seen)
+        add_targets(graph, clusters, edit seen)
       }
     }
   })
@@ -172,7 +172,7 @@ fn Search.follow_stripes(edit self, graph: Graph, edit copies: [List<u64>]) {
   })
 }
 
-simd fn mark_targets(graph: Graph, clusters: [u32], edit seen: [u64]) {
+simd fn add_targets(graph: Graph, clusters: [u32], edit seen: [u64]) {
   frontier.each_group(
     graph,
     clusters,
@@ -183,7 +183,7 @@ simd fn mark_targets(graph: Graph, clusters: [u32], edit seen: [u64]) {
   )
 }
 
-// Marks the targets, and adds an edge for each that's new.
+// Adds the targets to `seen`, and an edge for each that's new.
 simd fn list_new(graph: Graph, clusters: [u32], edit seen: [u64], edit edges: List<Edge>) {
   frontier.each_group(
     graph,

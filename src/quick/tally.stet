@@ -85,18 +85,17 @@ fn Part.read(heap: Stored, graph: Graph, alive: [u64], share_of: fn(Int) -> (Int
 
 // Returns a bit for each object of the batch that begins at `first`.
 simd fn live_objects(graph: Graph, alive: [u64], runs: Runs, first: Int) -> List<u64> {
-  owners = runs.owners[..]
+  clusters = runs.clusters[..]
   var live = List<u64>(), run = 0, was_alive = u64(0)
   live.reserve(runs.firsts.size)
   for block, words in runs.firsts.chunks(graph.grain.block / 64) {
     first_cluster = graph.first_cluster_from(u32(first + block * graph.grain.block))
-    is_kept = live_owners(alive, first_cluster)
+    in_block = live_in_block(alive, first_cluster)
     for word in words {
       // Find where the answer changes, and then carry each change to the bits above it.
       var rest = word, changes = was_alive
       while rest != 0 {
-        owner = owners[run]
-        is_alive = u64(Int(bits.has(is_kept, owner)))
+        is_alive = u64(Int(bits.has(in_block, clusters[run])))
         changes ^= (is_alive ^ was_alive) << masks.first_set_bit(rest)
         was_alive = is_alive
         rest = masks.clear_first_set_bit(rest)
@@ -112,18 +111,18 @@ simd fn live_objects(graph: Graph, alive: [u64], runs: Runs, first: Int) -> List
 }
 
 // Bit k says whether a block's cluster k is alive. They're counted from 1, and bit 0 is clear.
-fn live_owners(alive: [u64], first_cluster: u32) -> [u64; max_block / 64 + 1] {
-  var kept = [u64(0); max_block / 64 + 1], carry = u64(0)
+fn live_in_block(alive: [u64], first_cluster: u32) -> [u64; max_block / 64 + 1] {
+  var in_block = [u64(0); max_block / 64 + 1], carry = u64(0)
   (words, shift) = (alive[first_cluster / 64..], first_cluster % 64)
-  for i, word in words.first_items(kept.size) {
+  for i, word in words.first_items(in_block.size) {
     next = if i + 1 < words.size and shift > 0 { words[i + 1] <<% (64 - shift) } else { 0 }
     own = (word >> shift) | next
-    kept[i] = (own <<% 1) | carry
+    in_block[i] = (own <<% 1) | carry
     carry = own >> 63
   }
 
-  if words.size < kept.size { kept[words.size] = carry }
-  kept
+  if words.size < in_block.size { in_block[words.size] = carry }
+  in_block
 }
 
 simd fn Tally.add(edit self, live: [u64], types: [u8], sizes: [u8]) {
