@@ -5,6 +5,7 @@ import system
 import ./framing
 import ./groups { Groups }
 import ./growth { Census }
+import ./growth_text
 import ./heap_file { Damage }
 import ./owners { Limits }
 import ./owners_text
@@ -126,7 +127,7 @@ fn print_report(file: cli.File, options: ReportOptions) {
 
   io.with_stdout(add => {
     findings.write(add)
-    if changes is some(by_type) { add(report.growth_table(by_type, options.top)) }
+    if changes is some(by_type) { add(growth_text.of(by_type, options.top)) }
   }) catch e {
     fail lost_output(e)
   }

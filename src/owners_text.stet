@@ -2,8 +2,8 @@
 import unicode
 import ./groups { Groups }
 import ./naming { printed }
+import ./number_text { percentage, signed }
 import ./owners { Row }
-import ./report { percentage, signed }
 
 const headings: List<Text> = ["+bytes", "+members", "bytes", "share", "own", "members"]
 const growth_columns = 2
