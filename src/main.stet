@@ -9,6 +9,7 @@ import ./growth_text
 import ./heap_file { Damage }
 import ./owners { Limits }
 import ./owners_text
+import ./plain
 import ./quick/quick
 import ./report { Layout, Report }
 import ./shop
@@ -106,7 +107,7 @@ fn examine(file: cli.File, layout: Layout, wants_census: Bool) -> (Report, Censu
   quick.examine(Stored.open(file.path()), layout) catch _ {
     heap = load(file.path())
     types = if wants_census { growth.census(heap) } else { Census() }
-    (Report.of(heap, layout), types)
+    (plain.examine(heap, layout), types)
   }
 }
 

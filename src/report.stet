@@ -1,88 +1,42 @@
-// The report's text. Names come from the snapshot, so each has to go through `printed`.
-import parallel
+// A report on the biggest holders, and its text. plain.stet and quick/ are the two ways to make it.
+// Names come from the snapshot, so each has to go through `printed`.
 import unicode
 import ./chains { Chain, Routes }
 import ./heap_file { holds_in }
-import ./holders { Amount, Holder, Holders, are_biggest, none_is_overlooked }
-import ./naming { printed, selects }
+import ./holders { Amount, Holder }
+import ./naming { printed }
 import ./number_text { percentage }
 import ./quick/excerpt { Excerpt, is_copied_from }
-import ./retention { Step, is_alive, is_best_chain, retained_bytes }
+import ./retention { Step, is_alive, is_best_chain }
 import ./snapshot { Snapshot, root_set }
-import ./spellings
 import ./together { Together }
 
 pub data Layout { top: Int, fold: Bool, whole_chains: Bool, only_type: Text? = none }
 
-// Whether the object has a type that's asked for, if any is.
-spec fn Layout.admits(self, heap: Snapshot, object: Int) -> Bool {
-  0 <= object < heap.size()
-    and if @only_type is some(name) {
-      selects(name, heap.columns.names[heap.columns.types[object]])
-    }
-}
-
 pub type Report {
-  layout: Layout,
+  pub readonly layout: Layout,
   everything: Amount,  // alive or not
   pub readonly alive: Amount,
-  biggest: List<Holder>,
-  together: Together? = none,  // all the live objects of `layout.only_type`
-  heap: Snapshot,              // it has at least the chains to the biggest holders
-  numbers: List<u32>? = none,  // if the heap is an excerpt, each object's number in the whole
+  pub readonly biggest: List<Holder>,
+  pub readonly together: Together? = none,  // all the live objects of `layout.only_type`
+  pub readonly heap: Snapshot,              // it has at least the chains to the biggest holders
+  pub readonly numbers: List<u32>? = none,  // in an excerpt, each object's number in the whole
   routes: Routes,
 }
   claim @routes.are_for(@heap)
 
-// The plain way to a report, which finds every object's dominator.
-pub fn Report.of(take heap: Snapshot, layout: Layout) -> Report {
-  claim result.heap == old heap and result.numbers is none and result.layout == layout
-  claim result.alive.is_all_alive(old heap)
-  claim are_biggest(
-    old heap,
-    result.biggest,
-    layout.top,
-    holder => layout.admits(old heap, holder.object)
-      and not (layout.fold and holder.is_inner_link(old heap)),
-  )
-
-  claim match layout.only_type {
-    none => result.together is none
-    some(name) => result.together is some(all) and all.is_true_of(old heap, name, (old heap).size())
-  }
-
-  // Without folding, nothing of a wanted type that's left off the list retains more than something
-  // that's on it.
-  claim every object in 1..(old heap).size() {
-    if not layout.fold
-        and is_alive(old heap, object)
-        and layout.admits(old heap, object)
-        and not result.biggest.any(holder => holder.object == object) {
-      result.biggest.size == layout.top and every holder in result.biggest {
-        retained_bytes(old heap, object) <= holder.retained.bytes
-      }
-    }
-  }
-
-  (holders, routes) = parallel.both_complete(() => Holders.of(heap), () => Routes.find(heap))
-  spelled = if layout.fold { spellings.of(heap.columns.names) } else { List<Int>() }
-  is_named = layout.only_type.map(name => naming.selected(heap.columns.names, name)) else []
-  biggest = holders.biggest(layout.top, holder => {
-    (layout.only_type is none or is_named[heap.columns.types[holder.object]])
-      and not (layout.fold and holder.is_folded(heap, spelled))
-  })
-
-  prove every object in 1..heap.size() {
-    if is_alive(heap, object) {
-      any holder: Holder { holder.object == object and holder.is_true_of(heap) }
-    }
-  } by {
-    none_is_overlooked(holders, object)
-  }
+pub fn Report.of_whole(
+  take heap: Snapshot,
+  take routes: Routes,
+  layout: Layout,
+  alive: Amount,
+  take biggest: List<Holder>,
+  together: Together?,
+) -> Report {
+  proved require routes.are_for(heap)
 
   everything = Amount { objects: heap.size() - 1, bytes: heap.columns.sizes.sum(size => Int(size)) }
-  together = layout.only_type.map(name => Together.of(heap, name))
-  Report { layout, everything, alive: holders.total(), biggest, together, heap, routes }
+  Report { layout, everything, alive, biggest, together, heap, routes }
 }
 
 // The holders have the numbers of the whole snapshot.

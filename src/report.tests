@@ -1,11 +1,12 @@
 import ./labeled
 import ./model
+import ./plain
 import ./sketch { Kind }
 
 // Each listed holder's cells and the lines of its chain, as they're printed, without its rank.
 fn printed_holders(heap: Snapshot, layout: Layout) -> List<(List<Text>, Text)> {
   var bytes = List<u8>()
-  Report.of(heap, layout).write(piece => bytes.extend(piece))
+  plain.examine(heap, layout).write(piece => bytes.extend(piece))
   text = bytes.utf8_lossy()
   (above, some(below)) = text.cut_text("\nShortest chains from a root\n") else return []
   rows = above.lines()[5..]

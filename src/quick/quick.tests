@@ -3,6 +3,7 @@ import random
 import system { FakeDisk }
 import tasks
 import ../heap_file
+import ../plain
 import ../shop
 import ../sketch
 import ../snapshot { Columns, Snapshot, flag }
@@ -30,7 +31,7 @@ fn text_of(findings: Report) -> Text {
 // This fails if the quick way declines.
 fn expect_plain_answers(heap: Snapshot, layout: Layout, grain: Grain) {
   (findings, types) = examine(samples.store(heap), layout, grain)
-  expect text_of(findings) == text_of(Report.of(heap, layout))
+  expect text_of(findings) == text_of(plain.examine(heap, layout))
   expect types == growth.census(heap)
 }
 
@@ -56,7 +57,7 @@ test "folding goes by a type's name, and the root set's type doesn't count" {
   columns = list_of(2).columns
   heap = Snapshot.of(Columns { ..columns, names: ["Node", "Node", "Node"], types: [1, 1, 2] })
   folded = Layout { ..top_only(2), fold: true }
-  expect text_of(Report.of(heap, folded)).ends_with("\n1. Node #1\n  root Node  -> Node #1\n")
+  expect text_of(plain.examine(heap, folded)).ends_with("\n1. Node #1\n  root Node  -> Node #1\n")
   expect_plain_answers(heap, folded, Grain {})
 }
 
@@ -177,8 +178,8 @@ test "a file with a changed byte is declined, unless it's resealed and the decod
   expect census_of_file(file, seed) is none
 
   file.store_le32(file.size - 4, crc.crc32(0, file[..file.size - 4]))
-  plain = some(growth.census(heap_file.decode(file))) catch _ { none }
-  expect census_of_file(file, seed) == plain
+  expected = some(growth.census(heap_file.decode(file))) catch _ { none }
+  expect census_of_file(file, seed) == expected
 }
 
 // Changes one number in the columns, most often to another that could be right.
@@ -205,8 +206,8 @@ test "a changed number gives no report, or the plain way's if it's resealed" (se
     expect (report_on_file(file, layout, grain) is none) == (file != intact)
 
     file.store_le32(file.size - 4, crc.crc32(0, file[..file.size - 4]))
-    plain = some(text_of(Report.of(heap_file.decode(file), layout))) catch _ { none }
-    expect report_on_file(file, layout, grain) == plain
+    expected = some(text_of(plain.examine(heap_file.decode(file), layout))) catch _ { none }
+    expect report_on_file(file, layout, grain) == expected
   }
 }
 
