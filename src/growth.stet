@@ -1,6 +1,7 @@
 // How the live objects of each type changed between two snapshots.
 part proofs/totals
 
+import ./change { Change }
 import ./holders { Amount }
 import ./reach
 import ./retention { is_alive }
@@ -118,19 +119,13 @@ pub fn total(types: Census) -> Amount {
   sum
 }
 
-pub data Change { type_name: Text, before: Amount, after: Amount }
-
-pub fn Change.growth(self) -> Int { @after.bytes - @before.bytes }
-
-// The heaviest types get rows. A change in objects alone still outweighs no change.
-pub fn Change.weight(self) -> Int {
-  if @before == @after { 0 } else { @growth().abs() + 1 }
-}
+pub data Row { type_name: Text, change: Change }
 
 // Returns a row for each type that's in either census, with the most growth in bytes first.
-pub fn compare(before: Census, after: Census) -> List<Change> {
+pub fn compare(before: Census, after: Census) -> List<Row> {
   claim every row in result {
-    row.before == counted(before, row.type_name) and row.after == counted(after, row.type_name)
+    row.change.before == counted(before, row.type_name)
+      and row.change.after == counted(after, row.type_name)
   }
 
   // No type is lost or counted twice.
@@ -139,18 +134,19 @@ pub fn compare(before: Census, after: Census) -> List<Change> {
   }
 
   // The growth of the types adds up to the growth of all that was counted.
-  claim result.sum(row => row.before.bytes) == all_bytes(before)
-  claim result.sum(row => row.before.objects) == all_objects(before)
-  claim result.sum(row => row.after.bytes) == all_bytes(after)
-  claim result.sum(row => row.after.objects) == all_objects(after)
+  claim result.sum(row => row.change.before.bytes) == all_bytes(before)
+  claim result.sum(row => row.change.before.objects) == all_objects(before)
+  claim result.sum(row => row.change.after.bytes) == all_bytes(after)
+  claim result.sum(row => row.change.after.objects) == all_objects(after)
 
-  var rows = List<Change>()
+  var rows = List<Row>()
   for type_name, amount in after {
     invariant every name: Text {
       rows.count(row => row.type_name == name) == Int(after.has(name) and not _rest.has(name))
     }
 
-    rows.push(Change { type_name, before: before.get(type_name) else Amount {}, after: amount })
+    change = Change { before: before.get(type_name) else Amount {}, after: amount }
+    rows.push(Row { type_name, change })
   }
 
   for type_name, amount in before {
@@ -160,13 +156,14 @@ pub fn compare(before: Census, after: Census) -> List<Change> {
     }
 
     if not after.has(type_name) {
-      rows.push(Change { type_name, before: amount, after: Amount {} })
+      rows.push(Row { type_name, change: Change { before: amount } })
     }
   }
 
-  rows.sort_by(row => (row.before.bytes - row.after.bytes, row.type_name[..]))
+  rows.sort_by(row => (-row.change.growth(), row.type_name[..]))
   prove every row in rows {
-    row.before == counted(before, row.type_name) and row.after == counted(after, row.type_name)
+    row.change.before == counted(before, row.type_name)
+      and row.change.after == counted(after, row.type_name)
   }
 
   prove every name: Text {
@@ -184,7 +181,7 @@ pub fn compare(before: Census, after: Census) -> List<Change> {
 // The growth of the types adds up to the growth of the live heap.
 pub proof fn growth_adds_up(earlier: Snapshot, later: Snapshot) {
   claim if compare(census(earlier), census(later)) returns rows {
-    rows.sum(row => row.after.bytes - row.before.bytes)
+    rows.sum(row => row.change.after.bytes - row.change.before.bytes)
       == retention.live_bytes(later) - retention.live_bytes(earlier)
   }
 }

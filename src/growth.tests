@@ -29,17 +29,14 @@ test "each type's growth is the model's, and they add up" (first: u32, second: u
   (before, after) = (sketch.from_seed(first), sketch.from_seed(second))
   rows = compare(census(before.snapshot()), census(after.snapshot()))
   expected = Kind.all.map(kind => {
-    Change {
-      type_name: kind.text,
-      before: modeled(before, kind.text),
-      after: modeled(after, kind.text),
-    }
+    change = Change { before: modeled(before, kind.text), after: modeled(after, kind.text) }
+    Row { type_name: kind.text, change }
   })
 
   expect rows.sorted_by(row => row.type_name)
     == expected
-      .filter(row => row.before.objects + row.after.objects > 0)
+      .filter(row => row.change.before.objects + row.change.after.objects > 0)
       .sorted_by(row => row.type_name)
-  expect rows.sum(row => row.after.bytes - row.before.bytes)
+  expect rows.sum(row => row.change.after.bytes - row.change.before.bytes)
     == model.bytes_of(after, model.alive(after)) - model.bytes_of(before, model.alive(before))
 }

@@ -16,14 +16,14 @@ fn drawn_census(edit rng: random.Rng) -> Census {
 test "a type that changed gets a row unless `top` others have a better claim to one" (seed: u32) {
   var rng = random.new(seed)
   changes = growth.compare(drawn_census(edit rng), drawn_census(edit rng))
-  changed = changes.filter(change => change.before != change.after)
+  changed = changes.filter(row => row.change.before != row.change.after)
   for top in 1..=7 {
     var expected = List<Text>()
-    for i, change in changed {
+    for i, Row { type_name, change } in changed {
       size = change.growth().abs()
-      rivals = changed[..i].count(earlier => earlier.growth().abs() >= size)
-        + changed[i + 1..].count(later => later.growth().abs() > size)
-      if rivals < top { expected.push(change.type_name) }
+      rivals = changed[..i].count(earlier => earlier.change.growth().abs() >= size)
+        + changed[i + 1..].count(later => later.change.growth().abs() > size)
+      if rivals < top { expected.push(type_name) }
     }
 
     rows = of(changes, top).lines()[3..].filter(row => not row.ends_with(")"))

@@ -2,19 +2,10 @@
 //
 // With no earlier snapshot, every group was empty. Its growth is then its bytes, and so is its
 // weight, so the same code does for both kinds of table.
+import ./change { Change, sum_of }
 import ./cutoff
 import ./groups { Groups }
 import ./holders { Amount }
-
-// The same thing, counted in the earlier snapshot and in the later one.
-pub data Counts { before: Amount = Amount {}, after: Amount = Amount {} }
-
-pub fn Counts.growth(self) -> Int { @after.bytes - @before.bytes }
-
-fn Counts.add(edit self, more: Counts) {
-  @before.add(more.before)
-  @after.add(more.after)
-}
 
 pub data Limits { top: Int, depth: Int } where top >= 1 and depth >= 1
 
@@ -24,8 +15,8 @@ pub type Subject = group(u32) | others(parent: u32, count: u32)
 pub data Row {
   subject: Subject,
   depth: Int,
-  own: Counts = Counts {},    // what's counted in this row and in no other
-  total: Counts = Counts {},  // that, and what's in the rows below it
+  own: Change = Change {},    // what's counted in this row and in no other
+  total: Change = Change {},  // that, and what's in the rows below it
 }
 
 pub fn Row.name(self, known: Groups) -> Text {
@@ -33,16 +24,6 @@ pub fn Row.name(self, known: Groups) -> Text {
     :group(group) => known.name(group)
     :others(_, count) => "({Int(count).with_noun("other group")})"
   }
-}
-
-// The bytes and the objects, before and after.
-spec fn sum_of(all: [Counts]) -> (Int, Int, Int, Int) {
-  (
-    all.sum(counts => counts.before.bytes),
-    all.sum(counts => counts.before.objects),
-    all.sum(counts => counts.after.bytes),
-    all.sum(counts => counts.after.objects),
-  )
 }
 
 // `earlier` and `later` have each group's members. `earlier` lacks the groups that came after it.
@@ -61,7 +42,7 @@ pub fn rows(known: Groups, earlier: [Amount], later: [Amount], limits: Limits) -
   claim result.size > 0 and sum_of([result[0].total]) == everything
 
   members = List.filled_by(later.size, group => {
-    Counts { before: earlier.get(group) else Amount {}, after: later[group] }
+    Change { before: earlier.get(group) else Amount {}, after: later[group] }
   })
 
   prove sum_of(members) == everything
@@ -80,7 +61,7 @@ pub fn rows(known: Groups, earlier: [Amount], later: [Amount], limits: Limits) -
   listed
 }
 
-fn subtree_totals(known: Groups, members: [Counts]) -> List<Counts> {
+fn subtree_totals(known: Groups, members: [Change]) -> List<Change> {
   proved require members.size == known.size()
   claim result.size == members.size and sum_of([result[groups.top]]) == sum_of(members)
 
@@ -95,7 +76,7 @@ fn subtree_totals(known: Groups, members: [Counts]) -> List<Counts> {
 }
 
 // A group that can't compete for a row has a weight of 0. That's the top, and those too far down.
-fn weigh(known: Groups, totals: [Counts], max_depth: Int) -> List<Int> {
+fn weigh(known: Groups, totals: [Change], max_depth: Int) -> List<Int> {
   var weights = totals.map(total => total.growth().abs())
   for group in reverse 1..weights.size {
     parent = known.at(group).parent
@@ -113,7 +94,7 @@ fn weigh(known: Groups, totals: [Counts], max_depth: Int) -> List<Int> {
 }
 
 // The groups of at least this weight, by their parents, and under each in the table's order.
-fn contenders(known: Groups, totals: [Counts], weights: [Int], least: Int) -> List<u32> {
+fn contenders(known: Groups, totals: [Change], weights: [Int], least: Int) -> List<u32> {
   var found = List<u32>()
   for group, weight in weights {
     if weight >= least { found.push(u32(group)) }
@@ -126,10 +107,10 @@ fn contenders(known: Groups, totals: [Counts], weights: [Int], least: Int) -> Li
 }
 
 // Under `--type`, a group doesn't exist unless something is counted in or below it.
-fn subgroup_counts(known: Groups, totals: [Counts]) -> List<u32> {
+fn subgroup_counts(known: Groups, totals: [Change]) -> List<u32> {
   var counts = List.filled(totals.size, u32(0))
   for group in 1..totals.size {
-    if totals[group] != Counts {} { counts[known.at(group).parent] += 1 }
+    if totals[group] != Change {} { counts[known.at(group).parent] += 1 }
   }
 
   counts
@@ -139,9 +120,9 @@ type Visit = enter(group: u32, depth: Int) | leave(group: u32, depth: Int)
 
 // The rows in order, with nothing counted yet. No group outweighs its parent, so the walk reaches
 // every group that should have a row, and it meets those that tie in the order that breaks the tie.
-fn outline(known: Groups, totals: [Counts], limits: Limits) -> List<Row> {
+fn outline(known: Groups, totals: [Change], limits: Limits) -> List<Row> {
   claim result.size > 0 and result[0].subject == :group(groups.top)
-  claim every row in result { row.own == Counts {} }
+  claim every row in result { row.own == Change {} }
 
   weights = weigh(known, totals, limits.depth)
   var (least, ties_left) = cutoff.of(weights, limits.top)
@@ -149,7 +130,7 @@ fn outline(known: Groups, totals: [Counts], limits: Limits) -> List<Row> {
   var unlisted = subgroup_counts(known, totals), listed = List<Row>()
   var visits: List<Visit> = [:enter(groups.top, 0)]
   while visits.pop() is some(visit) {
-    invariant every row in listed { row.own == Counts {} }
+    invariant every row in listed { row.own == Change {} }
     invariant if listed.is_empty() {
       visits == [:enter(groups.top, 0)]
     } else {

@@ -28,7 +28,7 @@ pub fn write<E>(known: Groups, rows: [Row], has_growth: Bool, add: fn([u8]) fail
 fn numbers(row: Row, whole: Int) -> [Text; 6] {
   [
     signed(row.total.growth()),
-    signed(row.own.after.objects - row.own.before.objects),
+    signed(row.own.growth_in_objects()),
     row.total.after.bytes.with_commas(),
     percentage(row.total.after.bytes, whole),
     row.own.after.bytes.with_commas(),

@@ -42,7 +42,7 @@ proof fn changing_one(
 }
 
 // If each type has one row, adding up the rows is adding up the first `count` types.
-proof fn rows_add_up(rows: [Change], types: Census, count: Int, part: fn(Amount) -> Int) {
+proof fn rows_add_up(rows: [Row], types: Census, count: Int, part: fn(Amount) -> Int) {
   require 0 <= count <= types.size
   require every entry in types.entry_list() { rows.count(row => row.type_name == entry.key) == 1 }
   decreases count
@@ -62,7 +62,7 @@ spec fn is_early(types: Census, count: Int, name: Text) -> Bool {
   any i in 0..min(count, types.size) { types.entry_list()[i].key == name }
 }
 
-proof fn one_more_type(rows: [Change], types: Census, at: Int, part: fn(Amount) -> Int) {
+proof fn one_more_type(rows: [Row], types: Census, at: Int, part: fn(Amount) -> Int) {
   require 0 <= at < types.size
   decreases rows.size
 
