@@ -1,6 +1,6 @@
 // Which types get rows in the table of growth, and what the other rows count.
 import ./change { Change, sum_of }
-import ./cutoff
+import ./cutoff { Cutoff }
 import ./growth { Row }
 
 spec fn totals(rows: [Row]) -> (Int, Int, Int, Int) { sum_of(rows.map(row => row.change)) }
@@ -41,24 +41,23 @@ fn split(types: [Row], top: Int) -> (List<Row>, List<Row>) {
   claim result.0.size == top or every row in result.1 { row.change.before == row.change.after }
 
   weights = types.map(row => weight_of(row.change))
-  var (least, ties_left) = cutoff.of(weights, top)
-  spec ties = ties_left
+  var cutoff = Cutoff.of(weights, top)
+  spec least = cutoff.least
+  spec ties = cutoff.ties_left
   var listed = List<Row>(), others = List<Row>()
   for i, next in types {
     invariant totals(listed + others) == totals(types[..i])
     invariant is_permutation(listed + others, types[..i])
     invariant every row in listed { weight_of(row.change) >= least }
     invariant every row in others { weight_of(row.change) <= least }
-    invariant ties_left == max(ties - weights[..i].count(weight => weight == least), 0)
-    invariant listed.size == weights[..i].count(weight => weight > least) + ties - ties_left
-    invariant least > 1 or ties_left == 0 or every row in others { weight_of(row.change) == 0 }
+    invariant cutoff.least == least
+    invariant cutoff.ties_left == max(ties - weights[..i].count(weight => weight == least), 0)
+    invariant listed.size == weights[..i].count(weight => weight > least) + ties - cutoff.ties_left
+    invariant least > 1
+      or cutoff.ties_left == 0
+      or every row in others { weight_of(row.change) == 0 }
 
-    if weights[i] > least or (weights[i] == least and ties_left > 0) {
-      if weights[i] == least { ties_left -= 1 }
-      listed.push(next)
-    } else {
-      others.push(next)
-    }
+    if cutoff.admit(weights[i]) { listed.push(next) } else { others.push(next) }
   }
 
   (listed, others)

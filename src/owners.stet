@@ -3,7 +3,7 @@
 // With no earlier snapshot, every group was empty. Its growth is then its bytes, and so is its
 // weight, so the same code does for both kinds of table.
 import ./change { Change, sum_of }
-import ./cutoff
+import ./cutoff { Cutoff }
 import ./groups { Groups }
 import ./holders { Amount }
 
@@ -125,8 +125,8 @@ fn outline(known: Groups, totals: [Change], limits: Limits) -> List<Row> {
   claim every row in result { row.own == Change {} }
 
   weights = weigh(known, totals, limits.depth)
-  var (least, ties_left) = cutoff.of(weights, limits.top)
-  heavy = contenders(known, totals, weights, least)
+  var cutoff = Cutoff.of(weights, limits.top)
+  heavy = contenders(known, totals, weights, cutoff.least)
   var unlisted = subgroup_counts(known, totals), listed = List<Row>()
   var visits: List<Visit> = [:enter(groups.top, 0)]
   while visits.pop() is some(visit) {
@@ -139,13 +139,12 @@ fn outline(known: Groups, totals: [Change], limits: Limits) -> List<Row> {
 
     match visit {
       :enter(group, depth) => {
-        if weights[group] == least {
-          if ties_left == 0 { continue }
-          ties_left -= 1
+        if group != groups.top {
+          if not cutoff.admit(weights[group]) { continue }
+          unlisted[known.at(group).parent] -= 1
         }
 
         listed.push(Row { subject: :group(group), depth })
-        if group != groups.top { unlisted[known.at(group).parent] -= 1 }
         visits.push(:leave(group, depth))
         for child in reverse under(known, heavy, group) { visits.push(:enter(child, depth + 1)) }
       }
