@@ -1,8 +1,8 @@
 // Sorts live objects into a tree of groups, by their types and by how their dominators hold them.
 import ./dominators { Tree }
 import ./holders { Amount }
-import ./naming { selects }
-import ./retention { is_alive }
+import ./retention
+import ./selection { Selection, selected_bytes, selected_objects }
 import ./semidominators
 import ./snapshot { Label, Snapshot, root_set }
 
@@ -58,55 +58,30 @@ pub fn Groups.sort_by_name(self, edit listed: [u32]) {
   listed.sort_by_int(group => ranks[@at(group).label])
 }
 
-spec fn is_counted(heap: Snapshot, only_type: Text?, object: Int) -> Bool {
-  0 < object < heap.size()
-    and is_alive(heap, object)
-    and if only_type is some(name) {
-      selects(name, heap.columns.names[heap.columns.types[object]])
-    }
-}
-
-// These two are of the objects before `end`.
-spec fn counted_bytes(heap: Snapshot, only_type: Text?, end: Int) -> Int {
-  range_list(0, end).sum(object => if is_counted(heap, only_type, object) {
-    Int(heap.columns.sizes[object])
-  } else {
-    0
-  })
-}
-
-spec fn counted_objects(heap: Snapshot, only_type: Text?, end: Int) -> Int {
-  range_list(0, end).sum(object => Int(is_counted(heap, only_type, object)))
-}
-
 // Adds the groups that the heap needs. Returns the members of each group that's now known, counting
 // only those that `only_type` selects if it's given.
 pub fn Groups.count(edit self, heap: Snapshot, only_type: Text?) -> List<Amount> {
   // The members add up to what a report gives for the live heap, or for that type.
-  claim result.sum(amount => amount.bytes) == match only_type {
-    none => retention.live_bytes(heap)
-    some(name) => naming.selected_bytes(heap, name, heap.size())
-  }
-
-  claim result.sum(amount => amount.objects) == match only_type {
-    none => retention.live_objects(heap)
-    some(name) => naming.selected_objects(heap, name, heap.size())
+  claim result.sum(amount => amount.bytes) == selected_bytes(heap, only_type, heap.size())
+  claim result.sum(amount => amount.objects) == selected_objects(heap, only_type, heap.size())
+  claim if only_type is none {
+    result.sum(amount => amount.bytes) == retention.live_bytes(heap)
+      and result.sum(amount => amount.objects) == retention.live_objects(heap)
   }
 
   columns = heap.columns
   tree = Tree.of(heap)
   places = @place(heap, tree)
-  is_wanted = only_type.map(name => naming.selected(columns.names, name))
-    else List.filled(columns.names.size, true)
+  selection = Selection.of(heap, only_type)
 
   var members = List.filled(@size(), Amount {})
   for object in 1..heap.size() {
-    invariant members.sum(amount => amount.bytes) == counted_bytes(heap, only_type, object)
-    invariant members.sum(amount => amount.objects) == counted_objects(heap, only_type, object)
+    invariant members.sum(amount => amount.bytes) == selected_bytes(heap, only_type, object)
+    invariant members.sum(amount => amount.objects) == selected_objects(heap, only_type, object)
 
     proof semidominators.nodes_are_the_live(tree.walk, object)
     node = tree.node(u32(object)) else continue
-    if is_wanted[columns.types[object]] {
+    if selection.has(heap, object) {
       members[places[node]].add(Amount { objects: 1, bytes: columns.sizes[object] })
     }
   }

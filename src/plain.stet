@@ -3,20 +3,12 @@
 import parallel
 import ./chains { Routes }
 import ./holders { Holder, Holders, are_biggest, none_is_overlooked }
-import ./naming { selects }
 import ./report { Layout, Report }
 import ./retention { is_alive, retained_bytes }
+import ./selection { Selection, is_selected }
 import ./snapshot { Snapshot }
 import ./spellings
 import ./together { Together }
-
-// Whether the object has a type that's asked for, if any is.
-spec fn admits(layout: Layout, heap: Snapshot, object: Int) -> Bool {
-  0 <= object < heap.size()
-    and if layout.only_type is some(name) {
-      selects(name, heap.columns.names[heap.columns.types[object]])
-    }
-}
 
 pub fn examine(take heap: Snapshot, layout: Layout) -> Report {
   claim result.heap == old heap and result.numbers is none and result.layout == layout
@@ -25,7 +17,7 @@ pub fn examine(take heap: Snapshot, layout: Layout) -> Report {
     old heap,
     result.biggest,
     layout.top,
-    holder => admits(layout, old heap, holder.object)
+    holder => is_selected(old heap, layout.only_type, holder.object)
       and not (layout.fold and holder.is_inner_link(old heap)),
   )
 
@@ -39,7 +31,7 @@ pub fn examine(take heap: Snapshot, layout: Layout) -> Report {
   claim every object in 1..(old heap).size() {
     if not layout.fold
         and is_alive(old heap, object)
-        and admits(layout, old heap, object)
+        and is_selected(old heap, layout.only_type, object)
         and not result.biggest.any(holder => holder.object == object) {
       result.biggest.size == layout.top and every holder in result.biggest {
         retained_bytes(old heap, object) <= holder.retained.bytes
@@ -49,10 +41,9 @@ pub fn examine(take heap: Snapshot, layout: Layout) -> Report {
 
   (holders, routes) = parallel.both_complete(() => Holders.of(heap), () => Routes.find(heap))
   spelled = if layout.fold { spellings.of(heap.columns.names) } else { List<Int>() }
-  is_named = layout.only_type.map(name => naming.selected(heap.columns.names, name)) else []
+  selection = Selection.of(heap, layout.only_type)
   biggest = holders.biggest(layout.top, holder => {
-    (layout.only_type is none or is_named[heap.columns.types[holder.object]])
-      and not (layout.fold and holder.is_folded(heap, spelled))
+    selection.has(heap, holder.object) and not (layout.fold and holder.is_folded(heap, spelled))
   })
 
   prove every object in 1..heap.size() {
