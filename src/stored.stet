@@ -6,7 +6,7 @@ import crc
 import cursor
 import io
 import ./checksum { Checksum }
-import ./framing
+import ./framing { Counts, checksum_size, counts_end }
 import ./heap_file { Column, Damage, magic }
 import ./snapshot { Flaw, flag, max_objects, max_references }
 
@@ -24,10 +24,8 @@ pub type Stored {
 }
   claim 1 <= @object_count <= max_objects and 0 <= @reference_count <= max_references
   claim @header.size >= counts_end and Size.of(@as_opened.size) is not none
+  // The five columns and the checksum fill the rest of the file.
   claim @header.size + 4 * (3 * @object_count + 2 * @reference_count + 2) == @as_opened.size
-
-// The magic and the three counts.
-const counts_end = 20
 
 // Whether the size and the counts that were found on opening are those of `contents`.
 pub spec fn Stored.is_laid_out_as(self, contents: [u8]) -> Bool {
@@ -61,21 +59,21 @@ pub fn Stored.of(take file: io.File) -> Stored fails Damage | io.Error {
   if size != as_opened.size { fail file.error(:changed) }
   framing.check(file, size)
 
-  counts = file.read_exact(0, counts_end) else fail file.error(:changed)
-  if not counts.starts_with(magic) { fail file.error(:changed) }
-  object_count = Int(counts.load_le32(12))
-  reference_count = Int(counts.load_le32(16))
+  file_start = file.read_exact(0, counts_end) else fail file.error(:changed)
+  if not file_start.starts_with(magic) { fail file.error(:changed) }
+  counts = Counts.of(file_start)
+  (object_count, reference_count) = (Int(counts.objects), Int(counts.references))
   if not 1 <= object_count <= max_objects { fail Damage.flaw(:bad_counts) }
 
   // The names fill just what the columns and the checksum leave.
-  names_size = size - counts_end - 4 * (3 * object_count + 2 * reference_count + 2)
+  names_size = size - counts_end - counts.size_after_names()
   if names_size < 0 { fail file.error(:changed) }
   name_bytes = file.read_exact(counts_end, names_size) else fail file.error(:changed)
   var input = cursor.new(name_bytes), header = Checksum {}
-  names = heap_file.read_names(edit input, counts.load_le32(8))
+  names = heap_file.read_names(edit input, counts.names)
   if not input.is_at_end() { fail file.error(:changed) }
 
-  header.add(counts)
+  header.add(file_start)
   header.add(name_bytes)
   Stored { file, as_opened, header, names, object_count, reference_count }
 }
@@ -228,8 +226,8 @@ pub fn Stored.confirm(self, columns: [Checksum]) fails Declined {
   }
 
   is_intact = {
-    whole.size == @as_opened.size - 4
-      and @file.read_exact(whole.size, 4)?.le32(0) == whole.value
+    whole.size == @as_opened.size - checksum_size
+      and @file.read_exact(whole.size, checksum_size)?.le32(0) == whole.value
       and @file.stat() == @as_opened
   } catch _ {
     false
@@ -264,7 +262,7 @@ pub fn Stored.check(self) fails Damage | io.Error {
     }
   }
 
-  checksum = @file.read_exact(@as_opened.size - 4, 4)?.le32(0)
+  checksum = @file.read_exact(@as_opened.size - checksum_size, checksum_size)?.le32(0)
   if @file.stat() != @as_opened { fail @file.error(:changed) }
   if checksum != sum { fail Damage.bad_checksum }
   for (column, flaw) in flaws {
