@@ -85,9 +85,6 @@ pub fn Holders.total(self) -> Amount {
   @retained[0]
 }
 
-// Returns none if the object isn't alive.
-pub fn Holders.get(self, object: u32) -> Holder? { @at(try @tree.node(object)) }
-
 fn Holders.at(self, node: Int) -> Holder {
   proved require 0 < node < @retained.size
   claim result == @holder_at(node)

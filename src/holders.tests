@@ -1,9 +1,12 @@
 import ./model
 import ./sketch { Sketch }
 
+// Other modules' tests use this too. Returns none if the object isn't alive.
+pub fn holder_of(all: Holders, object: u32) -> Holder? { all.at(try all.tree.node(object)) }
+
 fn retained_bytes(heap: Sketch) -> List<Int?> {
   holders = Holders.of(heap.snapshot())
-  List.filled_by(heap.things.size, i => holders.get(u32(i + 1))?.retained.bytes)
+  List.filled_by(heap.things.size, i => holder_of(holders, u32(i + 1))?.retained.bytes)
 }
 
 test "a shared object counts for what dominates it, and not for those that share it" {
@@ -34,7 +37,8 @@ test "an object retains exactly what would be unreachable without it" (seed: u32
   for object in 1..=heap.things.size {
     kept = model.kept_by(heap, object)
     expected = Amount { objects: kept.size, bytes: model.bytes_of(heap, kept) }
-    expect holders.get(u32(object))?.retained == if alive.has(object) { expected } else { none }
+    expect holder_of(holders, u32(object))?.retained
+      == if alive.has(object) { expected } else { none }
   }
 }
 

@@ -151,16 +151,6 @@ pub spec fn is_best_chain(heap: Snapshot, steps: [Step], end: Int) -> Bool {
 
 // The rest are lemmas. The survivors are the least set that has the root set and all that it holds.
 
-pub proof fn reference_holds(heap: Snapshot, holder: Int, reference: Int, object: Int) {
-  require is_strong_reference(heap, holder, reference, object)
-  claim holds(heap, holder, object)
-}
-
-pub proof fn root_set_survives(heap: Snapshot, removed: Int) {
-  require removed != root_set
-  claim survives(heap, removed, root_set)
-}
-
 pub proof fn held_survives(heap: Snapshot, removed: Int, holder: Int, object: Int) {
   require survives(heap, removed, holder), holds(heap, holder, object), object != removed
   claim survives(heap, removed, object)

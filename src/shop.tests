@@ -1,4 +1,4 @@
-import ./holders { Holders }
+import ./holders { Holders, holder_of }
 
 test "the listeners and the log hold the most, and the weak cache holds no image" {
   heap = run(20_000, 1)
@@ -7,7 +7,7 @@ test "the listeners and the log hold the most, and the weak cache holds no image
     == ["EventBus", "Listener[]", "AuditLog", "LogEntry", "LogEntry"]
 
   images = List.filled_by(heap.size(), i => u32(i)).filter(i => heap.type_name(i) == "Image")
-  expect images.size > 500 and images.all(image => holders.get(image) is none)
+  expect images.size > 500 and images.all(image => holder_of(holders, image) is none)
 }
 
 test "a shorter run is the start of a longer one, and another seed gives another run" {

@@ -1,6 +1,6 @@
 import system { FakeDisk }
 import ../chains { Routes }
-import ../holders { Holders }
+import ../holders { Holders, holder_of }
 import ../model
 import ../sketch
 import ./samples
@@ -29,7 +29,7 @@ test "an excerpt has the same chains as the whole snapshot and the model" (
   var dominated = Map<u32, List<u32>>()
   for choice in choices {
     var object = u32(Int(choice) % heap.size())
-    while plain.get(object) is some(holder) {
+    while holder_of(plain, object) is some(holder) {
       dominated.get_or_insert(holder.dominator, []).push_unique(object)
       object = holder.dominator
     }

@@ -1,5 +1,5 @@
 import system { FakeDisk }
-import ../holders { Holder, Holders }
+import ../holders { Holder, Holders, holder_of }
 import ./pages { Pages }
 import ./samples
 import ./spanning { Spanning }
@@ -27,14 +27,14 @@ test "each node has the plain way's answers, and all else is below the ceiling" 
 
     nodes = Set.of(bones.objects)
     for object in u32(1)..u32(heap.size()) {
-      holder = plain.get(object) else continue
+      holder = holder_of(plain, object) else continue
       expect nodes.has(object) or holder.retained.bytes < ceiling
     }
 
     for node in 1..bones.objects.size {
       object = bones.objects[node]
       dominator = bones.objects[keepers.dominator_of(node)]
-      expect plain.get(object) == Holder { object, retained: retained[node], dominator }
+      expect holder_of(plain, object) == Holder { object, retained: retained[node], dominator }
     }
   }
 }

@@ -1,5 +1,5 @@
 import system { FakeDisk }
-import ../holders { Holders }
+import ../holders { Holders, holder_of }
 import ./samples
 
 with Fs, Disk, FileInfo, FileControl = FakeDisk.new()
@@ -16,7 +16,7 @@ test "nothing outside the skeleton retains as much as the next weight" (seed: u3
   limit = heavy.get(Int(opened) + 1)?.weight else 0
   holders = Holders.of(heap)
   for object in u32(1)..u32(heap.size()) {
-    match holders.get(object) {
+    match holder_of(holders, object) {
       some(holder) => expect skeleton.objects.has(object) or holder.retained.bytes < limit
       none => expect not skeleton.objects.has(object)
     }
