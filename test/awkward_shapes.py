@@ -1,7 +1,8 @@
 #!/usr/bin/env python3
 # Heaps of two million objects, in shapes that would overflow a recursive search's stack or make a
 # simpler algorithm quadratic. Every object has 8 bytes, so the answers can be worked out by hand.
-from heaps import FLAG, report, save
+from command import report
+from heaps import FLAG, save
 
 COUNT = 2_000_000
 HALF = COUNT // 2

@@ -3,7 +3,8 @@
 # These heaps are larger and deeper than those that the generated tests make.
 import random
 
-from heaps import FLAG, report, save
+from command import report
+from heaps import FLAG, save
 
 COUNT = 600
 

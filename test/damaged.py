@@ -1,8 +1,8 @@
 #!/usr/bin/env python3
 # Files that are too large to load still have to be refused with their reasons.
 import os
-import subprocess
 
+from command import run
 from heaps import save
 
 # All but the first few bytes are a hole, which takes no room on the disk.
@@ -10,11 +10,9 @@ TERABYTE = 1 << 40
 
 
 def expect_refusal(path, reason):
-    command = [os.environ["PROGRAM"], "report"]
     for arguments in [[path], ["intact", "--since", path]]:
-        done = subprocess.run(command + arguments, capture_output=True, text=True, timeout=10)
-        expected = (1, "", f'holders: "{path}": {reason}\n')
-        assert (done.returncode, done.stdout, done.stderr) == expected, done
+        done = run("report", *arguments, timeout=10)
+        assert done == (1, "", f'holders: "{path}": {reason}\n'), done
 
 
 save("intact", [0, 8], lambda at: [1])
@@ -36,6 +34,5 @@ for start, reason in [
 # This pipe stays open, so it can't be read to its end.
 reader, writer = os.pipe()
 os.write(writer, b"y\n" * 100)
-command = [os.environ["PROGRAM"], "report", "/dev/stdin"]
-done = subprocess.run(command, stdin=reader, capture_output=True, text=True, timeout=10)
-assert (done.returncode, done.stderr) == (1, 'holders: "/dev/stdin": it isn\'t a heap snapshot\n')
+done = run("report", "/dev/stdin", stdin=reader, timeout=10)
+assert done == (1, "", 'holders: "/dev/stdin": it isn\'t a heap snapshot\n'), done

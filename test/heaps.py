@@ -1,8 +1,5 @@
-# Helpers for the scripts here: a second writer of the snapshot format, and a reader of reports.
-import os
-import re
+# A second writer of the snapshot format, for the scripts here. It shares nothing with the command's.
 import struct
-import subprocess
 import zlib
 from array import array
 
@@ -29,28 +26,3 @@ def save_columns(path, names, types, sizes, starts, targets, labels):
     body += b"".join(column.tobytes() for column in [types, sizes, starts, targets, labels])
     with open(path, "wb") as file:
         file.write(body + struct.pack("<I", zlib.crc32(body)))
-
-
-def run(*arguments):
-    """A minute is ample, unless something has become quadratic."""
-    command = [os.environ["PROGRAM"], "report", *arguments]
-    return subprocess.run(command, check=True, capture_output=True, text=True, timeout=60).stdout
-
-
-def report(path, *options):
-    """Returns each listed holder as (object, retained bytes, chain), where a chain's steps are
-    (index, object). A file goes the quick way and a pipe the plain way, and they have to agree."""
-    text = run(path, *options)
-    os.mkfifo("pipe")
-    with subprocess.Popen(["timeout", "60", "sh", "-c", 'exec cat "$0" > pipe', path]):
-        assert run("pipe", *options) == text, path
-    os.remove("pipe")
-
-    table, chains = text.split("\nShortest chains from a root\n")
-    rows = re.findall(r"^ *\d+\. +([\d,]+) .*? Node #(\d+)", table, re.M)
-    chains = [re.findall(r"\[(\d+)\] +-> Node #(\d+)", chain) for chain in chains.split("\n\n")]
-    assert len(rows) == len(chains)
-    return [
-        (int(holder), int(retained.replace(",", "")), [(int(k), int(to)) for k, to in chain])
-        for (retained, holder), chain in zip(rows, chains)
-    ]

@@ -1,7 +1,8 @@
 #!/usr/bin/env python3
 # Heaps on both sides of each limit at which the quick way declines. The user mustn't be able to
 # tell. src/quick/quick.tests has the same shapes, and checks that they are declined.
-from heaps import report, save
+from command import report
+from heaps import save
 
 MAX_NODES = 2**15 - 1
 LARGEST = 2**32 - 1

@@ -3,7 +3,8 @@
 from array import array
 from itertools import product
 
-from heaps import report, run, save_columns
+from command import output, report
+from heaps import save_columns
 
 LONG = 16 << 20
 
@@ -53,5 +54,5 @@ for shape, count, endings in product(
     for length in [0, LONG]:
         save(count, shape, ["x" * length + ending for ending in endings])
         holders = [report("heap", "--top", "1", *more) for more in [[], ["--fold"]]]
-        reports.append((holders, run("heap", "--top", "1", "--since", "heap")))
+        reports.append((holders, output("report", "heap", "--top", "1", "--since", "heap")))
     assert reports[0] == reports[1], (shape, count, endings)

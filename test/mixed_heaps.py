@@ -4,7 +4,8 @@
 # plain way does, and that one is proved.
 import random
 
-from heaps import FLAG, report, save
+from command import report
+from heaps import FLAG, save
 
 COUNT = 150_000
 

@@ -1,11 +1,11 @@
 #!/usr/bin/env python3
 # `report --type` on millions of objects, and on a long name. Every object has 8 bytes, so the
 # answers can be worked out by hand.
-import os
 import re
 from array import array
 
-from heaps import FLAG, report, run, save_columns
+from command import output, piped, report
+from heaps import FLAG, save_columns
 
 COUNT = 2_000_000
 HALF = COUNT // 2
@@ -30,7 +30,7 @@ def check(biggest, retained, members, *more):
     options = ["--type", "Node", "--top", "2", *more]
     assert [(holder, kept // 8) for holder, kept, _ in report("heap", *options)] == biggest
 
-    text = run("heap", *options)
+    text = output("report", "heap", *options)
     row = re.search(r"^ +(\d+) +\S+% +(\d+) +(\d+) +\((\d+) in all\)$", text.replace(",", ""), re.M)
     assert [*map(int, row.groups())] == [8 * retained, retained, 8 * members, members], text
     return text
@@ -48,7 +48,7 @@ for more in [[], ["--fold"]]:
 # Every object's type differs from the wanted one only at the end of about the longest name that an
 # argument can hold.
 save(lambda at: 0, one_list, ["x" * LONG + "a"])
-assert run("heap", "--type", "x" * LONG + "b").endswith("xb\n")
+assert output("report", "heap", "--type", "x" * LONG + "b").endswith("xb\n")
 
 # The only Nodes are the last three links, so all the other holders are bigger.
 save(lambda at: int(at <= COUNT - 3), one_list)
@@ -62,5 +62,6 @@ save(
     lambda at: range(1, HALF + 1) if at == 0 else [HALF + at, HALF + at % HALF + 1] * (at <= HALF),
 )
 text = check([(1, 1), (2, 1)], COUNT, HALF)
-os.environ["STET_CORES"] = "1"
-assert check([(1, 1), (2, 1)], COUNT, HALF) == text
+with piped("heap") as pipe:
+    for path in ["heap", pipe]:
+        assert output("report", path, "--type", "Node", "--top", "2", cores=1) == text, path

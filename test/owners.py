@@ -2,9 +2,9 @@
 # `owners` on millions of objects, in shapes that make millions of groups, deep or wide, or that
 # give them very long names. Every object has 8 bytes, so the answers can be worked out by hand.
 import os
-import subprocess
 from array import array
 
+from command import output, piped, run
 from heaps import FLAG, save_columns
 
 COUNT = 2_000_000
@@ -24,16 +24,9 @@ def save(path, names, type_of, references, count=COUNT):
     save_columns(path, names, types, array("I", [0] + [8] * count), starts, targets, labels)
 
 
-def run(script):
-    """A minute is ample, unless something has become quadratic."""
-    return subprocess.run(["bash", "-c", script], capture_output=True, text=True, timeout=60)
-
-
-def owners(arguments, count=COUNT):
+def owners(arguments, count=COUNT, cores=None):
     """Returns each row as (members, indented name), and checks that they count every object."""
-    done = run(f'exec "$PROGRAM" owners {arguments}')
-    assert (done.returncode, done.stderr) == (0, ""), done
-    heading, *lines = done.stdout.splitlines()
+    heading, *lines = output("owners", *arguments.split(), cores=cores).splitlines()
     at = heading.index("group")
     columns = [line[:at].replace(",", "").split() for line in lines]
     assert sum(int(row[-2]) for row in columns) == int(columns[0][-4]) == 8 * count, arguments
@@ -72,10 +65,9 @@ assert owners("wide --type n0000005", 1) == [expected[0], expected[5]]
 
 # Pipes and one core give the same table.
 from_files = owners("wide --since deep")
-assert owners("<(cat wide) --since <(cat deep)") == from_files
-os.environ["STET_CORES"] = "1"
-assert owners("wide --since deep") == from_files
-del os.environ["STET_CORES"]
+with piped("wide") as later, piped("deep") as earlier:
+    assert owners(f"{later} --since {earlier}") == from_files
+assert owners("wide --since deep", cores=1) == from_files
 
 
 # Each of 100,000 holders has a type of its own, and two objects that tie for the last row. The
@@ -101,5 +93,6 @@ assert owners("long --top 100001", 300_000)[1:6] == [
 ]
 
 if os.access("/dev/full", os.W_OK):
-    done = run('"$PROGRAM" owners deep > /dev/full')
-    assert done.returncode == 3 and "the report is incomplete" in done.stderr, done
+    with open("/dev/full", "w") as full:
+        code, _, messages = run("owners", "deep", stdout=full)
+    assert code == 3 and "the report is incomplete" in messages, (code, messages)

@@ -1,8 +1,8 @@
 # Queues and caches, and a comparison of a report's time from a file and through a pipe.
 import random
-import subprocess
 import time
 
+from command import output, piped
 from heaps import save
 
 
@@ -42,10 +42,10 @@ def save_shape(shape, count, is_shuffled, others=()):
     save("heap", [0] + [24] * (count + len(others)), references)
 
 
-def timed(script):
+def timed_report(path, options):
     start = time.monotonic()
-    done = subprocess.run(["bash", "-c", script], check=True, capture_output=True, timeout=120)
-    return time.monotonic() - start, done.stdout
+    text = output("report", path, *options.split(), timeout=120)
+    return time.monotonic() - start, text
 
 
 def expect_file_keeps_up(factor, options="", tries=5):
@@ -53,8 +53,9 @@ def expect_file_keeps_up(factor, options="", tries=5):
     busy, so there are several tries."""
     times = []
     for _ in range(tries):
-        from_file, text = timed(f'"$PROGRAM" report heap {options}')
-        from_pipe, piped_text = timed(f'"$PROGRAM" report <(cat heap) {options}')
+        from_file, text = timed_report("heap", options)
+        with piped("heap") as pipe:
+            from_pipe, piped_text = timed_report(pipe, options)
         assert text == piped_text
         if from_file <= max(factor * from_pipe, from_pipe + 0.5):
             return

@@ -30,6 +30,14 @@ expect_exit 0 "$PROGRAM" report later --since earlier --type Listener
 expect_text out '232,742,200  68.4%  5,698,756  19,204,768  (600,149 in all)'
 expect_text out '+169,310,536  +3,448,596  340,153,952    6,911,630  (all types)'
 
+# The other scripts use named pipes, and these have no names.
+for command in report owners; do
+  expect_exit 0 "$PROGRAM" "$command" later --since earlier
+  mv out from_files
+  expect_exit 0 bash -c '"$PROGRAM" "$0" <(cat later) --since <(cat earlier)' "$command"
+  cmp out from_files
+done
+
 if [ -w /dev/full ]; then
   expect_exit 3 sh -c '"$PROGRAM" report earlier > /dev/full'
   expect_text err 'the report is incomplete'

@@ -3,7 +3,8 @@
 # other, so the quick way can merge almost none, and each step of a search misses the cache.
 import random
 
-from heaps import report, save
+from command import report
+from heaps import save
 
 LARGEST = 2**32 - 1
 
