@@ -10,7 +10,8 @@ from itertools import product
 from pathlib import Path
 
 sys.path.append(str(Path(__file__).resolve().parent.parent / "test"))
-from queues import cache, deque, expect_file_keeps_up, save_shape
+from queues import expect_file_keeps_up, save_shape
+from shapes import cache, deque
 
 FACTOR = 2.25
 

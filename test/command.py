@@ -32,7 +32,8 @@ def piped(path):
     """Gives a named pipe, from which the file can be read once."""
     pipe = f"{path}.pipe"
     os.mkfifo(pipe)
-    with subprocess.Popen(["timeout", "120", "sh", "-c", 'exec cat "$0" > "$1"', path, pipe]) as cat:
+    feed = ["timeout", "120", "sh", "-c", 'exec cat "$0" > "$1"', path, pipe]
+    with subprocess.Popen(feed) as cat:
         try:
             yield pipe
         finally:

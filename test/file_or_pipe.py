@@ -1,6 +1,7 @@
 #!/usr/bin/env python3
 # Heaps on which the quick way gets nowhere mustn't take much longer from a file than from a pipe.
-from queues import cache, deque, expect_file_keeps_up, save_shape
+from queues import expect_file_keeps_up, save_shape
+from shapes import cache, deque
 
 FACTOR = 2.5
 

@@ -2,10 +2,10 @@
 # Heaps on both sides of each limit at which the quick way declines. The user mustn't be able to
 # tell. src/quick/quick.tests has the same shapes, and checks that they are declined.
 from command import report
-from heaps import save
+from heaps import LARGEST, save
+from shapes import one_list
 
 MAX_NODES = 2**15 - 1
-LARGEST = 2**32 - 1
 
 
 def ranking(*options):
@@ -14,7 +14,7 @@ def ranking(*options):
 
 # Room: a folded list needs a node for each link, and a long --top needs one for each holder.
 for count in range(MAX_NODES - 2, MAX_NODES + 2):
-    save("heap", [0] + [8] * count, lambda at: [at + 1] if at < count else [])
+    save("heap", [0] + [8] * count, one_list(count))
     assert ranking("--fold") == [(1, 8 * count)], count
 
     # Each link also holds a leaf that isn't a node, so that even the last node's mark is used.

@@ -2,26 +2,16 @@
 # `report --type` on millions of objects, and on a long name. Every object has 8 bytes, so the
 # answers can be worked out by hand.
 import re
-from array import array
 
 from command import output, piped, report
-from heaps import FLAG, save_columns
+from heaps import save
+from shapes import one_list
 
 COUNT = 2_000_000
 HALF = COUNT // 2
 LONG = 130_000
-
-
-def save(type_of, references, names=("Node", "Other")):
-    starts, targets, labels = array("I", [0]), array("I"), array("I")
-    for holder in range(COUNT + 1):
-        held = references(holder)
-        targets.extend(held)
-        labels.extend(range(FLAG, FLAG + len(held)))
-        starts.append(len(targets))
-
-    types = array("I", map(type_of, range(COUNT + 1)))
-    save_columns("heap", names, types, array("I", [0] + [8] * COUNT), starts, targets, labels)
+SIZES = [0] + [8] * COUNT
+NAMES = ["Node", "Other"]
 
 
 def check(biggest, retained, members, *more):
@@ -36,30 +26,29 @@ def check(biggest, retained, members, *more):
     return text
 
 
-def one_list(at):
-    return [at + 1] if at < COUNT else []
-
-
 # Every other link of a list is a Node, so none folds, and each retains all that come after it.
-save(lambda at: at % 2, one_list)
+save("heap", SIZES, one_list(COUNT), NAMES, type_of=lambda at: at % 2)
 for more in [[], ["--fold"]]:
     check([(2, COUNT - 1), (4, COUNT - 3)], COUNT - 1, HALF, *more)
 
 # Every object's type differs from the wanted one only at the end of about the longest name that an
 # argument can hold.
-save(lambda at: 0, one_list, ["x" * LONG + "a"])
+save("heap", SIZES, one_list(COUNT), ["x" * LONG + "a"])
 assert output("report", "heap", "--type", "x" * LONG + "b").endswith("xb\n")
 
 # The only Nodes are the last three links, so all the other holders are bigger.
-save(lambda at: int(at <= COUNT - 3), one_list)
+save("heap", SIZES, one_list(COUNT), NAMES, type_of=lambda at: int(at <= COUNT - 3))
 check([(COUNT - 2, 3), (COUNT - 1, 2)], 3, 3)
 check([(COUNT - 2, 3)], 3, 3, "--fold")
 
 # Each object in the second half is shared by two of the Nodes in the first. So no Node retains
 # anything else, and together they retain it all.
 save(
-    lambda at: int(at > HALF),
+    "heap",
+    SIZES,
     lambda at: range(1, HALF + 1) if at == 0 else [HALF + at, HALF + at % HALF + 1] * (at <= HALF),
+    NAMES,
+    type_of=lambda at: int(at > HALF),
 )
 text = check([(1, 1), (2, 1)], COUNT, HALF)
 with piped("heap") as pipe:

@@ -2,26 +2,13 @@
 # `owners` on millions of objects, in shapes that make millions of groups, deep or wide, or that
 # give them very long names. Every object has 8 bytes, so the answers can be worked out by hand.
 import os
-from array import array
 
 from command import output, piped, run
-from heaps import FLAG, save_columns
+from heaps import FLAG, save
+from shapes import one_list
 
 COUNT = 2_000_000
 LONG = 16 << 20
-
-
-def save(path, names, type_of, references, count=COUNT):
-    """`references` gives an object's (label, target) pairs."""
-    starts, targets, labels = array("I", [0]), array("I"), array("I")
-    for holder in range(count + 1):
-        for label, target in references(holder):
-            labels.append(label)
-            targets.append(target)
-        starts.append(len(targets))
-
-    types = array("I", map(type_of, range(count + 1)))
-    save_columns(path, names, types, array("I", [0] + [8] * count), starts, targets, labels)
 
 
 def owners(arguments, count=COUNT, cores=None):
@@ -34,12 +21,14 @@ def owners(arguments, count=COUNT, cores=None):
     return [(int(row[-1]), line[at:]) for row, line in zip(columns, lines)]
 
 
-def chain(count):
-    return lambda at: [(0, at + 1)] if at < count else []
+def save_cycle(path, count):
+    """A list whose links take turns to have three types, and are all in the field x."""
+    names, sizes = ["x", "A", "B", "C"], [0] + [8] * count
+    save(path, sizes, one_list(count), names, lambda at: 1 + at % 3, lambda holder, target: 0)
 
 
 # A cycle of three types doesn't fold, so each link is a group, one level below the last.
-save("deep", ["x", "A", "B", "C"], lambda at: 1 + at % 3, chain(COUNT))
+save_cycle("deep", COUNT)
 assert owners("deep")[-2:] == [
     (1, "  " * 12 + ".x -> A"),
     (COUNT - 12, "  " * 13 + "(1 other group)"),
@@ -48,12 +37,19 @@ assert len(owners(f"deep --depth {COUNT} --top 3000")) == 3002
 assert owners("deep --since deep") == [(0, "(all alive)"), (COUNT, "  (1 other group)")]
 
 # Only the last link is new, and that's enough to give every group above it a weight.
-save("shorter", ["x", "A", "B", "C"], lambda at: 1 + at % 3, chain(COUNT - 1), COUNT - 1)
+save_cycle("shorter", COUNT - 1)
 assert len(owners(f"deep --since shorter --depth {COUNT}")) == 22
 
 # Every object has a type and a root of its own, and all their groups tie.
 names = [f"n{at * 7919 % (COUNT + 1):07}" for at in range(COUNT + 1)]
-save("wide", names, lambda at: at, lambda at: [] if at else zip(*[range(1, COUNT + 1)] * 2))
+save(
+    "wide",
+    [0] + [8] * COUNT,
+    lambda at: [] if at else range(1, COUNT + 1),
+    names,
+    type_of=lambda at: at,
+    label_of=lambda holder, target: target,
+)
 expected = [(0, "(all alive)")] + [(1, f"  root {name} -> {name}") for name in sorted(names[1:])]
 assert owners("wide") == expected[:21] + [(COUNT - 20, "  (1,999,980 other groups)")]
 assert owners("wide --since deep --top 100001 --depth 1") == expected[:100_001] + [
@@ -77,13 +73,15 @@ def name_of(at):
 
 
 def pairs(at):
-    if at == 0:
-        return [(FLAG + holder, holder) for holder in range(1, 300_000, 3)]
-    return [(name_of(held), held) for held in (at + 1, at + 2)] if at % 3 == 1 else []
+    return range(1, 300_000, 3) if at == 0 else [at + 1, at + 2] if at % 3 == 1 else []
+
+
+def label_of(holder, target):
+    return name_of(target) if holder else FLAG + target
 
 
 names = ["b", "a", "x" * LONG + "b", "x" * LONG + "a"] + [f"t{k:06}" for k in range(100_000)]
-save("long", names, name_of, pairs, 300_000)
+save("long", [0] + [8] * 300_000, pairs, names, name_of, label_of)
 assert owners("long --top 100001", 300_000)[1:6] == [
     (1, "  root [] -> t000000"),
     (1, "    .a -> a"),

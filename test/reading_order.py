@@ -29,7 +29,8 @@ for command, missing in product(
 # One program may fill two named pipes, if it starts with the earlier snapshot.
 os.mkfifo("earlier")
 os.mkfifo("later")
+feed = ["timeout", "20", "sh", "-c", "cat intact > earlier; cat intact > later"]
 for command in ["report", "owners"]:
-    with subprocess.Popen(["timeout", "20", "sh", "-c", "cat intact > earlier; cat intact > later"]):
+    with subprocess.Popen(feed):
         from_pipes = run_briefly(command, "later", "--since", "earlier")
     assert from_pipes == run_briefly(command, "intact", "--since", "intact") and from_pipes[0] == 0

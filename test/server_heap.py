@@ -1,4 +1,5 @@
-# Writes the heap of a long-running server, which is the second load in TICKET.md:
+# Writes the heap of a long-running server, which keeps its data in hash maps. test/server.py uses
+# a small one, and README.md's table of times has a large one:
 #
 #     python3 test/server_heap.py FILE ENTRIES
 #
