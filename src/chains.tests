@@ -8,10 +8,6 @@ fn chain_to(heap: Sketch, object: Int, whole: Bool) -> Chain {
 
 fn objects(steps: [Step]) -> List<Int> { steps.map(step => Int(step.object)) }
 
-fn list_of(size: Int) -> Sketch {
-  sketch.of(List.filled(size, u32(8)), List.filled_by(size, i => (i, i + 1)))
-}
-
 test "a chain takes the short way, unless that's weak" {
   long_way = [(0, 1), (1, 2), (2, 3), (3, 4)]
   expect objects(chain_to(sketch.of([8; 4], long_way + [(1, 4)]), 4, true).head) == [1, 4]
@@ -25,9 +21,9 @@ test "of a weak and a strong reference to the same object, a chain names the str
 }
 
 test "only a chain of 14 steps or more is shortened" {
-  expect chain_to(list_of(20), 13, false) == chain_to(list_of(20), 13, true)
+  expect chain_to(sketch.list_of(20), 13, false) == chain_to(sketch.list_of(20), 13, true)
 
-  chain = chain_to(list_of(20), 14, false)
+  chain = chain_to(sketch.list_of(20), 14, false)
   expect objects(chain.head) == [1, 2, 3, 4, 5, 6] and chain.skipped == 2
   expect objects(chain.tail) == [9, 10, 11, 12, 13, 14]
 }

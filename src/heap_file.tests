@@ -7,6 +7,11 @@ fn sealed(take body: List<u8>) -> List<u8> {
   body
 }
 
+// Mends the checksum of a file that a test has changed.
+pub fn reseal(edit file: [u8]) {
+  file.store_le32(file.size - 4, crc.crc32(0, file[..file.size - 4]))
+}
+
 // The root f0 holds a Node of 24 bytes weakly, and the Node's element [1] is itself.
 fn body_by_hand() -> List<u8> {
   concat([

@@ -1,5 +1,4 @@
 // These tests run the real main on a simulated machine.
-import crc
 import random
 import server/scenarios {
   CommandResult, check_all_or_nothing, run_command, start_command, write_file,
@@ -14,6 +13,13 @@ import ./snapshot { Columns, Label, Target, root_set }
 fn with_tool(scene: fn()) { scenarios.run(main, autostart: false, scene) }
 
 fn save(name: Str, heap: Snapshot) { write_file(name, heap_file.encode(heap)) }
+
+// Runs a command that has to succeed.
+fn output_of(command: Str) -> Text {
+  done = run_command(command)
+  expect done.exit_code == 0 and done.stderr == ""
+  done.stdout
+}
 
 // Two tabs share a font, and one has an image. The cache is a shorter way to that image, but it's
 // weak, and it's the only way to a second image.
@@ -313,9 +319,7 @@ fn damaged(intact: [u8], edit rng: random.Rng) -> List<u8> {
     1 => file.extend(intact[at..])
     else => {
       file[at] ^= u8(1) << rng.below(8)
-      if rng.chance(0.5) {
-        file.store_le32(file.size - 4, crc.crc32(0, file[..file.size - 4]))
-      }
+      if rng.chance(0.5) { heap_file.reseal(edit file) }
     }
   }
 
@@ -348,12 +352,6 @@ test "any damage is refused with the decoder's reason, in far less memory than t
   }
 }
 
-fn report_text(arguments: Str) -> Text {
-  done = run_command("report {arguments}")
-  expect done.exit_code == 0 and done.stderr == ""
-  done.stdout
-}
-
 fn with_small_shop(scene: fn()) {
   with_tool(() => {
     expect run_command("simulate --out monday.heap --visits 20") == CommandResult {}
@@ -364,7 +362,7 @@ fn with_small_shop(scene: fn()) {
 
 test "the biggest holders of one type, and all of them together" with scenarios {
   with_small_shop(() => {
-    expect report_text("tuesday.heap --type Session --top 3") == """
+    expect output_of("report tuesday.heap --type Session --top 3") == """
       Alive:   1,067,080 bytes in 4,657 objects
       Garbage: 117,760 bytes in 5 objects
 
@@ -393,7 +391,7 @@ test "the biggest holders of one type, and all of them together" with scenarios 
 
       """
 
-    expect report_text("tuesday.heap --type Listener -n 2 --since monday.heap") == """
+    expect output_of("report tuesday.heap --type Listener -n 2 --since monday.heap") == """
       Alive:   1,067,080 bytes in 4,657 objects
       Garbage: 117,760 bytes in 5 objects
 
@@ -423,7 +421,7 @@ test "the biggest holders of one type, and all of them together" with scenarios 
 
       """
 
-    expect report_text("tuesday.heap --type AuditLog") == """
+    expect output_of("report tuesday.heap --type AuditLog") == """
       Alive:   1,067,080 bytes in 4,657 objects
       Garbage: 117,760 bytes in 5 objects
 
@@ -438,7 +436,7 @@ test "the biggest holders of one type, and all of them together" with scenarios 
 
       """
 
-    expect report_text("tuesday.heap --type Product --fold -n 2") == """
+    expect output_of("report tuesday.heap --type Product --fold -n 2") == """
       Alive:   1,067,080 bytes in 4,657 objects
       Garbage: 117,760 bytes in 5 objects
 
@@ -465,7 +463,7 @@ test "the biggest holders of one type, and all of them together" with scenarios 
 
 test "a type with no live objects has a line in place of the list" with scenarios {
   with_small_shop(() => {
-    expect report_text("tuesday.heap --type Image") == """
+    expect output_of("report tuesday.heap --type Image") == """
       Alive:   1,067,080 bytes in 4,657 objects
       Garbage: 117,760 bytes in 5 objects
 
@@ -473,7 +471,7 @@ test "a type with no live objects has a line in place of the list" with scenario
 
       """
 
-    expect report_text("tuesday.heap --type session --since monday.heap -n 1") == """
+    expect output_of("report tuesday.heap --type session --since monday.heap -n 1") == """
       Alive:   1,067,080 bytes in 4,657 objects
       Garbage: 117,760 bytes in 5 objects
 
@@ -492,7 +490,7 @@ test "a type with no live objects has a line in place of the list" with scenario
 test "the two tabs together retain the font, which neither does alone" with scenarios {
   with_tool(() => {
     save("now", browser().snapshot())
-    expect report_text("now --type Tab").contains("""
+    expect output_of("report now --type Tab").contains("""
       Biggest holders of type Tab
           retained  share  objects  own  holder      dominator
       1.     5,100  70.3%        2  100  Tab #3      Array #1
@@ -507,7 +505,7 @@ test "the two tabs together retain the font, which neither does alone" with scen
 test "a type's last row counts the links that are folded away, each once" with scenarios {
   with_tool(() => {
     save("lists", sketch.of([8; 4], [(0, 1), (1, 2), (2, 3), (0, 4)]).snapshot())
-    expect report_text("lists --fold --type Node").contains("""
+    expect output_of("report lists --fold --type Node").contains("""
           retained   share  objects  own  holder      dominator
       1.        24   75.0%        3    8  Node #1     -
       2.         8   25.0%        1    8  Node #4     -
@@ -521,11 +519,11 @@ test "--type on a heap with nothing alive, and on one with no bytes" with scenar
   with_tool(() => {
     save("dead", sketch.of([8], [], weak: [(0, 1)]).snapshot())
     name = each("Node", "(roots)")
-    expect report_text("dead --type {name}")
+    expect output_of("report dead --type {name}")
       .ends_with("1 object\n\nNo live objects of type {name}\n")
 
     save("weightless", sketch.of([0], [(0, 1)]).snapshot())
-    expect report_text("weightless --type Node")
+    expect output_of("report weightless --type Node")
       .contains("\n           0      -        1    0  (1 in all)\n")
   })
 }
@@ -535,20 +533,14 @@ test "--type matches a name's control characters, and doesn't print them" with s
     var heap = Heap.new()
     heap.add_field(root_set, "screen", heap.allocate("\u{1b}c", 8))
     save("now", heap.snapshot())
-    expect report_text("now --type \u{1b}c").contains("\nBiggest holders of type \u{fffd}c\n")
-    expect report_text("now --type \u{fffd}c") == report_text("now --type \u{1b}c")
-    expect report_text("now --type \u{7}c").ends_with("\nNo live objects of type \u{fffd}c\n")
+    expect output_of("report now --type \u{1b}c").contains("\nBiggest holders of type \u{fffd}c\n")
+    expect output_of("report now --type \u{fffd}c") == output_of("report now --type \u{1b}c")
+    expect output_of("report now --type \u{7}c").ends_with("\nNo live objects of type \u{fffd}c\n")
   })
 }
 
 test "the report's help has --type" with scenarios {
-  with_tool(() => { expect report_text("--help").contains("--type NAME") })
-}
-
-fn owners_table(arguments: Str) -> Text {
-  done = run_command("owners {arguments}")
-  expect done.exit_code == 0 and done.stderr == ""
-  done.stdout
+  with_tool(() => { expect output_of("report --help").contains("--type NAME") })
 }
 
 // A tree whose nodes hold their children in arrays, a list that's held at both ends, and garbage.
@@ -598,7 +590,7 @@ fn page() -> Heap {
 test "the owners of a tree and a queue" with scenarios {
   with_tool(() => {
     save("page", page().snapshot())
-    expect owners_table("page") == """
+    expect output_of("owners page") == """
       bytes   share  own  members  group
         540  100.0%    0        0  (all alive)
         436   80.7%  160        4    root page -> Node
@@ -619,7 +611,7 @@ test "the owners of the shop, and whose part grew" with scenarios {
     expect run_command("simulate --out monday.heap --visits 5000") == CommandResult {}
     expect run_command("simulate --out tuesday.heap --visits 10000") == CommandResult {}
 
-    expect owners_table("tuesday.heap --top 13") == """
+    expect output_of("owners tuesday.heap --top 13") == """
           bytes   share      own  members  group
       4,574,752  100.0%        0        0  (all alive)
       2,164,056   47.3%       48        1    root events -> EventBus
@@ -639,7 +631,7 @@ test "the owners of the shop, and whose part grew" with scenarios {
 
       """
 
-    expect owners_table("tuesday.heap --since monday.heap") == """
+    expect output_of("owners tuesday.heap --since monday.heap") == """
           +bytes  +members      bytes   share        own  members  group
       +1,682,800         0  4,574,752  100.0%          0        0  (all alive)
       +1,187,504         0  2,164,056   47.3%         48        1    root events -> EventBus
@@ -670,7 +662,7 @@ test "the owners of the shop, and whose part grew" with scenarios {
 
       """
 
-    expect owners_table("tuesday.heap --since monday.heap --type String -n 9") == """
+    expect output_of("owners tuesday.heap --since monday.heap --type String -n 9") == """
         +bytes  +members      bytes   share      own  members  group
       +522,232         0  1,963,416  100.0%        0        0  (all alive)
       +377,800         0    770,752   39.2%        0        0    root audit -> AuditLog
@@ -687,7 +679,7 @@ test "the owners of the shop, and whose part grew" with scenarios {
 
       """
 
-    expect owners_table("monday.heap --since tuesday.heap --top 6 --depth 2") == """
+    expect output_of("owners monday.heap --since tuesday.heap --top 6 --depth 2") == """
           +bytes  +members      bytes   share        own  members  group
       -1,682,800         0  2,891,952  100.0%          0        0  (all alive)
          +13,624       +34    228,296    7.8%     50,480      631    (shared) -> Session
@@ -711,7 +703,7 @@ test "with nothing to count, the top row stands alone" with scenarios {
     save("page", page().snapshot())
     save("dead", sketch.of([8], [], weak: [(0, 1)]).snapshot())
     for arguments in ["dead", "page --type Missing", "page --type (roots)"] {
-      expect owners_table(arguments)
+      expect output_of("owners {arguments}")
         == "bytes  share  own  members  group\n    0      -    0        0  (all alive)\n"
     }
   })
@@ -721,7 +713,7 @@ test "a group that's gone or has no bytes is still counted" with scenarios {
   with_tool(() => {
     save("page", page().snapshot())
     save("weightless", sketch.of([0], [(0, 1)]).snapshot())
-    expect owners_table("weightless --since page --type Node") == """
+    expect output_of("owners weightless --since page --type Node") == """
       +bytes  +members  bytes  share  own  members  group
         -160         0      0      -    0        0  (all alive)
         -160        -4      0      -    0        0    root page -> Node
@@ -743,7 +735,7 @@ test "growth can't hide behind a sibling that shrank, even below --depth" with s
       save(name, heap.snapshot())
     }
 
-    expect owners_table("now --since then --top 1 --depth 1") == """
+    expect output_of("owners now --since then --top 1 --depth 1") == """
       +bytes  +members  bytes   share  own  members  group
         +450         0  1,386  100.0%    0        0  (all alive)
            0         0    932   67.2%   16        1    root pair -> Pair
@@ -759,7 +751,7 @@ test "a group's name can't send control characters to the terminal" with scenari
     var heap = Heap.new()
     heap.add_field(root_set, "a\nb", heap.allocate("\u{1b}[2J", 8))
     save("now", heap.snapshot())
-    expect owners_table("now").ends_with("  1    root a\u{fffd}b -> \u{fffd}[2J\n")
+    expect output_of("owners now").ends_with("  1    root a\u{fffd}b -> \u{fffd}[2J\n")
   })
 }
 
@@ -804,7 +796,7 @@ test "a direction mark is printed as U+FFFD in types, fields and roots" with sce
   with_tool(() => {
     save("names", odd_names())
     save("empty", Heap.new().snapshot())
-    expect report_text("names --since empty") == """
+    expect output_of("report names --since empty") == """
       Alive:   140 bytes in 5 objects
       Garbage: 16 bytes in 1 object
 
@@ -844,7 +836,7 @@ test "a direction mark is printed as U+FFFD in types, fields and roots" with sce
 
       """
 
-    expect owners_table("names") == """
+    expect output_of("owners names") == """
       bytes   share  own  members  group
         140  100.0%    0        0  (all alive)
          96   68.5%   80        1    root r -> Ab�c
@@ -895,7 +887,7 @@ test "any name is printed the same way everywhere" (seed: u32) with scenarios {
   with_tool(() => {
     save("now", named_pair(name))
     save("empty", Heap.new().snapshot())
-    text = report_text("now --since empty") + owners_table("now")
+    text = output_of("report now --since empty") + output_of("owners now")
     expect text.count(printed) == 12 and text.count("<") == 12
   })
 }
@@ -903,7 +895,7 @@ test "any name is printed the same way everywhere" (seed: u32) with scenarios {
 test "a printed name selects all the types that are printed so" with scenarios {
   with_tool(() => {
     save("names", odd_names())
-    expect report_text("names --type Ab�c") == """
+    expect output_of("report names --type Ab�c") == """
       Alive:   140 bytes in 5 objects
       Garbage: 16 bytes in 1 object
 
@@ -922,7 +914,7 @@ test "a printed name selects all the types that are printed so" with scenarios {
 
       """
 
-    expect owners_table("names --type Ab�c") == """
+    expect output_of("owners names --type Ab�c") == """
       bytes   share  own  members  group
         112  100.0%    0        0  (all alive)
          80   71.4%   80        1    root r -> Ab�c
@@ -939,8 +931,8 @@ test "types that are printed alike don't fold or share a group" with scenarios {
     heap.add_field(root_set, "r", outer)
     heap.add_field(outer, "next", heap.allocate("A\u{2}", 16))
     save("now", heap.snapshot())
-    expect report_text("now --fold --type A�").contains("\n2. A� #2\n")
-    expect owners_table("now --type A�")
+    expect output_of("report now --fold --type A�").contains("\n2. A� #2\n")
+    expect output_of("owners now --type A�")
       .ends_with("root r -> A�\n   16   66.6%   16        1      .next -> A�\n")
   })
 }
@@ -950,14 +942,15 @@ test "--type finds any type by its name in the list, or by its own text" (seed: 
   name = drawn_name(seed).0
   with_tool(() => {
     save("now", named_pair(name))
-    row = report_text("now").lines()[5].cut_text(" #1").0
+    row = output_of("report now").lines()[5].cut_text(" #1").0
     listed = row[row.find('<') else 0..]
 
     // An argument can't hold a NUL.
     for wanted in [listed, name].filter(text => not text.has(0)) {
       arguments = shlex.join(["now", "--type", wanted])
-      expect report_text(arguments).contains(" 24  100.0%        2    8  (1 in all)\n")
-      expect owners_table(arguments).contains("\n    8  100.0%    0        0  (all alive)\n")
+      expect output_of("report {arguments}").contains(" 24  100.0%        2    8  (1 in all)\n")
+      expect output_of("owners {arguments}")
+        .contains("\n    8  100.0%    0        0  (all alive)\n")
     }
   })
 }
@@ -982,7 +975,7 @@ test "a chain of 14 steps is shortened, one of 13 isn't, and both take the first
     with scenarios {
   with_tool(() => {
     save("ladder", two_ways())
-    expect report_text("ladder -n 2") == """
+    expect output_of("report ladder -n 2") == """
       Alive:   324 bytes in 28 objects
       Garbage: 12 bytes in 1 object
 
@@ -1024,7 +1017,7 @@ test "a chain of 14 steps is shortened, one of 13 isn't, and both take the first
 
       """
 
-    expect report_text("ladder -n 1 --whole-chains") == """
+    expect output_of("report ladder -n 1 --whole-chains") == """
       Alive:   324 bytes in 28 objects
       Garbage: 12 bytes in 1 object
 
@@ -1075,7 +1068,7 @@ fn list_and_tree() -> Snapshot {
 test "--fold keeps what an inner link holds, and a tree's nodes that are in arrays" with scenarios {
   with_tool(() => {
     save("fold", list_and_tree())
-    expect report_text("fold --fold") == """
+    expect output_of("report fold --fold") == """
       Alive:   160 bytes in 7 objects
       Garbage: 19 bytes in 1 object
 
@@ -1123,7 +1116,7 @@ test "growth is shown with nothing alive, and for a change in objects alone" wit
     _ = zero.allocate("Junk", 3)
     save("dead", dead.snapshot())
     save("zero", zero.snapshot())
-    expect report_text("dead --since zero") == """
+    expect output_of("report dead --since zero") == """
       Alive:   0 bytes in 0 objects
       Garbage: 25 bytes in 2 objects
 
@@ -1147,7 +1140,7 @@ test "a changed letter in a name is caught by the checksum" with scenarios {
 test "a seed gives the shop its own visitors" with scenarios {
   with_tool(() => {
     expect run_command("simulate -o shop --visits 30 --seed 7") == CommandResult {}
-    expect report_text("shop -n 4") == """
+    expect output_of("report shop -n 4") == """
       Alive:   1,058,704 bytes in 4,325 objects
       Garbage: 29,696 bytes in 1 object
 

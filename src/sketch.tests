@@ -45,6 +45,11 @@ pub fn of(sizes: [u32], strong: [(Int, Int)], weak: [(Int, Int)] = []) -> Sketch
   }
 }
 
+// Makes one list, whose first link is held by a root.
+pub fn list_of(count: Int, size: u32 = 8) -> Sketch {
+  of(List.filled(count, size), List.filled_by(count, i => (i, i + 1)))
+}
+
 // Makes up to 40 objects. The seed also chooses how deep, how tangled and how weak the heap is.
 // Purely random links would give shallow heaps, in which the root set dominates nearly everything.
 pub fn from_seed(seed: u32) -> Sketch {

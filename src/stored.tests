@@ -1,4 +1,3 @@
-import crc
 import system { FakeDisk }
 import ./runtime
 import ./sketch
@@ -54,7 +53,7 @@ test "with a good checksum, it accepts just what the decoder does" {
     for byte in [u8(0), 1, 2, 3, 4, 5, 0x80, 0xff] {
       var file = small_file()
       file[at] = byte
-      file.store_le32(file.size - 4, crc.crc32(0, file[..file.size - 4]))
+      heap_file.reseal(edit file)
       is_decoded = (heap_file.decode(file).size() > 0) catch _ { false }
       is_read = (read_all(file).size > 0) catch _ { false }
       expect is_read == is_decoded
@@ -76,10 +75,6 @@ fn expect_decoders_verdict(file: [u8]) {
   expect Stored.of(io.open("heap")).check() succeeds
 }
 
-fn reseal(edit file: [u8]) {
-  file.store_le32(file.size - 4, crc.crc32(0, file[..file.size - 4]))
-}
-
 test "the check gives the decoder's verdict, wherever a small file is cut or changed" {
   for at in 0..small_file().size {
     var file = small_file()
@@ -87,7 +82,7 @@ test "the check gives the decoder's verdict, wherever a small file is cut or cha
     for byte in [u8(0), 1, 2, 3, 4, 5, 0x80, 0xff] {
       file[at] = byte
       expect_decoders_verdict(file)
-      reseal(edit file)
+      heap_file.reseal(edit file)
       expect_decoders_verdict(file)
     }
   }
@@ -99,7 +94,7 @@ test "of two flaws, the check names the one that the decoder does" {
     for second in 1..first {
       var file = small_file()
       for back in [first, second] { file.store_le32(file.size - 4 - 4 * back, 99) }
-      reseal(edit file)
+      heap_file.reseal(edit file)
       expect_decoders_verdict(file)
     }
   }
@@ -110,7 +105,7 @@ test "the check sees starts that are out of order just where two pieces meet" {
   var file = heap_file.encode(sketch.of(List.filled(count, u32(8)), [(0, 1)]).snapshot())
   starts = file.size - 4 - 4 * (count + 2 + 2)
   file.store_le32(starts + 4 * (check_size + each(-1, 0, 1)), 0)
-  reseal(edit file)
+  heap_file.reseal(edit file)
   expect heap_file.decode(file) fails :flaw(:bad_starts)
   expect_decoders_verdict(file)
 }

@@ -1,4 +1,3 @@
-import crc
 import random
 import system { FakeDisk }
 import tasks
@@ -47,14 +46,10 @@ test "the shop's report is the plain way's" {
   expect_plain_answers(shop.run(3000, 1), layout, Grain {})
 }
 
-fn list_of(count: Int) -> Snapshot {
-  sketch.of(List.filled(count, u32(8)), List.filled_by(count, i => (i, i + 1))).snapshot()
-}
-
 fn top_only(top: Int) -> Layout { Layout { top, fold: false, whole_chains: false } }
 
 test "folding goes by a type's name, and the root set's type doesn't count" {
-  columns = list_of(2).columns
+  columns = sketch.list_of(2).snapshot().columns
   heap = Snapshot.of(Columns { ..columns, names: ["Node", "Node", "Node"], types: [1, 1, 2] })
   folded = Layout { ..top_only(2), fold: true }
   expect text_of(plain.examine(heap, folded)).ends_with("\n1. Node #1\n  root Node  -> Node #1\n")
@@ -62,8 +57,7 @@ test "folding goes by a type's name, and the root set's type doesn't count" {
 }
 
 test "a block can have just under 4 GiB, or just that" {
-  (count, size) = (2 * max_block, each(u32(1 << 20) - 1, u32(1 << 20)))
-  heap = sketch.of(List.filled(count, size), List.filled_by(count, i => (i, i + 1)))
+  heap = sketch.list_of(2 * max_block, size: each(u32(1 << 20) - 1, u32(1 << 20)))
   expect_plain_answers(heap.snapshot(), top_only(1), Grain { spare_clusters: 0 })
 }
 
@@ -71,14 +65,14 @@ test "a block can have just under 4 GiB, or just that" {
 test "a heap that just fills a skeleton is answered, and one more object is declined" {
   set_time_limit(120s)
   folded = Layout { ..top_only(2), fold: true }
-  expect_plain_answers(list_of(max_nodes - 1), folded, Grain {})
-  expect examine(samples.store(list_of(max_nodes)), folded) fails Declined {}
+  expect_plain_answers(sketch.list_of(max_nodes - 1).snapshot(), folded, Grain {})
+  expect examine(samples.store(sketch.list_of(max_nodes).snapshot()), folded) fails Declined {}
 }
 
 test "a list of holders that's longer than any skeleton is declined" {
-  expect_plain_answers(list_of(3), top_only(max_nodes - 1), Grain {})
+  expect_plain_answers(sketch.list_of(3).snapshot(), top_only(max_nodes - 1), Grain {})
   top = each(max_nodes, Int.max_value())
-  expect examine(samples.store(list_of(3)), top_only(top)) fails Declined {}
+  expect examine(samples.store(sketch.list_of(3).snapshot()), top_only(top)) fails Declined {}
 }
 
 // A heavy list, with a rung from each link to a light list that's numbered backward. Each light
@@ -177,7 +171,7 @@ test "a file with a changed byte is declined, unless it's resealed and the decod
   file[at] = byte
   expect census_of_file(file, seed) is none
 
-  file.store_le32(file.size - 4, crc.crc32(0, file[..file.size - 4]))
+  heap_file.reseal(edit file)
   expected = some(growth.census(heap_file.decode(file))) catch _ { none }
   expect census_of_file(file, seed) == expected
 }
@@ -205,17 +199,17 @@ test "a changed number gives no report, or the plain way's if it's resealed" (se
     change_a_number(edit file, heap, edit rng)
     expect (report_on_file(file, layout, grain) is none) == (file != intact)
 
-    file.store_le32(file.size - 4, crc.crc32(0, file[..file.size - 4]))
+    heap_file.reseal(edit file)
     expected = some(text_of(plain.examine(heap_file.decode(file), layout))) catch _ { none }
     expect report_on_file(file, layout, grain) == expected
   }
 }
 
 test "blocks whose references aren't in order are declined, though the checksum is good" {
-  var file = heap_file.encode(list_of(200))
+  var file = heap_file.encode(sketch.list_of(200).snapshot())
   starts = file.size - 4 - 4 * (202 + 2 * 200)
   file.store_le32(starts + 4 * each(128, 192), 0)
-  file.store_le32(file.size - 4, crc.crc32(0, file[..file.size - 4]))
+  heap_file.reseal(edit file)
   Fs.files["heap"] = file
   expect Gates.find(Stored.open("heap"), Grain { block: 64, batch: 1 }) fails Declined {}
 }
