@@ -6,210 +6,20 @@ import server/scenarios {
 import shlex
 import system { FakeDisk }
 import tasks
+import ./end_to_end/examples { browser, list_and_tree, page }
 import ./runtime { Heap }
 import ./sketch
 import ./snapshot { Columns, Label, Target, root_set }
 
-fn with_tool(scene: fn()) { scenarios.run(main, autostart: false, scene) }
+pub fn with_tool(scene: fn()) { scenarios.run(main, autostart: false, scene) }
 
-fn save(name: Str, heap: Snapshot) { write_file(name, heap_file.encode(heap)) }
+pub fn save(name: Str, heap: Snapshot) { write_file(name, heap_file.encode(heap)) }
 
 // Runs a command that has to succeed.
-fn output_of(command: Str) -> Text {
+pub fn output_of(command: Str) -> Text {
   done = run_command(command)
   expect done.exit_code == 0 and done.stderr == ""
   done.stdout
-}
-
-// Two tabs share a font, and one has an image. The cache is a shorter way to that image, but it's
-// weak, and it's the only way to a second image.
-fn browser() -> Heap {
-  var heap = Heap.new()
-  tabs = heap.allocate("Array", 32)
-  news = heap.allocate("Tab", 100)
-  mail = heap.allocate("Tab", 100)
-  font = heap.allocate("Font", 2000)
-  image = heap.allocate("Image", 5000)
-  cache = heap.allocate("Cache", 16)
-  heap.add_field(root_set, "cache", cache)
-  heap.add_field(root_set, "tabs", tabs)
-  heap.add_element(cache, 0, image, :weak)
-  heap.add_element(cache, 1, heap.allocate("Image", 9000), :weak)
-  heap.add_element(tabs, 0, news)
-  heap.add_element(tabs, 1, mail)
-  heap.add_field(news, "font", font)
-  heap.add_field(mail, "font", font)
-  heap.add_field(mail, "logo", image)
-  heap
-}
-
-test "a report, worked by hand" with scenarios {
-  with_tool(() => {
-    save("now", browser().snapshot())
-    expect run_command("report now --top 4") == CommandResult {
-      stdout: """
-        Alive:   7,248 bytes in 6 objects
-        Garbage: 9,000 bytes in 1 object
-
-        Biggest holders
-            retained  share  objects    own  holder    dominator
-        1.     7,232  99.7%        5     32  Array #1  -
-        2.     5,100  70.3%        2    100  Tab #3    Array #1
-        3.     5,000  68.9%        1  5,000  Image #5  Tab #3
-        4.     2,000  27.5%        1  2,000  Font #4   Array #1
-
-        Shortest chains from a root
-        1. Array #1
-          root tabs  -> Array #1
-
-        2. Tab #3
-          root tabs  -> Array #1
-          [1]        -> Tab #3
-
-        3. Image #5
-          root tabs  -> Array #1
-          [1]        -> Tab #3
-          .logo      -> Image #5
-
-        4. Font #4
-          root tabs  -> Array #1
-          [0]        -> Tab #2
-          .font      -> Font #4
-
-        """,
-    }
-  })
-}
-
-fn growth_section(arguments: Str) -> Text {
-  run_command(arguments).stdout.cut_text("\n\nGrowth by type\n").1 else "there's no such section"
-}
-
-test "growth, worked by hand" with scenarios {
-  with_tool(() => {
-    var earlier = Heap.new()
-    earlier.add_field(root_set, "splash", earlier.allocate("Splash", 300))
-    earlier.add_field(root_set, "font", earlier.allocate("Font", 2000))
-    earlier.add_field(root_set, "tab", earlier.allocate("Tab", 100))
-    save("then", earlier.snapshot())
-    save("now", browser().snapshot())
-
-    expect growth_section("report now --since then") == """
-       bytes  objects  bytes now  objects now  type
-      +5,000       +1      5,000            1  Image
-        +100       +1        200            2  Tab
-         +32       +1         32            1  Array
-         +16       +1         16            1  Cache
-        -300       -1          0            0  Splash
-           0        0      2,000            1  (1 other type)
-      +4,848       +3      7,248            6  (all types)
-
-      """
-    expect growth_section("report now --since then --top 1") == """
-       bytes  objects  bytes now  objects now  type
-      +5,000       +1      5,000            1  Image
-        -152       +2      2,248            5  (5 other types)
-      +4,848       +3      7,248            6  (all types)
-
-      """
-  })
-}
-
-test "the growth table lists the biggest falls" with scenarios {
-  with_tool(() => {
-    expect run_command("simulate --out monday.heap --visits 5000") == CommandResult {}
-    expect run_command("simulate --out tuesday.heap --visits 10000") == CommandResult {}
-    expect growth_section("report monday.heap --since tuesday.heap --top 3") == """
-           bytes  objects  bytes now  objects now  type
-        -240,720   -3,009    273,040        3,413  Session
-        -428,288  -13,384    492,832       15,401  CartItem
-        -522,232   -5,984  1,441,184        8,457  String
-        -491,560  -11,968    684,896       14,923  (13 other types)
-      -1,682,800  -34,345  2,891,952       42,194  (all types)
-
-      """
-  })
-}
-
-// A root holds each object, which is given by its type and its size.
-fn rooted(objects: [(Str, u32)]) -> Snapshot {
-  var heap = Heap.new()
-  for (type_name, size) in objects {
-    heap.add_field(root_set, "r", heap.allocate(type_name, size))
-  }
-
-  heap.snapshot()
-}
-
-test "of a rise and a fall that are equally large, the rise gets the row" with scenarios {
-  with_tool(() => {
-    save("then", rooted([
-      ("Cache", 120),
-      ("Cache", 120),
-      ("Apple", 48),
-      ("Queue", 16),
-      ("Zone", 8),
-      ("Tiny", 8),
-      ("Same", 24),
-      ("Split", 16),
-    ]))
-    save("now", rooted([
-      ("Apple", 8),
-      ("Queue", 16),
-      ("Queue", 64),
-      ("Zone", 48),
-      ("Tiny", 16),
-      ("Same", 24),
-      ("Split", 8),
-      ("Split", 8),
-    ]))
-    expect growth_section("report now --since then -n 3") == """
-      bytes  objects  bytes now  objects now  type
-        +64       +1         80            2  Queue
-        +40        0         48            1  Zone
-       -240       -2          0            0  Cache
-        -32       +1         64            5  (4 other types)
-       -168        0        192            8  (all types)
-
-      """
-  })
-}
-
-test "a long chain says how much is left out, unless it's wanted whole" with scenarios {
-  with_tool(() => {
-    sizes = List.filled(19, u32(8)) + [500]
-    save("list", sketch.of(sizes, List.filled_by(20, i => (i, i + 1))).snapshot())
-    expect run_command("report list -n 20").stdout
-      .contains("-> Node #6\n  ...      (8 more steps)\n  .f14     -> Node #15\n")
-
-    whole = run_command("report list -n 20 --whole-chains").stdout
-    expect not whole.contains("...") and whole.count("->") == 20 * 21 / 2
-  })
-}
-
-test "a folded list is one holder" with scenarios {
-  with_tool(() => {
-    save("lists", sketch.of([8; 4], [(0, 1), (1, 2), (2, 3), (0, 4)]).snapshot())
-    expect run_command("report lists --fold").stdout.contains("""
-      Biggest holders, without the inner links of lists and trees
-          retained  share  objects  own  holder   dominator
-      1.        24  75.0%        3    8  Node #1  -
-      2.         8  25.0%        1    8  Node #4  -
-
-      Shortest
-      """)
-  })
-}
-
-test "a heap with nothing alive, and one with no bytes" with scenarios {
-  with_tool(() => {
-    save("dead", sketch.of([8], [], weak: [(0, 1)]).snapshot())
-    expect run_command("report dead")
-      == CommandResult { stdout: "Alive:   0 bytes in 0 objects\nGarbage: 8 bytes in 1 object\n" }
-
-    save("weightless", sketch.of([0], [(0, 1)]).snapshot())
-    expect run_command("report weightless").stdout.contains("1.         0      -        1    0")
-  })
 }
 
 test "a name can't send control characters to the terminal" with scenarios {
@@ -541,50 +351,6 @@ test "--type matches a name's control characters, and doesn't print them" with s
 
 test "the report's help has --type" with scenarios {
   with_tool(() => { expect output_of("report --help").contains("--type NAME") })
-}
-
-// A tree whose nodes hold their children in arrays, a list that's held at both ends, and garbage.
-fn page() -> Heap {
-  var heap = Heap.new()
-  (body, children) = (heap.allocate("Node", 40), heap.allocate("Node[]", 32))
-  (left, right) = (heap.allocate("Node", 40), heap.allocate("Node", 40))
-  (inner, leaf) = (heap.allocate("Node[]", 24), heap.allocate("Node", 40))
-  (title, caption) = (heap.allocate("String", 50), heap.allocate("String", 70))
-  (style, queue) = (heap.allocate("Style", 100), heap.allocate("Queue", 32))
-  [head, middle, tail] = [
-    heap.allocate("Link", 24),
-    heap.allocate("Link", 24),
-    heap.allocate("Link", 24),
-  ]
-  heap.add_element(children, 0, left)
-  heap.add_element(children, 1, right)
-  heap.add_element(inner, 0, leaf)
-  for (holder, field, object) in [
-    (root_set, "page", body),
-    (root_set, "queue", queue),
-    (root_set, "current", queue),
-    (body, "children", children),
-    (body, "text", title),
-    (left, "parent", body),
-    (left, "children", inner),
-    (left, "style", style),
-    (right, "parent", body),
-    (right, "style", style),
-    (leaf, "parent", left),
-    (leaf, "text", caption),
-    (leaf, "label", caption),
-    (queue, "tail", tail),
-    (queue, "head", head),
-    (head, "next", middle),
-    (middle, "next", tail),
-    (middle, "prev", head),
-    (tail, "prev", middle),
-    (heap.allocate("Node", 577), "text", title),
-  ] {
-    heap.add_field(holder, field, object)
-  }
-
-  heap
 }
 
 test "the owners of a tree and a queue" with scenarios {
@@ -952,180 +718,6 @@ test "--type finds any type by its name in the list, or by its own text" (seed: 
       expect output_of("owners {arguments}")
         .contains("\n    8  100.0%    0        0  (all alive)\n")
     }
-  })
-}
-
-// Two lists of 13 links lead to both Near and Far. The second list's root comes first.
-fn two_ways() -> Snapshot {
-  var heap = Heap.new()
-  for _ in 0..26 { _ = heap.allocate("Link", 4) }
-  (near, far) = (heap.allocate("Near", 100), heap.allocate("Far", 120))
-  _ = heap.allocate("Junk", 12)
-  for (root, first) in [("b", u32(14)), ("a", 1)] {
-    heap.add_field(root_set, root, first)
-    for link in first..first + 12 { heap.add_field(link, "next", link + 1) }
-    heap.add_field(first + 11, "near", near)
-    heap.add_field(first + 12, "far", far)
-  }
-
-  heap.snapshot()
-}
-
-test "a chain of 14 steps is shortened, one of 13 isn't, and both take the first root"
-    with scenarios {
-  with_tool(() => {
-    save("ladder", two_ways())
-    expect output_of("report ladder -n 2") == """
-      Alive:   324 bytes in 28 objects
-      Garbage: 12 bytes in 1 object
-
-      Biggest holders
-          retained  share  objects  own  holder    dominator
-      1.       120  37.0%        1  120  Far #28   -
-      2.       100  30.8%        1  100  Near #27  -
-
-      Shortest chains from a root
-      1. Far #28
-        root b  -> Link #14
-        .next   -> Link #15
-        .next   -> Link #16
-        .next   -> Link #17
-        .next   -> Link #18
-        .next   -> Link #19
-        ...     (2 more steps)
-        .next   -> Link #22
-        .next   -> Link #23
-        .next   -> Link #24
-        .next   -> Link #25
-        .next   -> Link #26
-        .far    -> Far #28
-
-      2. Near #27
-        root b  -> Link #14
-        .next   -> Link #15
-        .next   -> Link #16
-        .next   -> Link #17
-        .next   -> Link #18
-        .next   -> Link #19
-        .next   -> Link #20
-        .next   -> Link #21
-        .next   -> Link #22
-        .next   -> Link #23
-        .next   -> Link #24
-        .next   -> Link #25
-        .near   -> Near #27
-
-      """
-
-    expect output_of("report ladder -n 1 --whole-chains") == """
-      Alive:   324 bytes in 28 objects
-      Garbage: 12 bytes in 1 object
-
-      Biggest holders
-          retained  share  objects  own  holder   dominator
-      1.       120  37.0%        1  120  Far #28  -
-
-      Shortest chains from a root
-      1. Far #28
-        root b  -> Link #14
-        .next   -> Link #15
-        .next   -> Link #16
-        .next   -> Link #17
-        .next   -> Link #18
-        .next   -> Link #19
-        .next   -> Link #20
-        .next   -> Link #21
-        .next   -> Link #22
-        .next   -> Link #23
-        .next   -> Link #24
-        .next   -> Link #25
-        .next   -> Link #26
-        .far    -> Far #28
-
-      """
-  })
-}
-
-// A list that ends in a Blob, and a tree whose node holds its child in an array.
-fn list_and_tree() -> Snapshot {
-  var heap = Heap.new()
-  for (holder, field, type_name, size) in [
-    (root_set, "list", "Link", 16),
-    (1, "next", "Link", 16),
-    (2, "next", "Link", 16),
-    (3, "value", "Blob", 40),
-    (root_set, "tree", "Node", 24),
-    (5, "children", "Nodes", 8),
-    (6, "first", "Node", 40),
-  ] {
-    heap.add_field(holder, field, heap.allocate(type_name, u32(size)))
-  }
-
-  _ = heap.allocate("Junk", 19)
-  heap.snapshot()
-}
-
-test "--fold keeps what an inner link holds, and a tree's nodes that are in arrays" with scenarios {
-  with_tool(() => {
-    save("fold", list_and_tree())
-    expect output_of("report fold --fold") == """
-      Alive:   160 bytes in 7 objects
-      Garbage: 19 bytes in 1 object
-
-      Biggest holders, without the inner links of lists and trees
-          retained  share  objects  own  holder    dominator
-      1.        88  55.0%        4   16  Link #1   -
-      2.        72  45.0%        3   24  Node #5   -
-      3.        48  30.0%        2    8  Nodes #6  Node #5
-      4.        40  25.0%        1   40  Blob #4   Link #3
-      5.        40  25.0%        1   40  Node #7   Nodes #6
-
-      Shortest chains from a root
-      1. Link #1
-        root list  -> Link #1
-
-      2. Node #5
-        root tree  -> Node #5
-
-      3. Nodes #6
-        root tree  -> Node #5
-        .children  -> Nodes #6
-
-      4. Blob #4
-        root list  -> Link #1
-        .next      -> Link #2
-        .next      -> Link #3
-        .value     -> Blob #4
-
-      5. Node #7
-        root tree  -> Node #5
-        .children  -> Nodes #6
-        .first     -> Node #7
-
-      """
-  })
-}
-
-test "growth is shown with nothing alive, and for a change in objects alone" with scenarios {
-  with_tool(() => {
-    var dead = Heap.new(), zero = Heap.new()
-    link = dead.allocate("Link", 16)
-    dead.add_field(link, "next", link)
-    _ = dead.allocate("Junk", 9)
-    zero.add_field(root_set, "r", zero.allocate("Flag", 0))
-    _ = zero.allocate("Junk", 3)
-    save("dead", dead.snapshot())
-    save("zero", zero.snapshot())
-    expect output_of("report dead --since zero") == """
-      Alive:   0 bytes in 0 objects
-      Garbage: 25 bytes in 2 objects
-
-      Growth by type
-      bytes  objects  bytes now  objects now  type
-          0       -1          0            0  Flag
-          0       -1          0            0  (all types)
-
-      """
   })
 }
 
