@@ -46,7 +46,6 @@ fn split(types: [Row], top: Int) -> (List<Row>, List<Row>) {
   spec ties = cutoff.ties_left
   var listed = List<Row>(), others = List<Row>()
   for i, next in types {
-    invariant totals(listed + others) == totals(types[..i])
     invariant is_permutation(listed + others, types[..i])
     invariant every row in listed { weight_of(row.change) >= least }
     invariant every row in others { weight_of(row.change) <= least }
