@@ -160,7 +160,7 @@ pub fn compare(before: Census, after: Census) -> List<Row> {
     }
   }
 
-  rows.sort_by(row => (-row.change.growth(), row.type_name[..]))
+  rows.sort_by(row => (row.change.before.bytes - row.change.after.bytes, row.type_name[..]))
   prove every row in rows {
     row.change.before == counted(before, row.type_name)
       and row.change.after == counted(after, row.type_name)
